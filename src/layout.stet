@@ -5,6 +5,7 @@
 // in row-major order. So a cell is in the slab that brought the youngest of its members.
 //
 // An address counts cells from the start of the file.
+part proofs/layout
 
 pub const cells_per_page = 511
 
@@ -22,19 +23,57 @@ pub data Span { first: Size, size: Size }
 // The cells that one extension created: its new members, by all that the other dimensions had then.
 pub data Slab { dimension: Size, spans: List<Span>, first_page: PageNumber, end_page: PageNumber }
 
-// The cell's position in the slab, in row-major order.
-fn Slab.offset_of(self, cell: [Size]) -> Int {
+// The number of cells that the first `n` spans cover.
+pub spec fn volume(spans: [Span], n: Int) -> Int {
+  require n <= spans.size
+  claim result >= 0
+
+  if n <= 0 { 1 } else { volume(spans, n - 1) * spans[n - 1].size }
+}
+
+pub spec fn covers(spans: [Span], cell: [Size]) -> Bool {
+  cell.size == spans.size
+    and every d in 0..spans.size { spans[d].first <= cell[d] < spans[d].first + spans[d].size }
+}
+
+// The cell's position in row-major order, going by its first `n` members.
+pub spec fn row_major(spans: [Span], cell: [Size], n: Int) -> Int {
+  require n <= spans.size, n <= cell.size
+
+  if n <= 0 { return 0 }
+  row_major(spans, cell, n - 1) * spans[n - 1].size + cell[n - 1] - spans[n - 1].first
+}
+
+pub fn Slab.address_of(self, cell: [Size]) -> Int {
+  require cell.size == @spans.size
+  claim result == @first_page * cells_per_page + row_major(@spans, cell, cell.size)
+
   var offset = 0
-  for dimension, span in @spans { offset = offset * span.size + (cell[dimension] - span.first) }
-  offset
+  for dimension, span in @spans {
+    invariant offset == row_major(@spans, cell, dimension)
+
+    offset = offset * span.size + (cell[dimension] - span.first)
+  }
+
+  @first_page * cells_per_page + offset
 }
 
 // Returns none if the cells wouldn't fit in `room` pages.
 fn pages_for(spans: [Span], room: PageNumber) -> PageNumber? {
-  if spans.any(span => span.size == 0) { return 0 }
+  require spans.size > 0
+  claim if result is some(pages) {
+    pages <= room and volume(spans, spans.size) <= pages * cells_per_page
+  }
+
+  if spans.any(span => span.size == 0) {
+    proof empty_span_has_no_cells(spans, spans.size)
+    return 0
+  }
 
   var cells = 1
-  for span in spans {
+  for n, span in spans {
+    invariant cells == volume(spans, n) and (n == 0 or cells <= room * cells_per_page)
+
     cells = try cells.checked_mul(span.size)
     if cells > room * cells_per_page { return none }
   }
@@ -48,6 +87,33 @@ pub type Layout {
   pub readonly slabs: List<Slab> = [],
   pub readonly page_count: PageNumber = 0,
 }
+  claim @history.size > 0
+
+  // Each slab has room for its cells, and comes after the ones before it.
+  claim every slab in @slabs {
+    slab.spans.size == @history.size
+      and volume(slab.spans, slab.spans.size) <= (slab.end_page - slab.first_page) * cells_per_page
+      and slab.end_page <= @page_count
+  }
+  claim every s in 0..@slabs.size {
+    every t in s + 1..@slabs.size { @slabs[s].end_page <= @slabs[t].first_page }
+  }
+
+  // A slab covers the members that it brought, and in the other dimensions, all the older ones.
+  claim every d in 0..@history.size {
+    every member in 0..@history[d].size {
+      @history[d][member] < @slabs.size and @slabs[@history[d][member]].dimension == d
+    }
+  }
+  claim every s in 0..@slabs.size {
+    every d in 0..@history.size {
+      every member in 0..@history[d].size {
+        if @history[d][member] == s or (@history[d][member] < s and @slabs[s].dimension != d) {
+          @slabs[s].spans[d].first <= member < @slabs[s].spans[d].first + @slabs[s].spans[d].size
+        }
+      }
+    }
+  }
 
 // The layout would need more pages than a file can have.
 pub data TooLarge {}
@@ -63,18 +129,66 @@ pub fn Layout.has(self, cell: [Size]) -> Bool {
   cell.size == @history.size and every d in 0..cell.size { cell[d] < @history[d].size }
 }
 
+// The number of the slab that holds the cell.
+pub fn Layout.slab_of(self, cell: [Size]) -> Size {
+  require @has(cell)
+  claim every d in 0..cell.size { @history[d][cell[d]] <= result }
+  claim any d in 0..cell.size { @history[d][cell[d]] == result }
+  claim result < @slabs.size and covers(@slabs[result].spans, cell)
+
+  var youngest = @history[0][cell[0]]
+  for dimension, member in cell {
+    invariant every d in 0..dimension { @history[d][cell[d]] <= youngest }
+    invariant any d in 0..cell.size { @history[d][cell[d]] == youngest }
+
+    youngest = max(youngest, @history[dimension][member])
+  }
+
+  youngest
+}
+
 pub fn Layout.address_of(self, cell: [Size]) -> Int {
   require @has(cell)
+  claim @slabs[@slab_of(cell)].first_page <= page_of(result) < @slabs[@slab_of(cell)].end_page
+  claim 0 <= result and page_of(result) < @page_count
 
-  var youngest = 0
-  for dimension, member in cell { youngest = max(youngest, @history[dimension][member]) }
-  slab = @slabs[youngest]
-  slab.first_page * cells_per_page + slab.offset_of(cell)
+  slab = @slabs[@slab_of(cell)]
+  proof row_major_is_in_range(slab.spans, cell, cell.size)
+  slab.address_of(cell)
+}
+
+// No two cells share an address.
+pub proof fn addresses_are_distinct(layout: Layout, a: [Size], b: [Size]) {
+  require layout.has(a), layout.has(b), a != b
+  claim layout.address_of(a) != layout.address_of(b)
+
+  if layout.slab_of(a) == layout.slab_of(b) and layout.address_of(a) == layout.address_of(b) {
+    row_major_is_one_to_one(layout.slabs[layout.slab_of(a)].spans, a, b, a.size)
+  }
 }
 
 // Adds `count` members to a dimension, and appends a slab for the cells that they create.
 pub fn Layout.grow(edit self, dimension: Size, count: Size) {
   require dimension < @history.size
+  claim if fails { identical(self, old self) }
+  claim @history.size == old @history.size and @page_count >= old @page_count
+  claim if succeeds {
+    every d in 0..@history.size {
+      @history[d].size == (old @history)[d].size + if d == dimension { count } else { 0 }
+    }
+  }
+
+  // No cell moves.
+  claim every cell: List<Size> {
+    if (old self).has(cell) {
+      @has(cell) and @address_of(cell) == (old self).address_of(cell)
+    }
+  }
+
+  // Every new cell is on a new page, so it can't inherit a count.
+  claim every cell: List<Size> {
+    if @has(cell) and not (old self).has(cell) { page_of(@address_of(cell)) >= old @page_count }
+  }
 
   var spans = @history.map(members => Span { first: 0, size: members.size })
   spans[dimension] = Span { first: @history[dimension].size, size: count }
