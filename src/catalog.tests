@@ -1,0 +1,57 @@
+fn sample() -> Catalog {
+  var catalog = Catalog.new(["week", "region"])
+  catalog.grow(1, ["north", "south"])
+  catalog.grow(0, ["w1"])
+  catalog.grow(1, ["east"])
+  catalog
+}
+
+test "members are numbered in the order that they were added" {
+  expect sample().cell_named(["w1", "east"]) == [0, 2]
+  expect sample().cell_named(["w2", "east"]) fails Refusal { message: `week has no member "w2"` }
+  expect sample().cell_named(["w1"]) fails Refusal { .. }
+}
+
+test "a label is only added once" {
+  var catalog = sample()
+  catalog.grow(1, ["south", "north"])
+  expect catalog == sample()
+
+  catalog.grow(1, ["west", "south", "west"])
+  expect catalog.dimensions[1].labels == ["north", "south", "east", "west"]
+  expect catalog.layout.history[1] == [0, 0, 2, 3]
+}
+
+test "a refused extension adds none of its labels" {
+  var catalog = sample()
+  expect catalog.grow(0, ["w2", ""]) fails Refusal { message: "a label can't be empty" }
+  expect catalog == sample()
+}
+
+test "dimensions need names that queries and batches can tell apart" {
+  expect Catalog.new(["week", each("", "a=b", "count", "week")]) fails Refusal { .. }
+}
+
+test "a cube has from 1 to 64 dimensions" {
+  expect Catalog.new(List.filled_by(each(0, 65), n => "d{n}")) fails Refusal { .. }
+  expect Catalog.new(List.filled_by(64, n => "d{n}")).dimensions.size == 64
+}
+
+type SampleDimension = Int where 0 <= it <= 1
+
+test "a catalog reads back as it was saved" (growth: List<(SampleDimension, List<Text>)>) {
+  var catalog = sample()
+  for (dimension, labels) in growth { catalog.grow(dimension, labels.map(label => "'{label}'")) }
+  expect decode(catalog.encode()) == catalog
+}
+
+test "a catalog that's cut short or has a changed byte is rejected" {
+  saved = sample().encode()
+  for at in 0..saved.size {
+    expect decode(saved[..at]) is none
+
+    var changed = copy saved
+    changed[at] ^= 1
+    expect decode(changed) is none
+  }
+}
