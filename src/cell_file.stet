@@ -1,0 +1,95 @@
+// The file of counts, which is read and written in whole pages.
+//
+// A page is its counts, in 8 little-endian bytes each, and then a checksum. The checksum also
+// covers the page's number, so a page that's in the wrong place is noticed.
+import crc
+import io
+import ./layout { PageNumber, cells_per_page, page_of, slot_of }
+
+pub const page_size = 4096
+const checksum_at = cells_per_page * 8
+
+// The most pages that one read or write transfers.
+pub const buffer_pages = 64
+
+pub type Count = Int where it >= 0
+
+// One of the cube's files doesn't hold what was written to it.
+pub data Damage { message: Text }
+
+// Consecutive pages, from `first` up to but not including `end`.
+pub data Run { first: PageNumber, end: PageNumber } where first < end
+
+// Splits the run into pieces that fit the buffer.
+pub fn Run.pieces(self) -> List<Run> {
+  var pieces = List<Run>()
+  for first in @first..@end by buffer_pages {
+    pieces.push(Run { first, end: min(first + buffer_pages, @end) })
+  }
+
+  pieces
+}
+
+fn checksum(number: PageNumber, page: [u8]) -> u64 {
+  crc.crc64(crc.crc64(0, u64(number).le_bytes()), page[..checksum_at])
+}
+
+// Consecutive pages in memory.
+pub type Pages { pub readonly first: PageNumber = 0, pub readonly bytes: List<u8> = [] }
+
+pub fn Pages.new() -> Pages { Pages {} }
+
+pub fn Pages.end(self) -> Int { @first + @bytes.size / page_size }
+
+fn Pages.position_of(self, address: Int) -> Int {
+  (page_of(address) - @first) * page_size + slot_of(address) * 8
+}
+
+pub fn Pages.count_at(self, address: Int) -> Count { Int(@bytes.load_le64(@position_of(address))) }
+
+pub fn Pages.set_count(edit self, address: Int, count: Count) {
+  @bytes.store_le64(@position_of(address), u64(count))
+}
+
+// Makes room for the run's pages, and leaves the buffer's old bytes in them.
+fn Pages.move_to(edit self, run: Run) {
+  size = (run.end - run.first) * page_size
+  @first = run.first
+  @bytes.truncate(size)
+  @bytes.grow_to(size, 0)
+}
+
+// Replaces these pages with the run's, in one read.
+pub fn Pages.read(edit self, file: io.File, run: Run) {
+  @move_to(run)
+  if file.read_at(run.first * page_size, edit @bytes) < @bytes.size {
+    fail Damage { message: "the cells file is cut short" }
+  }
+
+  for number in run.first..run.end {
+    page = @bytes[(number - run.first) * page_size..][..page_size]
+    if page.load_le64(checksum_at) != checksum(number, page) {
+      fail Damage { message: "page {number} doesn't match its checksum" }
+    }
+  }
+}
+
+// Updates the checksums, and writes the pages to their place. It doesn't sync them.
+pub fn Pages.write(edit self, file: io.File) {
+  for number in @first..@end() {
+    edit page = @bytes[(number - @first) * page_size..][..page_size]
+    page.store_le64(checksum_at, checksum(number, page))
+  }
+
+  file.write_at(@first * page_size, @bytes)
+}
+
+// Writes real pages, and doesn't leave a hole. So a later batch or rollback needs no new space for
+// them, and a page that the disk has wiped doesn't pass for one of zero counts.
+pub fn write_zeros(file: io.File, run: Run) {
+  var pages = Pages.new()
+  for piece in run.pieces() {
+    pages.move_to(piece)
+    pages.write(file)
+  }
+}
