@@ -1,0 +1,30 @@
+// What the commands print.
+import ./catalog { Catalog }
+
+// The size of each dimension, and then each extension with its pages.
+pub fn summary(catalog: Catalog) -> Text {
+  var text = ""
+  for dimension in catalog.dimensions {
+    text.add("{dimension.name}: {dimension.labels.size.with_noun("member", "members")}\n")
+  }
+
+  for number, slab in catalog.layout.slabs {
+    name = catalog.dimensions[slab.dimension].name
+    added = slab.spans[slab.dimension].size
+    text.add("slab {number}: {name} +{added}, {page_range(slab.first_page, slab.end_page)}\n")
+  }
+
+  text
+}
+
+fn page_range(first: Int, end: Int) -> Text {
+  match end - first {
+    0 => "no pages"
+    1 => "page {first}"
+    else => "pages {first}-{end - 1}"
+  }
+}
+
+pub fn members(catalog: Catalog, dimension: Str) -> Text {
+  catalog.dimensions[catalog.dimension_named(dimension)].labels.map(label => "{label}\n").join("")
+}
