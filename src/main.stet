@@ -15,6 +15,7 @@ type Command =
   | grow(cube: cli.File, dimension: Text, labels: Words)  // add members to a dimension
   | info(cube: cli.File)                                  // show the sizes and the growth history
   | members(cube: cli.File, dimension: Text)              // list a dimension's labels
+  | locate(cube: cli.File, labels: Words)                 // show one cell's address and count
 
 Command is cli.Cli
 
@@ -29,6 +30,7 @@ fn run(command: Command) {
     :members(folder, dimension) => {
       print(report.members(store.open_to_read(folder.path()).catalog, dimension))
     }
+    :locate(folder, labels) => print(report.location(store.open_to_read(folder.path()), labels))
   }
 }
 

@@ -1,4 +1,6 @@
-import server/scenarios { main_host, read_file_bytes, remove_file, run_command, write_file }
+import server/scenarios {
+  check_all_or_nothing, main_host, read_file_bytes, remove_file, run_command, write_file,
+}
 import ./commands { failure, make_sample, output_of, run_all }
 
 fn with_sample(scene: fn()) {
@@ -20,6 +22,36 @@ test "each extension appends a slab" with scenarios {
       slab 3: region +1, page 2
 
       """
+  })
+}
+
+test "a cell keeps its address as the cube grows, and a new one reads as zero" with scenarios {
+  with_sample(() => {
+    expect output_of("locate c w2 south") == "slab 1, page 0, slot 3: 0\n"
+    run_all(["grow c week w4", "grow c region west"])
+    expect output_of("locate c w2 south") == "slab 1, page 0, slot 3: 0\n"
+    expect output_of("locate c w4 east") == "slab 4, page 3, slot 2: 0\n"
+    expect output_of("locate c w4 west") == "slab 5, page 4, slot 3: 0\n"
+  })
+}
+
+test "what an unfinished extension left in the file doesn't reach new cells" with scenarios {
+  with_sample(() => {
+    cells = read_file_bytes("c/cells") else panic("the sample has cells")
+    write_file("c/cells", cells + List.filled(10_000, u8(7)))
+    run_all(["grow c week w4"])
+    expect output_of("locate c w4 north") == "slab 4, page 3, slot 0: 0\n"
+    expect read_file_bytes("c/cells")?.size == 4 * 4096
+  })
+}
+
+test "whatever fails, a cube is created whole or not at all" with scenarios {
+  with_sample(() => check_all_or_nothing("create d week", reads: ["info d"]))
+}
+
+test "whatever fails, an extension is absent, or whole and reads as zero" with scenarios {
+  with_sample(() => {
+    check_all_or_nothing("grow c week w4", reads: ["info c", "locate c w4 east"])
   })
 }
 
@@ -47,7 +79,7 @@ test "mistakes in a command are reported" with scenarios {
     expect run_command("grow c plan basic") == failure(1, `there's no dimension "plan"`)
     expect run_command("create d week week") == failure(1, `two dimensions are named "week"`)
     expect run_command("grow c week").exit_code == 2
-    expect run_command("info d") == failure(3, "d: no such file or folder")
+    expect run_command("info d") == failure(1, "d isn't a cube")
   })
 }
 

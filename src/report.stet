@@ -1,5 +1,8 @@
 // What the commands print.
 import ./catalog { Catalog }
+import ./cell_file { Pages, Run }
+import ./layout { page_of, slot_of }
+import ./store { Cube }
 
 // The size of each dimension, and then each extension with its pages.
 pub fn summary(catalog: Catalog) -> Text {
@@ -27,4 +30,15 @@ fn page_range(first: Int, end: Int) -> Text {
 
 pub fn members(catalog: Catalog, dimension: Str) -> Text {
   catalog.dimensions[catalog.dimension_named(dimension)].labels.map(label => "{label}\n").join("")
+}
+
+pub fn location(cube: Cube, labels: [Text]) -> Text {
+  cell = cube.catalog.cell_named(labels)
+  slab = cube.catalog.layout.slab_of(cell)
+  address = cube.catalog.layout.address_of(cell)
+  page = page_of(address)
+
+  var pages = Pages.new()
+  pages.read(cube.cells, Run { first: page, end: page + 1 })
+  "slab {slab}, page {page}, slot {slot_of(address)}: {pages.count_at(address)}\n"
 }

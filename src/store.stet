@@ -2,7 +2,7 @@
 import file_trees
 import io
 import system { Disk }
-import ./catalog { Catalog, refuse }
+import ./catalog { Catalog, Refusal, refuse }
 import ./cell_file { Damage, Run, page_size }
 
 const catalog_name = "catalog"
@@ -33,9 +33,12 @@ pub fn create(path: Path, dimensions: [Text]) {
   folder.save(catalog_name, contents)
 }
 
+// A `create` that didn't finish may have left a folder, which is no different from having none.
+fn no_cube(name: Str) -> Refusal { refuse("{name} isn't a cube") }
+
 fn load(take folder: io.Folder, take lock: io.Lock, is_writable: Bool) -> Cube {
   contents = folder.read(catalog_name) catch io.Error { reason: :missing, .. } {
-    fail refuse("{folder.name} isn't a cube")
+    fail no_cube(folder.name)
   }
 
   saved = catalog.decode(contents) else fail Damage { message: "the catalog can't be read" }
@@ -53,14 +56,20 @@ fn load(take folder: io.Folder, take lock: io.Lock, is_writable: Bool) -> Cube {
 }
 
 pub fn open_to_read(path: Path) -> Cube {
-  folder = io.Folder.open_to_read(path)
+  folder = io.Folder.open_to_read(path) catch io.Error { reason: :missing, .. } {
+    fail no_cube(path.display())
+  }
+
   lock = folder.lock(shared: true)
   load(folder, lock, is_writable: false)
 }
 
 // Also clears up after any command that didn't finish.
 pub fn open_to_write(path: Path) -> Cube {
-  folder = io.Folder.open_to_edit(path)
+  folder = io.Folder.open_to_edit(path) catch io.Error { reason: :missing, .. } {
+    fail no_cube(path.display())
+  }
+
   lock = folder.lock()
 
   // A command may have been killed after its change became visible and before it was durable.
@@ -85,6 +94,13 @@ fn check_room(cells: io.File, slab: Run) {
 // Adds members to a dimension. The extension takes effect when the catalog is replaced, and its
 // pages of zeros are durable by then.
 pub fn Cube.grow(edit self, dimension: Str, labels: [Text]) {
+  // The catalog never names a page whose zeros may not be on the disk.
+  claim before io.Folder.save(_, _, _, _, _) {
+    if cell_file.write_zeros called { cell_file.write_zeros returned _ and io.File.sync returned _ }
+  }
+
+  claim after io.File.sync(_) returned _ { cell_file.write_zeros never called }
+
   var grown = @catalog
   grown.grow(grown.dimension_named(dimension), labels)
   if grown.layout.slabs.size == @catalog.layout.slabs.size { return }
