@@ -1,0 +1,110 @@
+// A batch of changes to counts, read from CSV.
+import csv
+import ./catalog { Catalog, Refusal, count_column, refuse }
+import ./cell_file { Count, Pages, Run, buffer_pages }
+import ./layout { cells_per_page, page_of }
+
+// Whether a row's number is added to its cell's count, or replaces it.
+pub type Mode = add | set
+
+data Row { address: Int, amount: Int, line: Int }
+
+// The rows are sorted by address, so that each page is visited once.
+pub type Batch { mode: Mode, rows: List<Row> }
+
+fn refuse_line(line: Int, message: Str) -> Refusal { refuse("line {line}: {message}") }
+
+// The position of each dimension's column, and then that of the counts.
+fn find_columns(catalog: Catalog, header: [Text]) -> List<Int> {
+  expected = catalog.names() + [count_column]
+  columns = expected.filter_map(name => header.find(name))
+  if columns.size != expected.size or header.size != expected.size {
+    fail refuse("the first line has to name the columns {expected.join(",")}, in any order")
+  }
+
+  columns
+}
+
+fn parse_rows(catalog: Catalog, text: Str) -> List<Row> {
+  var reader = csv.named_reader(text, ',')
+  columns = find_columns(catalog, reader.names)
+
+  var rows = List<Row>(), cell = List<Size>()
+  while reader.next() {
+    line = reader.line
+    cell.clear()
+    for at, dimension in catalog.dimensions {
+      member = dimension.member_named(reader.row[columns[at]]) catch e {
+        fail refuse_line(line, e.message)
+      }
+
+      cell.push(member)
+    }
+
+    amount = reader.row[columns[cell.size]].to_int()
+      else fail refuse_line(line, "the count has to be a whole number that fits in 64 bits")
+    rows.push(Row { address: catalog.layout.address_of(cell), amount, line })
+  }
+
+  rows
+}
+
+pub fn parse(catalog: Catalog, mode: Mode, input: [u8]) -> Batch {
+  text = input.utf8() else fail refuse("the batch isn't UTF-8")
+  var rows = parse_rows(catalog, text) catch csv.ParseError(e) {
+    fail refuse_line(e.line, "{e.kind.message()}")
+  }
+
+  rows.sort_by_int(row => row.address)
+  Batch { mode, rows }
+}
+
+// The pages that the batch changes, in order, in runs that fit the buffer.
+pub fn Batch.runs(self) -> List<Run> {
+  var runs = List<Run>()
+  for row in @rows {
+    page = page_of(row.address)
+    if edit runs.last() is some(run) and page <= run.end and page < run.first + buffer_pages {
+      run.end = page + 1
+    } else {
+      runs.push(Run { first: page, end: page + 1 })
+    }
+  }
+
+  runs
+}
+
+// A cell's count after all of its rows. Only that has to be in range, so their order doesn't
+// matter.
+fn updated_count(mode: Mode, count: Count, rows: [Row]) -> Count {
+  require rows.size > 0
+
+  // Nothing wraps or is clamped: the count is exact, or the batch is refused.
+  spec exact = rows.sum(row => row.amount) + if mode is :add { count } else { 0 }
+  claim succeeds == (0 <= exact <= Int.max_value() and (mode is :add or rows.size == 1))
+  claim if succeeds { result == exact }
+
+  line = rows[rows.size - 1].line
+  if mode is :set and rows.size > 1 {
+    fail refuse_line(line, "line {rows[0].line} sets the same cell")
+  }
+
+  var total: i128 = if mode is :add { count } else { 0 }
+  for row in rows { total += row.amount }
+  if not (0 <= total <= Int.max_value()) {
+    fail refuse_line(line, "the count would be {total}, and has to be from 0 to {Int.max_value()}")
+  }
+
+  Int(total)
+}
+
+// Makes the changes that fall on these pages.
+pub fn Batch.apply_to(self, edit pages: Pages) {
+  var at = @rows.partition_point(row => row.address < pages.first * cells_per_page)
+  while at < @rows.size and page_of(@rows[at].address) < pages.end() {
+    first = at
+    address = @rows[first].address
+    while at < @rows.size and @rows[at].address == address { at += 1 }
+    pages.set_count(address, updated_count(@mode, pages.count_at(address), @rows[first..at]))
+  }
+}
