@@ -61,8 +61,13 @@ fn Pages.move_to(edit self, run: Run) {
 
 // Replaces these pages with the run's, in one read.
 pub fn Pages.read(edit self, file: io.File, run: Run) {
+  @read_copy(file, run.first * page_size, run)
+}
+
+// Like `read`, for a file that has the run's pages at some other offset.
+pub fn Pages.read_copy(edit self, file: io.File, at: Int, run: Run) {
   @move_to(run)
-  if file.read_at(run.first * page_size, edit @bytes) < @bytes.size {
+  if file.read_at(at, edit @bytes) < @bytes.size {
     fail Damage { message: "the cells file is cut short" }
   }
 
