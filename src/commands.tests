@@ -17,7 +17,9 @@ pub fn failure(exit_code: Int, message: Str) -> CommandResult {
   CommandResult { exit_code, stderr: "cube: {message}\n" }
 }
 
-// Makes the cube `c`, which has three slabs of one page each.
+pub const header = "week,region,count\n"
+
+// Makes the cube `c`, which has three slabs of one page each, and a count in each slab.
 pub fn make_sample() {
   run_all([
     "create c week region",
@@ -26,4 +28,5 @@ pub fn make_sample() {
     "grow c week w3",
     "grow c region east",
   ])
+  expect output_of("add c", header + "w1,north,5\nw3,south,20\nw2,east,300\n") == ""
 }

@@ -2,10 +2,11 @@
 import cli
 import io
 import system
+import ./batch
 import ./catalog { Refusal }
 import ./cell_file { Damage }
 import ./report
-import ./store
+import ./store { Unconfirmed }
 
 type Words = List<Text> where it.size > 0
 
@@ -13,6 +14,8 @@ type Words = List<Text> where it.size > 0
 type Command =
   | create(cube: cli.File, dimensions: Words)             // make an empty cube
   | grow(cube: cli.File, dimension: Text, labels: Words)  // add members to a dimension
+  | add(cube: cli.File, batch: cli.File?)                 // add a CSV file's counts to the cells
+  | set(cube: cli.File, batch: cli.File?)                 // replace counts with a CSV file's
   | info(cube: cli.File)                                  // show the sizes and the growth history
   | members(cube: cli.File, dimension: Text)              // list a dimension's labels
   | locate(cube: cli.File, labels: Words)                 // show one cell's address and count
@@ -22,16 +25,23 @@ Command is cli.Cli
 fn run(command: Command) {
   match command {
     :create(folder, dimensions) => store.create(folder.path(), dimensions)
-    :grow(folder, dimension, labels) => {
-      var cube = store.open_to_write(folder.path())
-      cube.grow(dimension, labels)
-    }
+    :grow(folder, dimension, labels) => store.open_to_write(folder.path()).grow(dimension, labels)
+    :add(folder, file) => run_batch(folder.path(), :add, file?.path())
+    :set(folder, file) => run_batch(folder.path(), :set, file?.path())
     :info(folder) => print(report.summary(store.open_to_read(folder.path()).catalog))
     :members(folder, dimension) => {
       print(report.members(store.open_to_read(folder.path()).catalog, dimension))
     }
     :locate(folder, labels) => print(report.location(store.open_to_read(folder.path()), labels))
   }
+}
+
+fn run_batch(folder: Path, mode: batch.Mode, file: Path?) {
+  // The input is read before the cube is locked, since it may be piped from a query of this cube.
+  input = io.reader_or_stdin(file).read_all()
+  cube = store.open_to_write(folder)
+  changes = batch.parse(cube.catalog, mode, input)
+  cube.apply(changes)
 }
 
 fn print(text: Str) { io.with_stdout(add => add(text)) }
@@ -47,6 +57,9 @@ fn main() -> u8 {
       Refusal(refusal) => report_error(1, refusal.message)
       io.Error(failure) => report_error(3, failure.unquoted())
       Damage(damage) => report_error(4, "the cube is damaged: {damage.message}")
+      Unconfirmed(failure) => {
+        report_error(5, "the batch may or may not have been applied: {failure.cause.unquoted()}")
+      }
     }
   }
 

@@ -1,7 +1,8 @@
 import server/scenarios {
-  check_all_or_nothing, main_host, read_file_bytes, remove_file, run_command, write_file,
+  check_all_or_nothing, check_concurrent, main_host, read_file_bytes, remove_file, run_command,
+  write_file,
 }
-import ./commands { failure, make_sample, output_of, run_all }
+import ./commands { failure, header, make_sample, output_of, run_all }
 
 fn with_sample(scene: fn()) {
   scenarios.run(main, autostart: false, () => {
@@ -100,5 +101,54 @@ test "damaged files are reported, and not built on" with scenarios {
 
     write_file("c/catalog", "cube 1\n")
     expect run_command("info c") == failure(4, "the cube is damaged: the catalog can't be read")
+  })
+}
+
+const sample_reads: List<Text> = ["locate c w1 north", "locate c w3 south", "locate c w2 east"]
+
+fn sample_counts() -> Text {
+  sample_reads.map(command => "{output_of(command).words().last() else ""}").join(" ")
+}
+
+test "batches add to counts or replace them, and growth keeps them" with scenarios {
+  with_sample(() => {
+    _ = output_of("add c", header + "w1,north,2\nw2,east,-100\nw1,north,1\n")
+    expect sample_counts() == "8 20 200"
+
+    write_file("fixes.csv", header + "w3,south,7\n")
+    run_all(["set c fixes.csv", "grow c region west", "grow c week w4"])
+    expect sample_counts() == "8 7 200"
+  })
+}
+
+test "a batch with one bad row changes nothing" with scenarios {
+  with_sample(() => {
+    before = read_file_bytes("c/cells")
+    expect run_command("add c", input: header + "w1,north,1\nw2,east,-301\n")
+      == failure(1, "line 3: the count would be -1, and has to be from 0 to 9223372036854775807")
+    expect read_file_bytes("c/cells") == before and read_file_bytes("c/journal") is none
+  })
+}
+
+test "whatever fails, a batch is applied whole or not at all" with scenarios {
+  with_sample(() => {
+    input = header + "w1,north,1\nw2,east,2\n"
+    check_all_or_nothing(each("add c", "set c"), input: input, reads: sample_reads)
+  })
+}
+
+table Concurrent | arguments: Str {
+  add            | "add c batch.csv"
+  set            | "set c batch.csv"
+  grow_week      | "grow c week w4"
+  grow_region    | "grow c region west"
+  query          | "locate c w2 east"
+}
+
+test "two commands at once act as if one ran after the other" with scenarios {
+  with_sample(() => {
+    write_file("batch.csv", header + "w1,north,1\nw2,east,2\n")
+    (first, second) = (each(Concurrent.all), each(Concurrent.all))
+    check_concurrent(first.arguments, second.arguments, reads: sample_reads + ["info c"])
   })
 }

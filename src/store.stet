@@ -1,15 +1,17 @@
-// A cube on disk: a folder that holds its catalog and its cells.
+// A cube on disk: a folder that holds its catalog, its cells and, during a batch, a journal.
 import file_trees
 import io
 import system { Disk }
+import ./batch { Batch }
 import ./catalog { Catalog, Refusal, refuse }
-import ./cell_file { Damage, Run, page_size }
+import ./cell_file { Damage, Pages, Run, page_size }
+import ./journal
 
 const catalog_name = "catalog"
 const cells_name = "cells"
 
 // An open cube. It holds the folder's lock until it's dropped, so readers may run together, and a
-// writer runs alone.
+// writer runs alone. A change uses it up, since one that fails leaves work for the next opening.
 pub type Cube {
   pub readonly catalog: Catalog,
   pub readonly cells: io.File,
@@ -37,6 +39,9 @@ pub fn create(path: Path, dimensions: [Text]) {
 fn no_cube(name: Str) -> Refusal { refuse("{name} isn't a cube") }
 
 fn load(take folder: io.Folder, take lock: io.Lock, is_writable: Bool) -> Cube {
+  // A command may have been killed after its change became visible and before it was durable.
+  folder.sync()
+
   contents = folder.read(catalog_name) catch io.Error { reason: :missing, .. } {
     fail no_cube(folder.name)
   }
@@ -61,7 +66,11 @@ pub fn open_to_read(path: Path) -> Cube {
   }
 
   lock = folder.lock(shared: true)
-  load(folder, lock, is_writable: false)
+  if not journal.exists(folder) { return load(folder, lock, is_writable: false) }
+
+  // A batch was cut off, and only a writer can undo it.
+  _ = take lock
+  open_to_write(path)
 }
 
 // Also clears up after any command that didn't finish.
@@ -71,10 +80,10 @@ pub fn open_to_write(path: Path) -> Cube {
   }
 
   lock = folder.lock()
-
-  // A command may have been killed after its change became visible and before it was durable.
-  folder.sync()
   cube = load(folder, lock, is_writable: true)
+  if journal.exists(cube.folder) {
+    journal.roll_back(cube.folder, cube.cells, cube.catalog.layout.page_count)
+  }
 
   // Pages that the catalog doesn't know are from an extension that never took effect.
   size = cube.catalog.layout.page_count * page_size
@@ -93,7 +102,7 @@ fn check_room(cells: io.File, slab: Run) {
 
 // Adds members to a dimension. The extension takes effect when the catalog is replaced, and its
 // pages of zeros are durable by then.
-pub fn Cube.grow(edit self, dimension: Str, labels: [Text]) {
+pub fn Cube.grow(take self, dimension: Str, labels: [Text]) {
   // The catalog never names a page whose zeros may not be on the disk.
   claim before io.Folder.save(_, _, _, _, _) {
     if cell_file.write_zeros called { cell_file.write_zeros returned _ and io.File.sync returned _ }
@@ -101,7 +110,7 @@ pub fn Cube.grow(edit self, dimension: Str, labels: [Text]) {
 
   claim after io.File.sync(_) returned _ { cell_file.write_zeros never called }
 
-  var grown = @catalog
+  var grown = copy @catalog
   grown.grow(grown.dimension_named(dimension), labels)
   if grown.layout.slabs.size == @catalog.layout.slabs.size { return }
 
@@ -113,5 +122,34 @@ pub fn Cube.grow(edit self, dimension: Str, labels: [Text]) {
   }
 
   @folder.save(catalog_name, grown.encode())
-  @catalog = grown
+}
+
+// The last step of a batch failed, so it may have been applied whole, or not at all.
+pub data Unconfirmed { cause: io.Error }
+
+// Updates the cells in place. It reads the pages twice, so that it needn't keep them in memory.
+pub fn Cube.apply(take self, changes: Batch) {
+  // No page is overwritten until the journal has been saved.
+  claim before io.File.write_at(_, _, _) {
+    journal.save returned _ and journal.discard never called
+  }
+
+  // The journal stays until every write has succeeded and been synced.
+  claim before journal.discard(_) { io.File.sync returned _ and Pages.write never failed }
+  claim after io.File.sync(_) returned _ { io.File.write_at never called }
+  claim if succeeds { journal.discard returned _ }
+
+  // Trying the changes on the journal's copies refuses a bad batch before anything is written.
+  runs = changes.runs()
+  journal.save(@folder, @cells, runs, (edit copied) => changes.apply_to(edit copied))
+
+  var pages = Pages.new()
+  for run in runs {
+    pages.read(@cells, run)
+    changes.apply_to(edit pages)
+    pages.write(@cells)
+  }
+
+  @cells.sync()
+  journal.discard(@folder) catch cause { fail Unconfirmed { cause } }
 }
