@@ -1,7 +1,7 @@
 // A batch of changes to counts, read from CSV.
 import csv
 import ./catalog { Catalog, Refusal, count_column, refuse }
-import ./cell_file { Count, Pages, Run, buffer_pages }
+import ./cell_file { Count, Pages, Run }
 import ./layout { cells_per_page, page_of }
 
 // Whether a row's number is added to its cell's count, or replaces it.
@@ -60,19 +60,7 @@ pub fn parse(catalog: Catalog, mode: Mode, input: [u8]) -> Batch {
 }
 
 // The pages that the batch changes, in order, in runs that fit the buffer.
-pub fn Batch.runs(self) -> List<Run> {
-  var runs = List<Run>()
-  for row in @rows {
-    page = page_of(row.address)
-    if edit runs.last() is some(run) and page <= run.end and page < run.first + buffer_pages {
-      run.end = page + 1
-    } else {
-      runs.push(Run { first: page, end: page + 1 })
-    }
-  }
-
-  runs
-}
+pub fn Batch.runs(self) -> List<Run> { cell_file.runs_of(@rows.map(row => page_of(row.address))) }
 
 // A cell's count after all of its rows. Only that has to be in range, so their order doesn't
 // matter.

@@ -30,6 +30,20 @@ pub fn Run.pieces(self) -> List<Run> {
   pieces
 }
 
+// Joins ascending pages into runs that fit the buffer. A page that's repeated is only kept once.
+pub fn runs_of(pages: [PageNumber]) -> List<Run> {
+  var runs = List<Run>()
+  for page in pages {
+    if edit runs.last() is some(run) and page <= run.end and page < run.first + buffer_pages {
+      run.end = page + 1
+    } else {
+      runs.push(Run { first: page, end: page + 1 })
+    }
+  }
+
+  runs
+}
+
 fn checksum(number: PageNumber, page: [u8]) -> u64 {
   crc.crc64(crc.crc64(0, u64(number).le_bytes()), page[..checksum_at])
 }

@@ -6,6 +6,7 @@ import ./batch
 import ./catalog { Refusal }
 import ./cell_file { Damage }
 import ./report
+import ./selection { Filter }
 import ./store { Unconfirmed }
 
 type Words = List<Text> where it.size > 0
@@ -16,6 +17,7 @@ type Command =
   | grow(cube: cli.File, dimension: Text, labels: Words)  // add members to a dimension
   | add(cube: cli.File, batch: cli.File?)                 // add a CSV file's counts to the cells
   | set(cube: cli.File, batch: cli.File?)                 // replace counts with a CSV file's
+  | plan(cube: cli.File, Filter)                          // list the pages that a query would read
   | info(cube: cli.File)                                  // show the sizes and the growth history
   | members(cube: cli.File, dimension: Text)              // list a dimension's labels
   | locate(cube: cli.File, labels: Words)                 // show one cell's address and count
@@ -28,6 +30,8 @@ fn run(command: Command) {
     :grow(folder, dimension, labels) => store.open_to_write(folder.path()).grow(dimension, labels)
     :add(folder, file) => run_batch(folder.path(), :add, file?.path())
     :set(folder, file) => run_batch(folder.path(), :set, file?.path())
+    :plan(folder, filter) =>
+      print(report.planned_pages(store.open_to_read(folder.path()).catalog, filter))
     :info(folder) => print(report.summary(store.open_to_read(folder.path()).catalog))
     :members(folder, dimension) => {
       print(report.members(store.open_to_read(folder.path()).catalog, dimension))

@@ -152,3 +152,11 @@ test "two commands at once act as if one ran after the other" with scenarios {
     check_concurrent(first.arguments, second.arguments, reads: sample_reads + ["info c"])
   })
 }
+
+test "a plan lists the pages that a slice needs" with scenarios {
+  with_sample(() => {
+    expect output_of("plan c") == "pages 0-2\n3 of 3 pages\n"
+    expect output_of("plan c --where week=w1") == "page 0\npage 2\n2 of 3 pages\n"
+    expect output_of("plan c --from week=w3 --to region=south") == "page 1\n1 of 3 pages\n"
+  })
+}

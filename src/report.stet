@@ -2,6 +2,8 @@
 import ./catalog { Catalog }
 import ./cell_file { Pages, Run }
 import ./layout { page_of, slot_of }
+import ./plan
+import ./selection { Filter }
 import ./store { Cube }
 
 // The size of each dimension, and then each extension with its pages.
@@ -41,4 +43,12 @@ pub fn location(cube: Cube, labels: [Text]) -> Text {
   var pages = Pages.new()
   pages.read(cube.cells, Run { first: page, end: page + 1 })
   "slab {slab}, page {page}, slot {slot_of(address)}: {pages.count_at(address)}\n"
+}
+
+// One line for each read that the query would make.
+pub fn planned_pages(catalog: Catalog, filter: Filter) -> Text {
+  pages = plan.pages_to_read(catalog.layout, selection.select(catalog, filter))
+  var text = ""
+  for run in cell_file.runs_of(pages) { text.add("{page_range(run.first, run.end)}\n") }
+  text + "{pages.size} of {catalog.layout.page_count.with_noun("page", "pages")}\n"
 }

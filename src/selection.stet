@@ -1,4 +1,5 @@
 // Which cells a query is about.
+import cli
 import ./catalog { Catalog, refuse }
 
 // Some of one dimension's members.
@@ -35,9 +36,15 @@ pub spec fn Selection.has(self, cell: [Size]) -> Bool {
 // A query's conditions, each a dimension's name and a label. A member is wanted if it's among those
 // that `only` gives for its dimension, if any, and within all of that dimension's limits.
 pub data Filter {
-  only: List<(Text, Text)> = [],
-  from: List<(Text, Text)> = [],
-  to: List<(Text, Text)> = [],
+  only: List<(Text, Text)> = [],  // keep this member; repeat it to keep several
+  from: List<(Text, Text)> = [],  // keep this member and those added after it
+  to: List<(Text, Text)> = [],    // keep this member and those added before it
+}
+
+pub Filter is cli.Cli {
+  only as "--where DIMENSION=LABEL"
+  from as "--from DIMENSION=LABEL"
+  to as "--to DIMENSION=LABEL"
 }
 
 // The members that the conditions name in one dimension.
