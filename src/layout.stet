@@ -115,6 +115,17 @@ pub type Layout {
     }
   }
 
+  // It covers no other member.
+  claim every s in 0..@slabs.size {
+    @slabs[s].dimension < @history.size and every d in 0..@history.size {
+      every member in @slabs[s].spans[d].first..@slabs[s].spans[d].first + @slabs[s].spans[d].size {
+        member < @history[d].size
+          and @history[d][member] <= s
+          and (@slabs[s].dimension != d or @history[d][member] == s)
+      }
+    }
+  }
+
 // The layout would need more pages than a file can have.
 pub data TooLarge {}
 
@@ -147,8 +158,16 @@ pub fn Layout.slab_of(self, cell: [Size]) -> Size {
   youngest
 }
 
+pub spec fn Layout.exact_address(self, cell: [Size]) -> Int {
+  require @has(cell)
+
+  slab = @slabs[@slab_of(cell)]
+  slab.first_page * cells_per_page + row_major(slab.spans, cell, cell.size)
+}
+
 pub fn Layout.address_of(self, cell: [Size]) -> Int {
   require @has(cell)
+  claim result == @exact_address(cell)
   claim @slabs[@slab_of(cell)].first_page <= page_of(result) < @slabs[@slab_of(cell)].end_page
   claim 0 <= result and page_of(result) < @page_count
 

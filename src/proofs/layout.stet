@@ -28,3 +28,11 @@ proof fn row_major_is_one_to_one(spans: [Span], a: [Size], b: [Size], n: Int) {
     row_major_is_one_to_one(spans, a, b, n - 1)
   }
 }
+
+pub proof fn slab_holds_what_it_covers(layout: Layout, number: Int, cell: [Size]) {
+  require 0 <= number < layout.slabs.size, covers(layout.slabs[number].spans, cell)
+  claim layout.has(cell) and layout.slab_of(cell) == number
+
+  dimension = layout.slabs[number].dimension
+  prove layout.history[dimension][cell[dimension]] == number
+}
