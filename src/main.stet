@@ -13,14 +13,15 @@ type Words = List<Text> where it.size > 0
 
 // Keeps counts in a cube that can grow along any dimension. CUBE is a folder.
 type Command =
-  | create(cube: cli.File, dimensions: Words)             // make an empty cube
+  | create(cube: cli.File, dimensions: Words)  // make an empty cube
   | grow(cube: cli.File, dimension: Text, labels: Words)  // add members to a dimension
-  | add(cube: cli.File, batch: cli.File?)                 // add a CSV file's counts to the cells
-  | set(cube: cli.File, batch: cli.File?)                 // replace counts with a CSV file's
-  | plan(cube: cli.File, Filter)                          // list the pages that a query would read
-  | info(cube: cli.File)                                  // show the sizes and the growth history
-  | members(cube: cli.File, dimension: Text)              // list a dimension's labels
-  | locate(cube: cli.File, labels: Words)                 // show one cell's address and count
+  | add(cube: cli.File, batch: cli.File?)  // add a CSV file's counts to the cells
+  | set(cube: cli.File, batch: cli.File?)  // replace counts with a CSV file's
+  | slice(cube: cli.File, Filter)  // print the cells that aren't zero, as CSV
+  | plan(cube: cli.File, Filter)  // list the pages that a query would read
+  | info(cube: cli.File)  // show the sizes and the growth history
+  | members(cube: cli.File, dimension: Text)  // list a dimension's labels
+  | locate(cube: cli.File, labels: Words)  // show one cell's address and count
 
 Command is cli.Cli
 
@@ -30,6 +31,10 @@ fn run(command: Command) {
     :grow(folder, dimension, labels) => store.open_to_write(folder.path()).grow(dimension, labels)
     :add(folder, file) => run_batch(folder.path(), :add, file?.path())
     :set(folder, file) => run_batch(folder.path(), :set, file?.path())
+    :slice(folder, filter) => {
+      cube = store.open_to_read(folder.path())
+      io.with_stdout(add => report.slice(cube, filter, add))
+    }
     :plan(folder, filter) =>
       print(report.planned_pages(store.open_to_read(folder.path()).catalog, filter))
     :info(folder) => print(report.summary(store.open_to_read(folder.path()).catalog))

@@ -1,6 +1,6 @@
 import server/scenarios {
-  check_all_or_nothing, check_concurrent, main_host, read_file_bytes, remove_file, run_command,
-  write_file,
+  CommandResult, check_all_or_nothing, check_concurrent, main_host, read_file_bytes, remove_file,
+  run_command, write_file,
 }
 import ./commands { failure, header, make_sample, output_of, run_all }
 
@@ -142,7 +142,7 @@ table Concurrent | arguments: Str {
   set            | "set c batch.csv"
   grow_week      | "grow c week w4"
   grow_region    | "grow c region west"
-  query          | "locate c w2 east"
+  query          | "slice c"
 }
 
 test "two commands at once act as if one ran after the other" with scenarios {
@@ -158,5 +158,35 @@ test "a plan lists the pages that a slice needs" with scenarios {
     expect output_of("plan c") == "pages 0-2\n3 of 3 pages\n"
     expect output_of("plan c --where week=w1") == "page 0\npage 2\n2 of 3 pages\n"
     expect output_of("plan c --from week=w3 --to region=south") == "page 1\n1 of 3 pages\n"
+  })
+}
+
+test "a slice lists the selected cells that aren't zero" with scenarios {
+  with_sample(() => {
+    expect output_of("slice c") == header + "w1,north,5\nw3,south,20\nw2,east,300\n"
+    expect output_of("slice c --from week=w2 --to region=south") == header + "w3,south,20\n"
+    expect output_of("slice c --where week=w1 --where region=east") == header
+  })
+}
+
+test "a slice can be read back as a batch, whatever its labels" with scenarios {
+  with_sample(() => {
+    run_all([`grow c region 'a,"b"=c' Zürich`])
+    rows = header + `w1,"a,""b""=c",7` + "\nw1,Zürich,8\n"
+    _ = output_of("set c", rows)
+    expect output_of(`slice c --where 'region=a,"b"=c' --where region=Zürich`) == rows
+  })
+}
+
+test "a damaged page fails the queries that need it, and no others" with scenarios {
+  with_sample(() => {
+    var cells = read_file_bytes("c/cells") else panic("the sample has cells")
+    cells[4096] ^= 1
+    write_file("c/cells", cells)
+
+    damaged = failure(4, "the cube is damaged: page 1 doesn't match its checksum")
+    expect run_command("slice c --where week=w3") == CommandResult { ..damaged, stdout: header }
+    expect run_command("add c", input: header + "w3,south,1\n") == damaged
+    expect output_of("slice c --where week=w1") == header + "w1,north,5\n"
   })
 }

@@ -1,9 +1,12 @@
 // What the commands print.
-import ./catalog { Catalog }
+import csv
+import io
+import ./catalog { Catalog, Dimension, count_column }
 import ./cell_file { Pages, Run }
 import ./layout { page_of, slot_of }
 import ./plan
-import ./selection { Filter }
+import ./scan
+import ./selection { Filter, Members }
 import ./store { Cube }
 
 // The size of each dimension, and then each extension with its pages.
@@ -51,4 +54,33 @@ pub fn planned_pages(catalog: Catalog, filter: Filter) -> Text {
   var text = ""
   for run in cell_file.runs_of(pages) { text.add("{page_range(run.first, run.end)}\n") }
   text + "{pages.size} of {catalog.layout.page_count.with_noun("page", "pages")}\n"
+}
+
+fn csv_line(cells: [Text]) -> Text {
+  var line = ""
+  csv.add_exact_row(edit line, cells, ',', line_ending: :lf)
+  line
+}
+
+// Each wanted member's label as CSV, with the comma that follows it.
+fn csv_labels(dimension: Dimension, wanted: Members) -> List<Text> {
+  wanted.numbers.map(member => "{csv_line([dimension.labels[member], ""]).trim_suffix("\n")}")
+}
+
+// Prints the cells as it reads them, in a form that a batch accepts.
+pub fn slice(cube: Cube, filter: Filter, print: fn([u8]) fails io.Error) {
+  selected = selection.select(cube.catalog, filter)
+  labels = List.filled_by(selected.wanted.size, dimension => {
+    csv_labels(cube.catalog.dimensions[dimension], selected.wanted[dimension])
+  })
+
+  print(csv_line(cube.catalog.names() + [count_column]))
+  var line = ""
+  scan.each_cell(cube.catalog.layout, cube.cells, selected, (ranks, count) => {
+    if count == 0 { return }
+    line.clear()
+    for dimension, rank in ranks { line.add(labels[dimension][rank]) }
+    line.add("{count}\n")
+    print(line)
+  })
 }
