@@ -17,13 +17,19 @@ type Command =
   | grow(cube: cli.File, dimension: Text, labels: Words)  // add members to a dimension
   | add(cube: cli.File, batch: cli.File?)  // add a CSV file's counts to the cells
   | set(cube: cli.File, batch: cli.File?)  // replace counts with a CSV file's
+  | total(cube: cli.File, Filter, Grouping)  // add up the cells
   | slice(cube: cli.File, Filter)  // print the cells that aren't zero, as CSV
   | plan(cube: cli.File, Filter)  // list the pages that a query would read
   | info(cube: cli.File)  // show the sizes and the growth history
   | members(cube: cli.File, dimension: Text)  // list a dimension's labels
   | locate(cube: cli.File, labels: Words)  // show one cell's address and count
 
+data Grouping {
+  by: List<Text>,  // print a subtotal for each of this dimension's members
+}
+
 Command is cli.Cli
+Grouping is cli.Cli { by as "--by DIMENSION" }
 
 fn run(command: Command) {
   match command {
@@ -31,6 +37,10 @@ fn run(command: Command) {
     :grow(folder, dimension, labels) => store.open_to_write(folder.path()).grow(dimension, labels)
     :add(folder, file) => run_batch(folder.path(), :add, file?.path())
     :set(folder, file) => run_batch(folder.path(), :set, file?.path())
+    :total(folder, filter, grouping) => {
+      cube = store.open_to_read(folder.path())
+      io.with_stdout(add => report.total(cube, filter, grouping.by, add))
+    }
     :slice(folder, filter) => {
       cube = store.open_to_read(folder.path())
       io.with_stdout(add => report.slice(cube, filter, add))

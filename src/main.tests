@@ -190,3 +190,31 @@ test "a damaged page fails the queries that need it, and no others" with scenari
     expect output_of("slice c --where week=w1") == header + "w1,north,5\n"
   })
 }
+
+test "totals and subtotals" with scenarios {
+  with_sample(() => {
+    expect output_of("total c") == "325\n"
+    expect output_of("total c --where region=north --where region=east") == "305\n"
+    expect output_of("total c --by week") == "week,count\nw1,5\nw2,300\nw3,20\n"
+    expect output_of("total c --by region --by week --from week=w2 --from region=south")
+      == "region,week,count\nsouth,w2,0\nsouth,w3,20\neast,w2,300\neast,w3,0\n"
+    expect run_command("total c --by week --by week")
+      == failure(1, "a dimension can only be grouped by once")
+  })
+}
+
+test "a total is exact beyond 64 bits" with scenarios {
+  with_sample(() => {
+    rows = ["w1,north", "w3,south", "w2,east"].map(cell => "{cell},9223372036854775807\n")
+    _ = output_of("set c", header + rows.join(""))
+    expect output_of("total c") == "27670116110564327421\n"
+  })
+}
+
+test "a cube with no cells has a total of zero and no subtotals" with scenarios {
+  with_sample(() => {
+    run_all(["create d week region", "grow d week w1"])
+    expect output_of("total d") == "0\n"
+    expect output_of("total d --by week") == "week,count\n"
+  })
+}

@@ -1,13 +1,14 @@
 // What the commands print.
 import csv
 import io
-import ./catalog { Catalog, Dimension, count_column }
+import ./catalog { Catalog, Dimension, count_column, refuse }
 import ./cell_file { Pages, Run }
 import ./layout { page_of, slot_of }
 import ./plan
 import ./scan
 import ./selection { Filter, Members }
 import ./store { Cube }
+import ./totals
 
 // The size of each dimension, and then each extension with its pages.
 pub fn summary(catalog: Catalog) -> Text {
@@ -83,4 +84,24 @@ pub fn slice(cube: Cube, filter: Filter, print: fn([u8]) fails io.Error) {
     line.add("{count}\n")
     print(line)
   })
+}
+
+// Prints one number, or CSV with a subtotal for each combination of the members of `by`.
+pub fn total(cube: Cube, filter: Filter, by: [Text], print: fn([u8]) fails io.Error) {
+  if Set.of(by).size < by.size { fail refuse("a dimension can only be grouped by once") }
+
+  dimensions = by.map(name => cube.catalog.dimension_named(name))
+  selected = selection.select(cube.catalog, filter)
+  subtotals = totals.add_up(cube, selected, dimensions)
+  if by.is_empty() { return print("{subtotals.sums.sum()}\n") }
+
+  labels = dimensions.map(at => csv_labels(cube.catalog.dimensions[at], selected.wanted[at]))
+  print(csv_line(by + [count_column]))
+  var line = ""
+  for group, sum in subtotals.sums {
+    line.clear()
+    for nth in 0..by.size { line.add(labels[nth][subtotals.rank(group, nth)]) }
+    line.add("{sum}\n")
+    print(line)
+  }
 }

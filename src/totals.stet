@@ -1,0 +1,38 @@
+// Adds up a selection's cells, with a subtotal for each combination of members of some dimensions.
+import ./scan
+import ./selection { Selection }
+import ./store { Cube }
+
+// A dimension that's grouped by. Subtotals are kept in row-major order of these.
+data Key { dimension: Size, size: Size, stride: Int }
+
+// A file has fewer than 2^60 cells and each is below 2^63, so no sum can overflow.
+pub type Subtotals { keys: List<Key>, pub readonly sums: List<i128> }
+
+// A selection with no cells has no subtotals. With no dimensions to group by, any other has one.
+pub fn add_up(cube: Cube, selection: Selection, by: [Size]) -> Subtotals {
+  if selection.wanted.any(members => members.numbers.is_empty()) {
+    return Subtotals { keys: [], sums: [] }
+  }
+
+  var keys = List<Key>(), group_count = 1
+  for dimension in by.reversed() {
+    size = selection.wanted[dimension].numbers.size
+    keys.insert(0, Key { dimension, size, stride: group_count })
+    group_count *= size
+  }
+
+  var sums = List.filled(group_count, i128(0))
+  scan.each_cell(cube.catalog.layout, cube.cells, selection, (ranks, count) => {
+    var group = 0
+    for key in keys { group += ranks[key.dimension] * key.stride }
+    sums[group] += count
+  })
+
+  Subtotals { keys, sums }
+}
+
+// The rank of a subtotal's member among the wanted ones, in the nth dimension that's grouped by.
+pub fn Subtotals.rank(self, group: Size, nth: Size) -> Size {
+  group / @keys[nth].stride % @keys[nth].size
+}
