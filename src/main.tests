@@ -3,6 +3,7 @@ import server/scenarios {
   run_command, write_file,
 }
 import ./commands { failure, header, make_sample, output_of, run_all }
+import ./model
 
 fn with_sample(scene: fn()) {
   scenarios.run(main, autostart: false, () => {
@@ -217,4 +218,10 @@ test "a cube with no cells has a total of zero and no subtotals" with scenarios 
     expect output_of("total d") == "0\n"
     expect output_of("total d --by week") == "week,count\n"
   })
+}
+
+type Steps = List<model.Step> where it.size <= 12
+
+test "any history of growth, batches and queries matches the model" (steps: Steps) with scenarios {
+  scenarios.run(main, autostart: false, () => model.check_steps(steps))
 }
