@@ -61,6 +61,14 @@ fn Pages.position_of(self, address: Int) -> Int {
 
 pub fn Pages.count_at(self, address: Int) -> Count { Int(@bytes.load_le64(@position_of(address))) }
 
+// Copies the counts from this address on, until `into` or the page ends. Returns how many.
+pub fn Pages.copy_counts(self, address: Int, edit into: [Count]) -> Size {
+  size = min(into.size, cells_per_page - slot_of(address))
+  source = @bytes[@position_of(address)..][..size * 8]
+  for nth in 0..size { into[nth] = Int(source.load_le64(nth * 8)) }
+  size
+}
+
 pub fn Pages.set_count(edit self, address: Int, count: Count) {
   @bytes.store_le64(@position_of(address), u64(count))
 }

@@ -77,12 +77,14 @@ pub fn slice(cube: Cube, filter: Filter, print: fn([u8]) fails io.Error) {
 
   print(csv_line(cube.catalog.names() + [count_column]))
   var line = ""
-  scan.each_cell(cube.catalog.layout, cube.cells, selected, (ranks, count) => {
-    if count == 0 { return }
-    line.clear()
-    for dimension, rank in ranks { line.add(labels[dimension][rank]) }
-    line.add("{count}\n")
-    print(line)
+  scan.each_row(cube.catalog.layout, cube.cells, selected, row => {
+    for nth, count in row.counts {
+      if count == 0 { continue }
+      line.clear()
+      for dimension in 0..labels.size { line.add(labels[dimension][row.rank(nth, dimension)]) }
+      line.add("{count}\n")
+      print(line)
+    }
   })
 }
 

@@ -22,9 +22,12 @@ fn check_scan(grown: Layout, selected: Selection) {
   earlier_reads = Disk.read_at_yielding.calls.size
 
   var visited = List<Int>()
-  each_cell(grown, cells, selected, (ranks, count) => {
-    expect count == grown.address_of(List.filled_by(3, d => selected.wanted[d].numbers[ranks[d]]))
-    visited.push(count)
+  each_row(grown, cells, selected, row => {
+    for nth, count in row.counts {
+      cell = List.filled_by(3, d => selected.wanted[d].numbers[row.rank(nth, d)])
+      expect count == grown.address_of(cell)
+      visited.push(count)
+    }
   })
 
   addresses = selected_cells(selected).map(cell => grown.address_of(cell)).sorted()

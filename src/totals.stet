@@ -23,10 +23,20 @@ pub fn add_up(cube: Cube, selection: Selection, by: [Size]) -> Subtotals {
   }
 
   var sums = List.filled(group_count, i128(0))
-  scan.each_cell(cube.catalog.layout, cube.cells, selection, (ranks, count) => {
-    var group = 0
-    for key in keys { group += ranks[key.dimension] * key.stride }
-    sums[group] += count
+  scan.each_row(cube.catalog.layout, cube.cells, selection, row => {
+    var group = 0, step = 0
+    for key in keys {
+      group += row.ranks[key.dimension] * key.stride
+      if key.dimension == row.along { step = key.stride }
+    }
+
+    if step == 0 {
+      var sum = i128(0)
+      for count in row.counts { sum += count }
+      sums[group] += sum
+    } else {
+      for nth, count in row.counts { sums[group + nth * step] += count }
+    }
   })
 
   Subtotals { keys, sums }
