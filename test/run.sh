@@ -22,3 +22,41 @@ cube grow usage region east
 expect 'north
 south
 east' cube members usage region
+
+cube add usage <<END
+week,region,plan,handset,count
+2027-W01,north,prepaid,basic,120
+2027-W02,north,contract,smart,45
+2027-W02,east,prepaid,smart,7
+END
+
+expect 172 cube total usage
+expect 'region,count
+north,45
+south,0
+east,7' cube total usage --where week=2027-W02 --by region
+expect 'pages 0-1
+2 of 2 pages' cube plan usage --where week=2027-W02
+expect 'slab 4, page 1, slot 5: 7' cube locate usage 2027-W02 east prepaid smart
+
+# A query can be piped into a batch on the same cube.
+cube slice usage --where region=east | cube add usage
+expect 179 cube total usage
+
+# No batch is lost when many run at once, beside growth.
+for n in $(seq 20); do
+  printf 'week,region,plan,handset,count\n2027-W01,south,prepaid,basic,1\n' | cube add usage &
+  cube grow usage plan "plan$n" &
+done
+wait
+expect 199 cube total usage
+[ "$(cube members usage plan | wc -l)" -eq 22 ]
+
+# A cube can have the most dimensions that are allowed.
+cube create wide $(seq -f d%g 64)
+for n in $(seq 64); do cube grow wide "d$n" a; done
+for n in $(seq 1 6 64); do cube grow wide "d$n" b; done
+printf '%s,count\n%s9\n' "$(seq -s, -f d%g 64)" "b,$(printf 'a,%.0s' $(seq 63))" | cube set wide
+expect 'd1,count
+a,0
+b,9' cube total wide --by d1
