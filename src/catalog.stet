@@ -1,6 +1,7 @@
 // The names of a cube's dimensions, the labels of their members, and the order in which they grew.
 import bytes { Bytes }
 import crc
+import system
 import ./layout { Layout }
 
 // The heading of the counts in CSV, which no dimension can have as its name.
@@ -13,6 +14,14 @@ pub const max_dimensions = 64
 pub data Refusal { message: Text }
 
 pub fn refuse(message: Str) -> Refusal { Refusal { message } }
+
+// Names and labels are for good, so this keeps out accidents such as the CR from a Windows file, or
+// an argument that isn't UTF-8 and so could never match a batch.
+fn is_plain_text(text: Str) -> Bool {
+  not text.is_empty()
+    and text.bytes.all(byte => byte >= ' ')
+    and system.raw_name_bytes(text) == text.bytes
+}
 
 pub type Dimension {
   pub readonly name: Text,
@@ -33,7 +42,7 @@ pub fn Catalog.new(names: [Text]) -> Catalog {
 
   for at, name in names {
     // A query's options have the form DIMENSION=LABEL.
-    if name.is_empty() or name.has('=') or name == count_column {
+    if not is_plain_text(name) or name.has('=') or name == count_column {
       fail refuse("a dimension can't be named \"{name}\"")
     }
 
@@ -64,7 +73,9 @@ pub fn Catalog.cell_named(self, labels: [Text]) -> List<Size> {
 // Adds the labels that the dimension doesn't have yet, as one extension. Passing over the others
 // makes it safe to repeat a request whose outcome isn't known.
 pub fn Catalog.grow(edit self, dimension: Size, labels: [Text]) {
-  if labels.has("") { fail refuse("a label can't be empty") }
+  for label in labels {
+    if not is_plain_text(label) { fail refuse("a label can't be \"{label}\"") }
+  }
 
   edit grown = @dimensions[dimension]
   added = Set.of(labels.filter(label => not grown.members.has(label)))

@@ -24,7 +24,8 @@ test "a label is only added once" {
 
 test "a refused extension adds none of its labels" {
   var catalog = sample()
-  expect catalog.grow(0, ["w2", ""]) fails Refusal { message: "a label can't be empty" }
+  label = each("", "w3\r", "w\n3", system.decode_file_name([0xff]))
+  expect catalog.grow(0, ["w2", label]) fails Refusal { message: "a label can't be \"{label}\"" }
   expect catalog == sample()
 }
 
@@ -41,7 +42,10 @@ type SampleDimension = Int where 0 <= it <= 1
 
 test "a catalog reads back as it was saved" (growth: List<(SampleDimension, List<Text>)>) {
   var catalog = sample()
-  for (dimension, labels) in growth { catalog.grow(dimension, labels.map(label => "'{label}'")) }
+  for (dimension, labels) in growth {
+    catalog.grow(dimension, labels) catch Refusal(_) {}  // Some generated labels aren't allowed.
+  }
+
   expect decode(catalog.encode()) == catalog
 }
 
