@@ -50,3 +50,15 @@ test "a file that's cut short is reported" {
   file.resize(3 * 4096 - 1)
   expect read_pages(file, 2, 3) fails Damage { message: "the cells file is cut short" }
 }
+
+// Cubes that are already on disk depend on these bytes.
+test "a page is little-endian counts, and the CRC-64/XZ of its number and those" {
+  file = zeroed_file(3)
+  var pages = read_pages(file, 2, 3)
+  pages.set_count(2 * 511 + 1, 258)
+  pages.write(file)
+
+  contents = file.read_all()
+  expect contents.le64(2 * 4096 + 8) == 258
+  expect contents.le64(3 * 4096 - 8) == 0x0112_00b3_9485_ce6a
+}

@@ -132,9 +132,30 @@ test "a batch with one bad row changes nothing" with scenarios {
 }
 
 test "whatever fails, a batch is applied whole or not at all" with scenarios {
+  set_time_limit(120s)
   with_sample(() => {
     input = header + "w1,north,1\nw2,east,2\n"
     check_all_or_nothing(each("add c", "set c"), input: input, reads: sample_reads)
+  })
+}
+
+test "whatever fails, a batch's exit code says if it was applied, and growth can follow"
+    with scenarios {
+  with_sample(() => {
+    outcome = simulate(() => run_command("add c", input: header + "w1,north,1\nw2,east,2\n"))
+    run_all(["grow c week w4"])
+    scenarios.power_loss()
+
+    (before, after) = ("5 20 300", "6 20 302")
+    match outcome.exit_code {
+      0 => expect sample_counts() == after
+      3 => expect sample_counts() == before
+      // The last step failed, or the command got SIGKILL or SIGTERM.
+      5 | 137 | 143 => expect sample_counts() == before or sample_counts() == after
+      else => panic("unexpected exit code")
+    }
+
+    expect output_of("total c --where week=w4") == "0\n"
   })
 }
 
@@ -147,6 +168,7 @@ table Concurrent | arguments: Str {
 }
 
 test "two commands at once act as if one ran after the other" with scenarios {
+  set_time_limit(120s)
   with_sample(() => {
     write_file("batch.csv", header + "w1,north,1\nw2,east,2\n")
     (first, second) = (each(Concurrent.all), each(Concurrent.all))
