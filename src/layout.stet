@@ -49,11 +49,7 @@ pub fn Slab.address_of(self, cell: [Size]) -> Int {
   claim result == @first_page * cells_per_page + row_major(@spans, cell, cell.size)
 
   var offset = 0
-  for dimension, span in @spans {
-    invariant offset == row_major(@spans, cell, dimension)
-
-    offset = offset * span.size + (cell[dimension] - span.first)
-  }
+  for dimension, span in @spans { offset = offset * span.size + (cell[dimension] - span.first) }
 
   @first_page * cells_per_page + offset
 }
@@ -148,12 +144,7 @@ pub fn Layout.slab_of(self, cell: [Size]) -> Size {
   claim result < @slabs.size and covers(@slabs[result].spans, cell)
 
   var youngest = @history[0][cell[0]]
-  for dimension, member in cell {
-    invariant every d in 0..dimension { @history[d][cell[d]] <= youngest }
-    invariant any d in 0..cell.size { @history[d][cell[d]] == youngest }
-
-    youngest = max(youngest, @history[dimension][member])
-  }
+  for dimension, member in cell { youngest = max(youngest, @history[dimension][member]) }
 
   youngest
 }

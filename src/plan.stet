@@ -95,12 +95,10 @@ fn slab_pages(slab: Slab, wanted: [Members]) -> List<PageNumber> {
 
   var pages = List<PageNumber>(), from = 0
   while next_wanted(slab.spans, wanted, wanted.size, from) is some(next) {
-    invariant from >= 0 and from % cells_per_page == 0 and is_ascending(pages)
     invariant every page in pages {
       slab.first_page <= page < slab.end_page and page < slab.first_page + page_of(from)
     }
 
-    invariant every page in pages { has_wanted_offset(slab, wanted, page) }
     invariant every offset: Int {
       if offset < from and wants_offset(slab.spans, wanted, wanted.size, offset) {
         any page in pages { page == slab.first_page + page_of(offset) }

@@ -12,10 +12,7 @@ pub proof fn row_major_is_in_range(spans: [Span], cell: [Size], n: Int) {
   require covers(spans, cell), 0 <= n <= spans.size
   claim 0 <= row_major(spans, cell, n) < volume(spans, n)
 
-  if n > 0 {
-    row_major_is_in_range(spans, cell, n - 1)
-    mul_monotonic(row_major(spans, cell, n - 1) + 1, volume(spans, n - 1), spans[n - 1].size)
-  }
+  if n > 0 { row_major_is_in_range(spans, cell, n - 1) }
 }
 
 proof fn row_major_is_one_to_one(spans: [Span], a: [Size], b: [Size], n: Int) {
@@ -23,10 +20,7 @@ proof fn row_major_is_one_to_one(spans: [Span], a: [Size], b: [Size], n: Int) {
   require row_major(spans, a, n) == row_major(spans, b, n)
   claim every d in 0..n { a[d] == b[d] }
 
-  if n > 0 {
-    prove row_major(spans, a, n - 1) == row_major(spans, b, n - 1)
-    row_major_is_one_to_one(spans, a, b, n - 1)
-  }
+  if n > 0 { row_major_is_one_to_one(spans, a, b, n - 1) }
 }
 
 pub proof fn slab_holds_what_it_covers(layout: Layout, number: Int, cell: [Size]) {

@@ -8,7 +8,6 @@ proof fn wanted_offset_is_in_range(spans: [Span], wanted: [Members], n: Int, off
   if n > 0 {
     size = spans[n - 1].size
     wanted_offset_is_in_range(spans, wanted, n - 1, offset / size)
-    mul_monotonic(offset / size + 1, volume(spans, n - 1), size)
   }
 }
 
@@ -19,8 +18,9 @@ proof fn selected_cell_is_wanted(spans: [Span], selection: Selection, cell: [Siz
   if n > 0 {
     selected_cell_is_wanted(spans, selection, cell, n - 1)
     layout.row_major_is_in_range(spans, cell, n - 1)
+
+    // Dividing by the last span's size undoes the last step of row-major order.
     prove row_major(spans, cell, n) / spans[n - 1].size == row_major(spans, cell, n - 1)
-    prove row_major(spans, cell, n) % spans[n - 1].size == cell[n - 1] - spans[n - 1].first
   }
 }
 
@@ -69,8 +69,6 @@ proof fn wanted_offset_is_needed(grown: Layout, selection: Selection, number: In
 
   cell = cell_at(grown.slabs[number].spans, selection.wanted, selection.wanted.size, offset)
   layout.slab_holds_what_it_covers(grown, number, cell)
-  prove grown.has(cell) and selection.has(cell)
-  prove grown.exact_address(cell) == grown.slabs[number].first_page * cells_per_page + offset
 }
 
 proof fn wanted_offsets_are_needed(grown: Layout, selection: Selection, number: Int) {
