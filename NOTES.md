@@ -13,3 +13,21 @@
 4. A batch is applied whole or not at all, and one that was reported as done is never lost.
 5. A slice reads each page that it needs once, in order, and no other page.
 6. Totals are exact. Damaged data gives an error, and not a wrong number.
+
+## Other rules that a user would notice
+- A count is a whole number from 0 to 2^63 - 1. Totals may be larger.
+- A batch's first line names every dimension and `count`, in any order, and no other column.
+- `add` sums the rows for one cell, and only the result has to be in range. `set` refuses two rows
+  for one cell.
+- A cube has from 1 to 64 dimensions, fixed when it's created. With two members each, 64 would
+  already be larger than any file.
+- Names and labels are compared exactly. They're UTF-8, aren't empty, and have no character below a
+  space, such as a tab or a line break. A dimension's name can't be `count` or contain `=`.
+- Members can't be removed or renamed.
+- A query that names an unknown dimension or label, or a range that ends before it starts, is refused.
+- Subtotals include zeros, and are in the order of `--by` and then of growth. A selection with no
+  cells has a total of 0 and no subtotals. A slice is in the order of addresses.
+- A slice prints as it reads, so one that meets a damaged page has printed part of its rows.
+- An extension that the disk has no room for is refused before anything is written.
+- Queries run together, and a change waits until it has the cube to itself. After a batch was cut
+  off, even a query needs permission to write, since it has to roll that back.
