@@ -1,10 +1,11 @@
-import ./cubes { Choice, Growth, chosen, grown_layout, selected_cells }
+import ./cubes { Choices, Growth, Start, chosen, grown_layout, selected_cells }
 
 test "a plan is the pages of the selected cells, sorted and without repeats" (
+  start: Start,
   growth: Growth,
-  choices: [Choice; 3],
+  choices: Choices,
 ) {
-  grown = grown_layout(growth)
+  grown = grown_layout(start, growth)
   selected = chosen(grown, choices)
   needed = Set.of(selected_cells(selected).map(cell => grown.address_of(cell) / 511))
   expect pages_to_read(grown, selected) == needed.keys().sorted()

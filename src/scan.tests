@@ -1,5 +1,5 @@
 import system { Disk, FakeDisk }
-import ./cubes { Choice, Growth, chosen, grown_layout, selected_cells }
+import ./cubes { Choices, Growth, Start, chosen, grown_layout, selected_cells }
 
 with Fs, Disk, FileInfo, FileControl = FakeDisk.new()
 
@@ -24,7 +24,7 @@ fn check_scan(grown: Layout, selected: Selection) {
   var visited = List<Int>()
   each_row(grown, cells, selected, row => {
     for nth, count in row.counts {
-      cell = List.filled_by(3, d => selected.wanted[d].numbers[row.rank(nth, d)])
+      cell = List.filled_by(grown.history.size, d => selected.wanted[d].numbers[row.rank(nth, d)])
       expect count == grown.address_of(cell)
       visited.push(count)
     }
@@ -43,15 +43,23 @@ fn check_scan(grown: Layout, selected: Selection) {
 }
 
 test "a scan visits each selected cell once, and reads just their pages, once and in order" (
+  start: Start,
   growth: Growth,
-  choices: [Choice; 3],
+  choices: Choices,
 ) {
-  grown = grown_layout(growth)
+  grown = grown_layout(start, growth)
   check_scan(grown, chosen(grown, choices))
 }
 
 test "a scan goes on past the end of its buffer" {
-  grown = grown_layout([(0, 12), (1, 12), (0, 12), (0, 12), (1, 12)])
+  grown = grown_layout(0, [(0, 12), (1, 12), (0, 12), (0, 12), (1, 12)])
   expect grown.page_count > 2 * cell_file.buffer_pages
   check_scan(grown, chosen(grown, [:everything, :everything, each(:everything, :single(3))]))
+}
+
+test "a scan follows rows along any dimension, with or without gaps" {
+  grown = grown_layout(each(0..=6), [(0, 2), (1, 7), (5, 1)])
+  var choices: Choices = [:single(0); 6]
+  choices[each(0..grown.history.size)] = each(:everything, :pattern(0b1101), :range(1, 2))
+  check_scan(grown, chosen(grown, choices))
 }
