@@ -244,6 +244,23 @@ test "a cube with no cells has a total of zero and no subtotals" with scenarios 
 
 type Steps = List<model.Step> where it.size <= 12
 
-test "any history of growth, batches and queries matches the model" (steps: Steps) with scenarios {
-  scenarios.run(main, autostart: false, () => model.check_steps(steps))
+test "any history of growth, batches and queries matches the model" (
+  dimension_count: model.DimensionCount,
+  steps: Steps,
+) with scenarios {
+  set_time_limit(120s)
+  scenarios.run(main, autostart: false, () => model.check_steps(dimension_count, steps))
+}
+
+test "any query of a full cube matches the model" (
+  dimension_count: model.DimensionCount,
+  earlier: model.Step,
+  conditions: model.Conditions,
+  by: [model.Dimension; 3],
+) with scenarios {
+  set_time_limit(120s)
+  scenarios.run(main, autostart: false, () => {
+    query = model.Step.query(conditions, by)
+    model.check_steps(dimension_count, [model.fill(dimension_count), earlier, query])
+  })
 }
