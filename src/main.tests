@@ -2,6 +2,7 @@ import server/scenarios {
   CommandResult, check_all_or_nothing, check_concurrent, main_host, read_file_bytes, remove_file,
   run_command, write_file,
 }
+import ./cell_file { buffer_pages }
 import ./commands { failure, header, make_sample, output_of, run_all }
 import ./model
 
@@ -156,6 +157,47 @@ test "whatever fails, a batch's exit code says if it was applied, and growth can
     }
 
     expect output_of("total c --where week=w4") == "0\n"
+  })
+}
+
+// The words for some numbered labels, such as "w0 w1 w2".
+fn numbered(prefix: Str, first: Int, end: Int) -> Text {
+  List.filled_by(end - first, n => "{prefix}{first + n}").join(" ")
+}
+
+// In this cube a week fills a page. It has `week_count` of them, in two slabs.
+fn with_wide_cube(week_count: Int, scene: fn()) {
+  scenarios.run(main, autostart: false, () => {
+    run_all([
+      "create c week region plan",
+      "grow c region {numbered("r", 0, 73)}",
+      "grow c plan {numbered("p", 0, 7)}",
+      "grow c week w0",
+      "grow c week {numbered("w", 1, week_count)}",
+    ])
+    _ = output_of("add c", "week,region,plan,count\nw0,r0,p0,5\nw1,r72,p6,20\n")
+    scene()
+  })
+}
+
+test "whatever fails, an extension that's larger than the buffer is absent or whole"
+    with scenarios {
+  set_time_limit(120s)
+  with_wide_cube(2, () => {
+    weeks = numbered("w", 2, 2 + buffer_pages + 1)
+    check_all_or_nothing("grow c week {weeks}", reads: ["total c --by week"])
+  })
+}
+
+test "whatever fails, a batch that's larger than the buffer is applied whole or not at all"
+    with scenarios {
+  set_time_limit(120s)
+  with_wide_cube(buffer_pages + 3, () => {
+    // It has a full run, a run that follows on from that, and then one after a gap.
+    weeks = List.filled_by(buffer_pages + 1, week => week) + [buffer_pages + 2]
+    rows = weeks.map(week => "w{week},r72,p6,{week + 1}\n")
+    input = "week,region,plan,count\n" + rows.join("")
+    check_all_or_nothing("add c", input: input, reads: ["total c --where region=r72 --by week"])
   })
 }
 
