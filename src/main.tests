@@ -2,6 +2,7 @@ import server/scenarios {
   CommandResult, check_all_or_nothing, check_concurrent, main_host, read_file_bytes, remove_file,
   run_command, write_file,
 }
+import tasks
 import ./cell_file { buffer_pages }
 import ./commands { failure, header, make_sample, output_of, run_all }
 import ./model
@@ -180,6 +181,23 @@ fn with_wide_cube(week_count: Int, scene: fn()) {
   })
 }
 
+// A run that fills the buffer, one that follows on from it, and one after a gap.
+const wide_runs: List<(Int, Int)> = [
+  (0, buffer_pages),
+  (buffer_pages, buffer_pages + 1),
+  (buffer_pages + 2, buffer_pages + 3),
+]
+
+// Changes the last cell on each page of those runs.
+fn wide_batch() -> Text {
+  var input = "week,region,plan,count\n"
+  for (first, end) in wide_runs {
+    for week in first..end { input.add("w{week},r72,p6,{week + 1}\n") }
+  }
+
+  input
+}
+
 test "whatever fails, an extension that's larger than the buffer is absent or whole"
     with scenarios {
   set_time_limit(120s)
@@ -193,11 +211,85 @@ test "whatever fails, a batch that's larger than the buffer is applied whole or 
     with scenarios {
   set_time_limit(120s)
   with_wide_cube(buffer_pages + 3, () => {
-    // It has a full run, a run that follows on from that, and then one after a gap.
-    weeks = List.filled_by(buffer_pages + 1, week => week) + [buffer_pages + 2]
-    rows = weeks.map(week => "w{week},r72,p6,{week + 1}\n")
-    input = "week,region,plan,count\n" + rows.join("")
-    check_all_or_nothing("add c", input: input, reads: ["total c --where region=r72 --by week"])
+    reads: List<Text> = ["total c --where region=r72 --by week"]
+    check_all_or_nothing("add c", input: wide_batch(), reads: reads)
+  })
+}
+
+fn contents_of(path: Str) -> List<u8> { read_file_bytes(path) else panic("the file is there") }
+
+// Leaves the files as a power cut would while `wide_batch` is written: every page is new but for
+// one that's torn. Cubes that are already on disk depend on the journal having this format.
+fn cut_off_wide_batch() {
+  old_cells = contents_of("c/cells")
+  _ = output_of("add c", wide_batch())
+
+  var journal = concat([u64(wide_runs.size).le_bytes()])
+  for (first, end) in wide_runs {
+    journal.put_le64(u64(first))
+    journal.put_le64(u64(end))
+    journal.extend(old_cells[first * 4096..end * 4096])
+  }
+
+  var cells = contents_of("c/cells")
+  cells[buffer_pages * 4096] ^= 1
+  write_file("c/cells", cells)
+  write_file("c/journal", journal)
+}
+
+// Whether a command reported a failing disk, or got SIGKILL or SIGTERM.
+fn was_cut_off(outcome: CommandResult) -> Bool { outcome.exit_code is 3 | 137 | 143 }
+
+test "whatever cuts off a rollback, nobody sees any of the batch" with scenarios {
+  set_time_limit(120s)
+  with_wide_cube(buffer_pages + 3, () => {
+    old_cells = contents_of("c/cells")
+    cut_off_wide_batch()
+
+    (command, output) = each(("total c", "25\n"), ("grow c week w0", ""))
+    outcome = simulate(() => run_command(command))
+    expect was_cut_off(outcome) or outcome == CommandResult { stdout: output }
+
+    expect output_of("total c") == "25\n"
+    scenarios.power_loss()
+    expect contents_of("c/cells") == old_cells and read_file_bytes("c/journal") is none
+  })
+}
+
+test "commands that find a cut-off batch at the same time all see it rolled back" with scenarios {
+  set_time_limit(120s)
+  with_wide_cube(buffer_pages + 3, () => {
+    cut_off_wide_batch()
+    write_file("batch.csv", "week,region,plan,count\nw2,r72,p6,100\n")
+
+    commands = ["total c --to week=w1", "add c batch.csv", "total c --to week=w1"]
+    outputs = simulate(only: [], () => tasks.map(commands, command => output_of(command)))
+    expect outputs == ["25\n", "", "25\n"]
+    expect output_of("total c") == "125\n"
+  })
+}
+
+test "whatever cuts off the clearing up after a killed extension, new cells read as zero"
+    with scenarios {
+  set_time_limit(120s)
+  with_wide_cube(2, () => {
+    // The worst that could lie past the catalog's end is whole pages that have counts and pass
+    // their checksums, and then part of another.
+    old_catalog = contents_of("c/catalog")
+    run_all(["grow c week {numbered("w", 2, buffer_pages + 3)}"])
+    _ = output_of("add c", wide_batch())
+    write_file("c/catalog", old_catalog)
+    write_file("c/cells", contents_of("c/cells") + List.filled(100, u8(7)))
+
+    // The first only clears up, and the second goes on to write where the leftovers were.
+    command = each("grow c week w0", "grow c week x y")
+    outcome = simulate(() => run_command(command))
+    expect was_cut_off(outcome) or outcome == CommandResult {}
+
+    run_all(["grow c week x y", "grow c week z"])
+    scenarios.power_loss()
+    expect output_of("total c --by week") == "week,count\nw0,6\nw1,22\nx,0\ny,0\nz,0\n"
+    expect contents_of("c/cells").size == 5 * 4096
   })
 }
 
