@@ -9,8 +9,11 @@ pub type Mode = add | set
 
 data Row { address: Int, amount: Int, line: Int }
 
-// The rows are sorted by address, so that each page is visited once.
 pub type Batch { mode: Mode, rows: List<Row> }
+  // The rows are sorted by address, so that each page is visited once.
+  claim every i in 0..@rows.size {
+    every j in i + 1..@rows.size { @rows[i].address <= @rows[j].address }
+  }
 
 fn refuse_line(line: Int, message: Str) -> Refusal { refuse("line {line}: {message}") }
 

@@ -20,8 +20,23 @@ pub data Damage { message: Text }
 // Consecutive pages, from `first` up to but not including `end`.
 pub data Run { first: PageNumber, end: PageNumber } where first < end
 
+pub spec fn is_in_runs(runs: [Run], page: Int) -> Bool {
+  any run in runs { run.first <= page < run.end }
+}
+
+// Whether the runs ascend, share no page, and each fit the buffer.
+pub spec fn are_orderly(runs: [Run]) -> Bool {
+  every i in 0..runs.size {
+    runs[i].end - runs[i].first <= buffer_pages
+      and every j in i + 1..runs.size { runs[i].end <= runs[j].first }
+  }
+}
+
 // Splits the run into pieces that fit the buffer.
 pub fn Run.pieces(self) -> List<Run> {
+  claim every page in @first..@end { is_in_runs(result, page) }
+  claim every piece in result { @first <= piece.first and piece.end <= @end }
+
   var pieces = List<Run>()
   for first in @first..@end by buffer_pages {
     pieces.push(Run { first, end: min(first + buffer_pages, @end) })
@@ -32,8 +47,27 @@ pub fn Run.pieces(self) -> List<Run> {
 
 // Joins ascending pages into runs that fit the buffer. A page that's repeated is only kept once.
 pub fn runs_of(pages: [PageNumber]) -> List<Run> {
+  proved require every i in 0..pages.size {
+    every j in i + 1..pages.size { pages[i] <= pages[j] }
+  }
+
+  claim are_orderly(result)
+
+  // The runs have these pages, and no others.
+  claim every page in pages { is_in_runs(result, page) }
+  claim every run in result {
+    every page in run.first..run.end { pages.has(page) }
+  }
+
   var runs = List<Run>()
-  for page in pages {
+  for at, page in pages {
+    invariant if runs.last() is some(last) { at > 0 and last.end == pages[at - 1] + 1 }
+    invariant are_orderly(runs)
+    invariant every done in 0..at { is_in_runs(runs, pages[done]) }
+    invariant every run in runs {
+      every number in run.first..run.end { pages.has(number) }
+    }
+
     if edit runs.last() is some(run) and page <= run.end and page < run.first + buffer_pages {
       run.end = page + 1
     } else {
