@@ -78,12 +78,36 @@ pub fn runs_of(pages: [PageNumber]) -> List<Run> {
   runs
 }
 
-fn checksum(number: PageNumber, page: [u8]) -> u64 {
-  crc.crc64(crc.crc64(0, u64(number).le_bytes()), page[..checksum_at])
+fn checksum(number: PageNumber, counts: [u8]) -> u64 {
+  crc.crc64(crc.crc64(0, u64(number).le_bytes()), counts)
+}
+
+// The nth count in some pages, so in the whole file, the count at that address. It's -1 if they
+// don't reach that far.
+pub spec fn stored_count(contents: [u8], nth: Int) -> Int {
+  at = nth / cells_per_page * page_size + nth % cells_per_page * 8
+  if nth >= 0 and at + 8 <= contents.size { little_endian(contents[at..at + 8]) } else { -1 }
+}
+
+// Whether the nth of some pages has the checksum that it should, as page `number` of the file.
+pub spec fn is_sealed(contents: [u8], nth: Int, number: Int) -> Bool {
+  at = nth * page_size
+  0 <= at
+    and at + page_size <= contents.size
+    and 0 <= number <= layout.max_pages
+    and little_endian(contents[at + checksum_at..at + page_size])
+      == checksum(number, contents[at..at + checksum_at])
+}
+
+// Whether these are whole pages that can be read back from page `first` on.
+pub spec fn are_sealed(contents: [u8], first: Int) -> Bool {
+  contents.size % page_size == 0
+    and every nth in 0..contents.size / page_size { is_sealed(contents, nth, first + nth) }
 }
 
 // Consecutive pages in memory.
 pub type Pages { pub readonly first: PageNumber = 0, pub readonly bytes: List<u8> = [] }
+  claim @bytes.size % page_size == 0
 
 pub fn Pages.new() -> Pages { Pages {} }
 
@@ -129,27 +153,80 @@ pub fn Pages.read_copy(edit self, file: io.File, at: Int, run: Run) {
 
   for number in run.first..run.end {
     page = @bytes[(number - run.first) * page_size..][..page_size]
-    if page.load_le64(checksum_at) != checksum(number, page) {
+    if page.load_le64(checksum_at) != checksum(number, page[..checksum_at]) {
       fail Damage { message: "page {number} doesn't match its checksum" }
     }
   }
 }
 
-// Updates the checksums, and writes the pages to their place. It doesn't sync them.
-pub fn Pages.write(edit self, file: io.File) {
-  for number in @first..@end() {
-    edit page = @bytes[(number - @first) * page_size..][..page_size]
-    page.store_le64(checksum_at, checksum(number, page))
+// Updates the checksums, and nothing else.
+fn Pages.seal(edit self) {
+  claim @first == old @first and @bytes.size == old @bytes.size
+  claim are_sealed(@bytes, @first)
+  claim every at in 0..@bytes.size {
+    at % page_size >= checksum_at or @bytes[at] == (old @bytes)[at]
   }
 
+  claim every nth: Int { stored_count(@bytes, nth) == stored_count(old @bytes, nth) }
+
+  for number in @first..@end() {
+    invariant @bytes.size == old @bytes.size
+    invariant every nth in 0..number - @first { is_sealed(@bytes, nth, @first + nth) }
+    invariant every at in 0..@bytes.size {
+      at % page_size >= checksum_at or @bytes[at] == (old @bytes)[at]
+    }
+
+    at = (number - @first) * page_size
+    @bytes.store_le64(at + checksum_at, checksum(number, @bytes[at..at + checksum_at]))
+  }
+}
+
+// Writes the pages to their place. It doesn't sync them.
+pub fn Pages.write(edit self, file: io.File) {
+  @seal()
   file.write_at(@first * page_size, @bytes)
+}
+
+// Whether this write is of whole pages that will read back, with a count of zero in every cell.
+pub spec fn are_zero_pages(at: Int, data: [u8]) -> Bool {
+  at % page_size == 0
+    and are_sealed(data, at / page_size)
+    and every nth in 0..data.size / page_size * cells_per_page { stored_count(data, nth) == 0 }
+}
+
+// Whether a write that covers the page has succeeded.
+pub spec fn is_written(file: io.File, page: Int) -> Bool {
+  any io.File.write_at(written, at, data) returned _ {
+    written.name == file.name
+      and at <= page * page_size
+      and (page + 1) * page_size <= at + data.size
+  }
 }
 
 // Writes real pages, and doesn't leave a hole. So a later batch or rollback needs no new space for
 // them, and a page that the disk has wiped doesn't pass for one of zero counts.
 pub fn write_zeros(file: io.File, run: Run) {
+  claim before io.File.write_at(_, at, data) {
+    are_zero_pages(at, data)
+      and run.first * page_size <= at
+      and at + data.size <= run.end * page_size
+  }
+
+  claim if succeeds {
+    every page in run.first..run.end { is_written(file, page) }
+  }
+
   var pages = Pages.new()
-  for piece in run.pieces() {
+  pieces = run.pieces()
+  for done, piece in pieces {
+    invariant every nth in 0..done {
+      every page in pieces[nth].first..pieces[nth].end { is_written(file, page) }
+    }
+
+    invariant every at in 0..pages.bytes.size {
+      at % page_size >= checksum_at or pages.bytes[at] == 0
+    }
+
     pages.move_to(piece)
     pages.write(file)
   }

@@ -103,12 +103,28 @@ fn check_room(cells: io.File, slab: Run) {
 // Adds members to a dimension. The extension takes effect when the catalog is replaced, and its
 // pages of zeros are durable by then.
 pub fn Cube.grow(take self, dimension: Str, labels: [Text]) {
+  spec old_pages = old @catalog.layout.page_count
+
+  // It only writes pages of zeros, and only after the pages that hold cells already.
+  claim before io.File.write_at(_, at, data) {
+    at >= old_pages * page_size and cell_file.are_zero_pages(at, data)
+  }
+
   // The catalog never names a page whose zeros may not be on the disk.
+  claim before io.Folder.save(_, _, contents, _, _) {
+    any Catalog.encode(saved) returned encoded {
+      encoded == contents and every page in old_pages..saved.layout.page_count {
+        cell_file.is_written(@cells, page) and io.File.sync returned _
+      }
+    }
+  }
+
   claim before io.Folder.save(_, _, _, _, _) {
     if cell_file.write_zeros called { cell_file.write_zeros returned _ and io.File.sync returned _ }
   }
 
   claim after io.File.sync(_) returned _ { cell_file.write_zeros never called }
+  claim after io.File.sync(_) returned _ { io.File.write_at never called }
 
   var grown = copy @catalog
   grown.grow(grown.dimension_named(dimension), labels)
