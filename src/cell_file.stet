@@ -13,6 +13,7 @@ const checksum_at = cells_per_page * 8
 pub const buffer_pages = 64
 
 pub type Count = Int where it >= 0
+pub type Address = Int where it >= 0
 
 // One of the cube's files doesn't hold what was written to it.
 pub data Damage { message: Text }
@@ -113,21 +114,51 @@ pub fn Pages.new() -> Pages { Pages {} }
 
 pub fn Pages.end(self) -> Int { @first + @bytes.size / page_size }
 
+pub spec fn Pages.has(self, address: Int) -> Bool {
+  @first * cells_per_page <= address < (@first + @bytes.size / page_size) * cells_per_page
+}
+
+pub spec fn Pages.count(self, address: Int) -> Int {
+  stored_count(@bytes, address - @first * cells_per_page)
+}
+
+pub spec fn Pages.are_of(self, run: Run) -> Bool {
+  @first == run.first and @bytes.size == (run.end - run.first) * page_size
+}
+
+// Whether these pages have the counts that a file with these contents has.
+pub spec fn Pages.agree_with(self, contents: [u8]) -> Bool {
+  every address: Int {
+    if @has(address) { @count(address) == stored_count(contents, address) }
+  }
+}
+
 fn Pages.position_of(self, address: Int) -> Int {
   (page_of(address) - @first) * page_size + slot_of(address) * 8
 }
 
-pub fn Pages.count_at(self, address: Int) -> Count { Int(@bytes.load_le64(@position_of(address))) }
+pub fn Pages.count_at(self, address: Address) -> Count {
+  claim @has(address) and result == @count(address)
+
+  Int(@bytes.load_le64(@position_of(address)))
+}
 
 // Copies the counts from this address on, until `into` or the page ends. Returns how many.
-pub fn Pages.copy_counts(self, address: Int, edit into: [Count]) -> Size {
+pub fn Pages.copy_counts(self, address: Address, edit into: [Count]) -> Size {
+  claim result <= into.size
+  claim every nth in 0..result { @has(address + nth) and into[nth] == @count(address + nth) }
+
   size = min(into.size, cells_per_page - slot_of(address))
   source = @bytes[@position_of(address)..][..size * 8]
   for nth in 0..size { into[nth] = Int(source.load_le64(nth * 8)) }
   size
 }
 
-pub fn Pages.set_count(edit self, address: Int, count: Count) {
+pub fn Pages.set_count(edit self, address: Address, count: Count) {
+  claim @first == old @first and @bytes.size == old @bytes.size
+  claim @has(address) and @count(address) == count
+  claim every other: Int { other == address or @count(other) == (old self).count(other) }
+
   @bytes.store_le64(@position_of(address), u64(count))
 }
 
@@ -141,17 +172,36 @@ fn Pages.move_to(edit self, run: Run) {
 
 // Replaces these pages with the run's, in one read.
 pub fn Pages.read(edit self, file: io.File, run: Run) {
+  claim never uses files except [io.File.read_at]
+  claim io.File.read_at.calls.size <= 1
+  claim before io.File.read_at(_, at, into) {
+    at == run.first * page_size and at + into.size == run.end * page_size
+  }
+
+  claim if succeeds { @are_of(run) and are_sealed(@bytes, run.first) }
+  claim every contents: List<u8> {
+    if succeeds and io.holds(file.name, contents) { @agree_with(contents) }
+  }
+
   @read_copy(file, run.first * page_size, run)
 }
 
 // Like `read`, for a file that has the run's pages at some other offset.
 pub fn Pages.read_copy(edit self, file: io.File, at: Int, run: Run) {
+  // No page gets past this without the right checksum.
+  claim if succeeds { @are_of(run) and are_sealed(@bytes, run.first) }
+  claim every contents: List<u8> {
+    if succeeds and io.holds(file.name, contents) { appears_at(contents, @bytes, at) }
+  }
+
   @move_to(run)
   if file.read_at(at, edit @bytes) < @bytes.size {
     fail Damage { message: "the cells file is cut short" }
   }
 
   for number in run.first..run.end {
+    invariant every nth in 0..number - @first { is_sealed(@bytes, nth, @first + nth) }
+
     page = @bytes[(number - run.first) * page_size..][..page_size]
     if page.load_le64(checksum_at) != checksum(number, page[..checksum_at]) {
       fail Damage { message: "page {number} doesn't match its checksum" }
