@@ -1,19 +1,35 @@
 // A batch of changes to counts, read from CSV.
 import csv
 import ./catalog { Catalog, Refusal, count_column, refuse }
-import ./cell_file { Count, Pages, Run }
+import ./cell_file { Address, Count, Pages, Run, are_orderly, is_in_runs }
 import ./layout { cells_per_page, page_of }
+
+part proofs/batch
 
 // Whether a row's number is added to its cell's count, or replaces it.
 pub type Mode = add | set
 
-data Row { address: Int, amount: Int, line: Int }
+data Row { address: Address, amount: Int, line: Int }
 
 pub type Batch { mode: Mode, rows: List<Row> }
   // The rows are sorted by address, so that each page is visited once.
   claim every i in 0..@rows.size {
     every j in i + 1..@rows.size { @rows[i].address <= @rows[j].address }
   }
+
+pub spec fn Batch.row_count(self, address: Int) -> Int {
+  @rows.count(row => row.address == address)
+}
+
+// What the batch makes of the count at an address: the same, if it has no row for that cell.
+pub spec fn Batch.applied(self, address: Int, count: Int) -> Int {
+  kept = if @mode is :set and @row_count(address) > 0 { 0 } else { count }
+  kept + @rows.sum(row => if row.address == address { row.amount } else { 0 })
+}
+
+pub spec fn Batch.can_apply(self, address: Int, count: Int) -> Bool {
+  0 <= @applied(address, count) <= Int.max_value() and (@mode is :add or @row_count(address) <= 1)
+}
 
 fn refuse_line(line: Int, message: Str) -> Refusal { refuse("line {line}: {message}") }
 
@@ -63,7 +79,14 @@ pub fn parse(catalog: Catalog, mode: Mode, input: [u8]) -> Batch {
 }
 
 // The pages that the batch changes, in order, in runs that fit the buffer.
-pub fn Batch.runs(self) -> List<Run> { cell_file.runs_of(@rows.map(row => page_of(row.address))) }
+pub fn Batch.runs(self) -> List<Run> {
+  claim are_orderly(result)
+  claim every address: Int {
+    if @row_count(address) > 0 { is_in_runs(result, address / cells_per_page) }
+  }
+
+  cell_file.runs_of(@rows.map(row => page_of(row.address)))
+}
 
 // A cell's count after all of its rows. Only that has to be in range, so their order doesn't
 // matter.
@@ -91,11 +114,44 @@ fn updated_count(mode: Mode, count: Count, rows: [Row]) -> Count {
 
 // Makes the changes that fall on these pages.
 pub fn Batch.apply_to(self, edit pages: Pages) {
+  claim pages.first == old pages.first and pages.bytes.size == old pages.bytes.size
+
+  // Each row reaches its own cell, once, and no other cell changes.
+  claim every address: Int {
+    if succeeds and pages.has(address) {
+      pages.count(address) == @applied(address, (old pages).count(address))
+    }
+  }
+
+  // It's refused just if some cell's rows can't be applied.
+  claim fails == any address: Int {
+    pages.has(address)
+      and @row_count(address) > 0
+      and not @can_apply(address, (old pages).count(address))
+  }
+
   var at = @rows.partition_point(row => row.address < pages.first * cells_per_page)
   while at < @rows.size and page_of(@rows[at].address) < pages.end() {
+    invariant 0 <= at <= @rows.size
+    invariant pages.first == old pages.first and pages.bytes.size == old pages.bytes.size
+    invariant at == @rows.size or @rows[at].address >= pages.first * cells_per_page
+    invariant at == 0 or at == @rows.size or @rows[at - 1].address < @rows[at].address
+    invariant every address: Int {
+      if pages.has(address) {
+        count = (old pages).count(address)
+        if at == @rows.size or address < @rows[at].address {
+          pages.count(address) == @applied(address, count)
+            and (@row_count(address) == 0 or @can_apply(address, count))
+        } else {
+          pages.count(address) == count
+        }
+      }
+    }
+
     first = at
     address = @rows[first].address
     while at < @rows.size and @rows[at].address == address { at += 1 }
+    proof cell_has_just_these_rows(self, address, first, at)
     pages.set_count(address, updated_count(@mode, pages.count_at(address), @rows[first..at]))
   }
 }
