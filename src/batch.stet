@@ -1,7 +1,7 @@
 // A batch of changes to counts, read from CSV.
 import csv
 import ./catalog { Catalog, Refusal, count_column, refuse }
-import ./cell_file { Address, Count, Pages, Run, are_orderly, is_in_runs }
+import ./cell_file { Address, Count, Pages, Run, are_orderly, is_in_runs, page_size, stored_count }
 import ./layout { cells_per_page, page_of }
 
 part proofs/batch
@@ -25,6 +25,14 @@ pub spec fn Batch.row_count(self, address: Int) -> Int {
 pub spec fn Batch.applied(self, address: Int, count: Int) -> Int {
   kept = if @mode is :set and @row_count(address) > 0 { 0 } else { count }
   kept + @rows.sum(row => if row.address == address { row.amount } else { 0 })
+}
+
+// Whether these pages, from number `first` on, are what it makes of a file with these contents.
+pub spec fn Batch.makes(self, contents: [u8], first: Int, pages: [u8]) -> Bool {
+  every nth in 0..pages.size / page_size * cells_per_page {
+    address = first * cells_per_page + nth
+    stored_count(pages, nth) == @applied(address, stored_count(contents, address))
+  }
 }
 
 pub spec fn Batch.can_apply(self, address: Int, count: Int) -> Bool {

@@ -14,6 +14,46 @@ const file_name = "journal"
 
 pub fn exists(folder: io.Folder) -> Bool { folder.exists(file_name) }
 
+fn add_run(pages: Pages, add: fn([u8]) fails io.Error) {
+  add(u64(pages.first).le_bytes())
+  add(u64(pages.end()).le_bytes())
+  add(pages.bytes)
+}
+
+// Whether the page has been added to a journal, with the counts that it has in these contents.
+pub spec fn has_old_page(contents: [u8], page: Int) -> Bool {
+  any add_run(pages, _) returned _ {
+    pages.first <= page < pages.end() and pages.agree_with(contents)
+  }
+}
+
+spec fn has_old_runs(cells: io.File, runs: [Run]) -> Bool {
+  every contents: List<u8> {
+    if io.holds(cells.name, contents) {
+      every run in runs {
+        every page in run.first..run.end { has_old_page(contents, page) }
+      }
+    }
+  }
+}
+
+fn add_runs<E>(
+  cells: io.File,
+  runs: [Run],
+  check: fn(edit Pages) fails E | io.Error | Damage,
+  add: fn([u8]) fails io.Error,
+) fails E | io.Error | Damage {
+  add(u64(runs.size).le_bytes())
+  var pages = Pages.new()
+  for done, run in runs {
+    invariant has_old_runs(cells, runs[..done])
+
+    pages.read(cells, run)
+    add_run(pages, add)
+    check(edit pages)
+  }
+}
+
 // Durably saves the runs as they are in `cells`. `check` gets each of them once it has been copied,
 // and if that fails, no journal is left.
 pub fn save<E>(
@@ -22,17 +62,9 @@ pub fn save<E>(
   runs: [Run],
   check: fn(edit Pages) fails E | io.Error | Damage,
 ) fails E | io.Error | Damage {
-  folder.save_with(file_name, add => {
-    add(u64(runs.size).le_bytes())
-    var pages = Pages.new()
-    for run in runs {
-      pages.read(cells, run)
-      add(u64(run.first).le_bytes())
-      add(u64(run.end).le_bytes())
-      add(pages.bytes)
-      check(edit pages)
-    }
-  })
+  claim if succeeds { has_old_runs(cells, runs) }
+
+  folder.save_with(file_name, add => add_runs(cells, runs, check, add))
 }
 
 // Makes what's now in the cells permanent.

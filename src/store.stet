@@ -6,6 +6,7 @@ import ./batch { Batch }
 import ./catalog { Catalog, Refusal, refuse }
 import ./cell_file { Damage, Pages, Run, page_size }
 import ./journal
+import ./layout { cells_per_page }
 
 const catalog_name = "catalog"
 const cells_name = "cells"
@@ -150,6 +151,38 @@ pub fn Cube.apply(take self, changes: Batch) {
     journal.save returned _ and journal.discard never called
   }
 
+  // By then it has each page that's written, as it was before the batch.
+  claim before io.File.write_at(_, at, data) {
+    every contents: List<u8> {
+      if io.holds(@cells.name, contents) {
+        every page in at / page_size..(at + data.size) / page_size {
+          journal.has_old_page(contents, page)
+        }
+      }
+    }
+  }
+
+  // What's written is whole pages, with the counts that the batch makes of their old ones.
+  claim before io.File.write_at(_, at, data) {
+    at % page_size == 0
+      and cell_file.are_sealed(data, at / page_size)
+      and every contents: List<u8> {
+        if io.holds(@cells.name, contents) { changes.makes(contents, at / page_size, data) }
+      }
+  }
+
+  // No page is read once it's been written, so every read finds the old contents.
+  claim before io.File.read_at(_, at, _) {
+    every io.File.write_at(_, written_at, data) returned _ { written_at + data.size <= at }
+  }
+
+  // Every cell that has a row is written.
+  claim every address: Int {
+    if succeeds and changes.row_count(address) > 0 {
+      cell_file.is_written(@cells, address / cells_per_page)
+    }
+  }
+
   // The journal stays until every write has succeeded and been synced.
   claim before journal.discard(_) { io.File.sync returned _ and Pages.write never failed }
   claim after io.File.sync(_) returned _ { io.File.write_at never called }
@@ -160,10 +193,22 @@ pub fn Cube.apply(take self, changes: Batch) {
   journal.save(@folder, @cells, runs, (edit copied) => changes.apply_to(edit copied))
 
   var pages = Pages.new()
-  for run in runs {
+  for done, run in runs {
+    invariant every io.File.write_at(_, at, data) returned _ {
+      done > 0 and at + data.size <= runs[done - 1].end * page_size
+    }
+
+    invariant every nth in 0..done {
+      every page in runs[nth].first..runs[nth].end { cell_file.is_written(@cells, page) }
+    }
+
     pages.read(@cells, run)
     changes.apply_to(edit pages)
     pages.write(@cells)
+  }
+
+  prove every page: Int {
+    if cell_file.is_in_runs(runs, page) { cell_file.is_written(@cells, page) }
   }
 
   @cells.sync()
