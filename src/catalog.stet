@@ -28,12 +28,66 @@ pub type Dimension {
   pub readonly labels: List<Text> = [],
   members: Map<Text, Size> = Map(),
 }
+  // The index agrees with the list, so no label is there twice.
+  claim every member, label in @labels { @members.get(label) == member }
+  claim every label, member in @members { member < @labels.size and @labels[member] == label }
 
 pub fn Dimension.member_named(self, label: Str) -> Size {
+  claim succeeds == @labels.has(label)
+  claim if succeeds { result < @labels.size and @labels[result] == label }
+
   @members.get(label) else fail refuse("{@name} has no member \"{label}\"")
 }
 
+spec fn Dimension.can_add(self, labels: [Text]) -> Bool {
+  labels.all_distinct(label => label) and every label in labels { not @labels.has(label) }
+}
+
+// The labels that it doesn't have yet, each once.
+fn Dimension.new_among(self, labels: [Text]) -> List<Text> {
+  claim @can_add(result)
+  claim every label: Text {
+    result.has(label) == (labels.has(label) and not @labels.has(label))
+  }
+
+  claim if @can_add(labels) { result == labels }
+
+  Set.of(labels.filter(label => not @members.has(label))).keys()
+}
+
+fn Dimension.add(edit self, labels: [Text]) {
+  proved require @can_add(labels)
+  claim @name == old @name and @labels == old @labels + labels
+
+  for label in labels {
+    @members[label] = @labels.size
+    @labels.push(label)
+  }
+}
+
 pub type Catalog { pub readonly dimensions: List<Dimension>, pub readonly layout: Layout }
+  claim @dimensions.all_distinct(dimension => dimension.name)
+
+  // Each of the layout's members has a label.
+  claim @dimensions.size == @layout.history.size
+  claim every d in 0..@dimensions.size { @dimensions[d].labels.size == @layout.history[d].size }
+
+// Whether these are the cell's labels, one for each dimension in order.
+pub spec fn Catalog.is_named(self, cell: [Size], labels: [Text]) -> Bool {
+  @layout.has(cell)
+    and labels.size == cell.size
+    and every d in 0..cell.size { @dimensions[d].labels[cell[d]] == labels[d] }
+}
+
+// Whether `later` has the same dimensions, and all of these labels and slabs where they are here.
+pub spec fn Catalog.is_start_of(self, later: Catalog) -> Bool {
+  @dimensions.size == later.dimensions.size
+    and @layout.slabs.is_prefix_of(later.layout.slabs)
+    and every d in 0..@dimensions.size {
+      @dimensions[d].name == later.dimensions[d].name
+        and @dimensions[d].labels.is_prefix_of(later.dimensions[d].labels)
+    }
+}
 
 pub fn Catalog.new(names: [Text]) -> Catalog {
   if not (1 <= names.size <= max_dimensions) {
@@ -55,12 +109,22 @@ pub fn Catalog.new(names: [Text]) -> Catalog {
 pub fn Catalog.names(self) -> List<Text> { @dimensions.map(dimension => dimension.name) }
 
 pub fn Catalog.dimension_named(self, name: Str) -> Size {
+  claim succeeds == any dimension in @dimensions { dimension.name == name }
+  claim if succeeds {
+    result < @dimensions.size and @dimensions[result].name == name
+  }
+
   @dimensions.find_where(dimension => dimension.name == name)
     else fail refuse("there's no dimension \"{name}\"")
 }
 
 // The cell that has these labels, one for each dimension in order.
 pub fn Catalog.cell_named(self, labels: [Text]) -> List<Size> {
+  claim if succeeds { @is_named(result, labels) }
+  claim every cell: List<Size> {
+    if @is_named(cell, labels) { succeeds and result == cell }
+  }
+
   if labels.size != @dimensions.size {
     fail refuse("expected one label for each of {@names().join(", ")}")
   }
@@ -70,25 +134,63 @@ pub fn Catalog.cell_named(self, labels: [Text]) -> List<Size> {
   cell
 }
 
+// Different labels never lead to the same address.
+pub proof fn labels_share_no_address(catalog: Catalog, a: [Text], b: [Text]) {
+  require a != b
+  claim if catalog.cell_named(a) returns first and catalog.cell_named(b) returns second {
+    catalog.layout.exact_address(first) != catalog.layout.exact_address(second)
+  }
+
+  if catalog.cell_named(a) returns first and catalog.cell_named(b) returns second {
+    layout.addresses_are_distinct(catalog.layout, first, second)
+  }
+}
+
 // Adds the labels that the dimension doesn't have yet, as one extension. Passing over the others
 // makes it safe to repeat a request whose outcome isn't known.
 pub fn Catalog.grow(edit self, dimension: Size, labels: [Text]) {
+  require dimension < @dimensions.size
+  claim if fails { identical(self, old self) }
+  claim (old self).is_start_of(self)
+
+  // The dimension gains these labels and no others, and no other dimension gains any.
+  claim every d in 0..@dimensions.size {
+    every label: Text {
+      @dimensions[d].labels.has(label)
+        == ((old @dimensions)[d].labels.has(label)
+          or (succeeds and d == dimension and labels.has(label)))
+    }
+  }
+
+  // Labels that named a cell still name it, and it's at the same address.
+  claim every cell: List<Size> {
+    every its_labels: List<Text> {
+      if (old self).is_named(cell, its_labels) {
+        @is_named(cell, its_labels)
+          and @layout.exact_address(cell) == (old @layout).exact_address(cell)
+      }
+    }
+  }
+
+  // Every new cell is on a new page.
+  claim every cell: List<Size> {
+    if @layout.has(cell) and not (old @layout).has(cell) {
+      @layout.exact_address(cell) >= old @layout.page_count * layout.cells_per_page
+    }
+  }
+
   for label in labels {
     if not is_plain_text(label) { fail refuse("a label can't be \"{label}\"") }
   }
 
-  edit grown = @dimensions[dimension]
-  added = Set.of(labels.filter(label => not grown.members.has(label)))
+  added = @dimensions[dimension].new_among(labels)
   if added.is_empty() { return }
 
   @layout.grow(dimension, added.size) catch _ {
     fail refuse("the cube would be larger than a file can be")
   }
 
-  for label in added {
-    grown.members[label] = grown.labels.size
-    grown.labels.push(label)
-  }
+  @dimensions[dimension].add(added)
 }
 
 // Only the requests are saved. Replaying them rebuilds the address tables, so no file can supply

@@ -151,8 +151,11 @@ pub fn Layout.slab_of(self, cell: [Size]) -> Size {
 
 pub spec fn Layout.exact_address(self, cell: [Size]) -> Int {
   require @has(cell)
+  claim @slabs[@slab_of(cell)].first_page * cells_per_page <= result
+  claim result < @slabs[@slab_of(cell)].end_page * cells_per_page
 
   slab = @slabs[@slab_of(cell)]
+  proof row_major_is_in_range(slab.spans, cell, cell.size)
   slab.first_page * cells_per_page + row_major(slab.spans, cell, cell.size)
 }
 
@@ -162,17 +165,15 @@ pub fn Layout.address_of(self, cell: [Size]) -> Int {
   claim @slabs[@slab_of(cell)].first_page <= page_of(result) < @slabs[@slab_of(cell)].end_page
   claim 0 <= result and page_of(result) < @page_count
 
-  slab = @slabs[@slab_of(cell)]
-  proof row_major_is_in_range(slab.spans, cell, cell.size)
-  slab.address_of(cell)
+  @slabs[@slab_of(cell)].address_of(cell)
 }
 
 // No two cells share an address.
 pub proof fn addresses_are_distinct(layout: Layout, a: [Size], b: [Size]) {
   require layout.has(a), layout.has(b), a != b
-  claim layout.address_of(a) != layout.address_of(b)
+  claim layout.exact_address(a) != layout.exact_address(b)
 
-  if layout.slab_of(a) == layout.slab_of(b) and layout.address_of(a) == layout.address_of(b) {
+  if layout.slab_of(a) == layout.slab_of(b) and layout.exact_address(a) == layout.exact_address(b) {
     row_major_is_one_to_one(layout.slabs[layout.slab_of(a)].spans, a, b, a.size)
   }
 }
@@ -188,16 +189,20 @@ pub fn Layout.grow(edit self, dimension: Size, count: Size) {
     }
   }
 
+  claim (old @slabs).is_prefix_of(@slabs)
+
   // No cell moves.
   claim every cell: List<Size> {
     if (old self).has(cell) {
-      @has(cell) and @address_of(cell) == (old self).address_of(cell)
+      @has(cell) and @exact_address(cell) == (old self).exact_address(cell)
     }
   }
 
   // Every new cell is on a new page, so it can't inherit a count.
   claim every cell: List<Size> {
-    if @has(cell) and not (old self).has(cell) { page_of(@address_of(cell)) >= old @page_count }
+    if @has(cell) and not (old self).has(cell) {
+      @exact_address(cell) >= old @page_count * cells_per_page
+    }
   }
 
   var spans = @history.map(members => Span { first: 0, size: members.size })
