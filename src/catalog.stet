@@ -4,6 +4,8 @@ import crc
 import system
 import ./layout { Layout }
 
+part proofs/catalog
+
 // The heading of the counts in CSV, which no dimension can have as its name.
 pub const count_column = "count"
 
@@ -21,6 +23,11 @@ fn is_plain_text(text: Str) -> Bool {
   not text.is_empty()
     and text.bytes.all(byte => byte >= ' ')
     and system.raw_name_bytes(text) == text.bytes
+}
+
+// A query's options have the form DIMENSION=LABEL.
+fn is_dimension_name(name: Str) -> Bool {
+  is_plain_text(name) and not name.has('=') and name != count_column
 }
 
 pub type Dimension {
@@ -72,6 +79,13 @@ pub type Catalog { pub readonly dimensions: List<Dimension>, pub readonly layout
   claim @dimensions.size == @layout.history.size
   claim every d in 0..@dimensions.size { @dimensions[d].labels.size == @layout.history[d].size }
 
+  // It has nothing that `new` or `grow` would refuse or pass over, when it's read back.
+  claim @dimensions.size <= max_dimensions
+  claim every dimension in @dimensions {
+    is_dimension_name(dimension.name) and every label in dimension.labels { is_plain_text(label) }
+  }
+  claim every slab in @layout.slabs { slab.spans[slab.dimension].size > 0 }
+
 // Whether these are the cell's labels, one for each dimension in order.
 pub spec fn Catalog.is_named(self, cell: [Size], labels: [Text]) -> Bool {
   @layout.has(cell)
@@ -89,16 +103,45 @@ pub spec fn Catalog.is_start_of(self, later: Catalog) -> Bool {
     }
 }
 
+// Whether the two have the same names, labels and layout.
+pub spec fn Catalog.is_same_as(self, other: Catalog) -> Bool {
+  @layout == other.layout and @is_start_of(other) and other.is_start_of(self)
+}
+
+spec fn Catalog.has_names(self, names: [Text]) -> Bool {
+  names.size == @dimensions.size and every d, name in names { @dimensions[d].name == name }
+}
+
+// The labels that came with a slab.
+spec fn Catalog.labels_of(self, s: Int) -> [Text] {
+  require 0 <= s < @layout.slabs.size
+
+  slab = @layout.slabs[s]
+  span = slab.spans[slab.dimension]
+  proof layout.spans_have_only_members(@layout, s, slab.dimension)
+  @dimensions[slab.dimension].labels[span.first..span.first + span.size]
+}
+
+// Whether `later` starts with this catalog, and its next extension added these labels.
+spec fn Catalog.leads_to(self, later: Catalog, dimension: Int, labels: [Text]) -> Bool {
+  @is_start_of(later)
+    and later.layout.slabs.get(@layout.slabs.size) is some(next)
+    and next.dimension == dimension
+    and later.labels_of(@layout.slabs.size) == labels
+}
+
 pub fn Catalog.new(names: [Text]) -> Catalog {
+  claim if succeeds { result.has_names(names) and result.layout.slabs.is_empty() }
+  claim every other: Catalog {
+    if other.has_names(names) { succeeds }
+  }
+
   if not (1 <= names.size <= max_dimensions) {
     fail refuse("a cube has from 1 to {max_dimensions} dimensions")
   }
 
   for at, name in names {
-    // A query's options have the form DIMENSION=LABEL.
-    if not is_plain_text(name) or name.has('=') or name == count_column {
-      fail refuse("a dimension can't be named \"{name}\"")
-    }
+    if not is_dimension_name(name) { fail refuse("a dimension can't be named \"{name}\"") }
 
     if names[..at].has(name) { fail refuse("two dimensions are named \"{name}\"") }
   }
@@ -179,6 +222,25 @@ pub fn Catalog.grow(edit self, dimension: Size, labels: [Text]) {
     }
   }
 
+  // Repeating another catalog's next extension has the same effect.
+  claim every later: Catalog {
+    if (old self).leads_to(later, dimension, labels) {
+      succeeds and @is_start_of(later) and @layout.slabs.size == old @layout.slabs.size + 1
+    }
+  }
+
+  prove every later: Catalog {
+    if @leads_to(later, dimension, labels) {
+      @dimensions[dimension].can_add(labels)
+        and labels.size > 0
+        and @layout.leads_to(later.layout, dimension, labels.size)
+        and (@dimensions[dimension].labels + labels).is_prefix_of(
+          later.dimensions[dimension].labels
+        )
+        and every label in labels { is_plain_text(label) }
+    }
+  }
+
   for label in labels {
     if not is_plain_text(label) { fail refuse("a label can't be \"{label}\"") }
   }
@@ -203,15 +265,62 @@ Saved is Bytes { is_saved = true }
 // The version also stands for the format of the pages and the journal.
 const signature = "cube 1\n"
 
-// The signature, a checksum of the rest, and the history.
-pub fn Catalog.encode(self) -> List<u8> {
-  extensions = @layout.slabs.map(slab => {
+spec fn Saved.describes(self, catalog: Catalog) -> Bool {
+  catalog.has_names(@dimensions)
+    and @extensions.size == catalog.layout.slabs.size
+    and every s, extension in @extensions {
+      extension.dimension == catalog.layout.slabs[s].dimension
+        and extension.labels == catalog.labels_of(s)
+    }
+}
+
+fn Saved.of(catalog: Catalog) -> Saved {
+  claim result.describes(catalog)
+
+  extensions = catalog.layout.slabs.map(slab => {
     span = slab.spans[slab.dimension]
-    labels = @dimensions[slab.dimension].labels[span.first..span.first + span.size]
+    labels = catalog.dimensions[slab.dimension].labels[span.first..span.first + span.size]
     Extension { dimension: slab.dimension, labels }
   })
 
-  body = bytes.encode(Saved { dimensions: @names(), extensions })
+  Saved { dimensions: catalog.names(), extensions }
+}
+
+fn Saved.replay(self) -> Catalog? {
+  claim every original: Catalog {
+    if @describes(original) { result is some(rebuilt) and rebuilt.is_same_as(original) }
+  }
+
+  var catalog = Catalog.new(@dimensions) catch _ { return none }
+  for done, extension in @extensions {
+    invariant every original: Catalog {
+      if @describes(original) {
+        catalog.is_start_of(original) and catalog.layout.slabs.size == done
+      }
+    }
+
+    prove every original: Catalog {
+      if @describes(original) {
+        catalog.leads_to(original, extension.dimension, extension.labels)
+      }
+    }
+
+    if extension.dimension >= catalog.dimensions.size { return none }
+    catalog.grow(extension.dimension, extension.labels) catch _ { return none }
+  }
+
+  prove every original: Catalog {
+    if @describes(original) { catalog.is_same_as(original) }
+  } by {
+    if @describes(original) { slabs_decide_the_catalog(catalog, original) }
+  }
+
+  catalog
+}
+
+// The signature, a checksum of the rest, and the history.
+pub fn Catalog.encode(self) -> List<u8> {
+  body = bytes.encode(Saved.of(self))
   concat([signature, crc.crc32c(0, body).le_bytes(), body])
 }
 
@@ -223,11 +332,10 @@ pub fn decode(contents: [u8]) -> Catalog? {
   if crc.crc32c(0, body) != checksum { return none }
 
   saved = try bytes.try_decode<Saved>(body)
-  var catalog = Catalog.new(saved.dimensions) catch _ { return none }
-  for extension in saved.extensions {
-    if extension.dimension >= catalog.dimensions.size { return none }
-    catalog.grow(extension.dimension, extension.labels) catch _ { return none }
-  }
+  saved.replay()
+}
 
-  catalog
+// Saving and loading leaves every label with its member, and every cell at its address.
+pub proof fn reads_back(catalog: Catalog) {
+  claim decode(catalog.encode()) is some(loaded) and loaded.is_same_as(catalog)
 }

@@ -59,3 +59,25 @@ test "a catalog that's cut short or has a changed byte is rejected" {
     expect decode(changed) is none
   }
 }
+
+test "a saved history that no requests could have made is rejected" {
+  saved = each(
+    Saved { dimensions: ["week", "week"], extensions: [] },
+    Saved { dimensions: ["week"], extensions: [Extension { dimension: 1, labels: ["w1"] }] },
+    Saved { dimensions: ["week"], extensions: [Extension { dimension: 0, labels: ["w\n"] }] },
+  )
+  expect saved.replay() is none
+}
+
+test "growth past the largest file is refused, and adds no labels" {
+  var catalog = Catalog.new(List.filled_by(10, n => "d{n}"))
+  labels = List.filled_by(100, n => "m{n}")
+  for dimension in 0..9 { catalog.grow(dimension, labels) }
+
+  before = copy catalog
+  expect catalog.grow(9, ["m0"]) fails Refusal {
+    message: "the cube would be larger than a file can be",
+  }
+
+  expect catalog == before
+}

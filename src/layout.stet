@@ -61,6 +61,9 @@ fn pages_for(spans: [Span], room: PageNumber) -> PageNumber? {
     pages <= room and volume(spans, spans.size) <= pages * cells_per_page
   }
 
+  claim if result is some(pages) { (pages - 1) * cells_per_page < volume(spans, spans.size) }
+  claim (result is none) == (volume(spans, spans.size) > room * cells_per_page)
+
   if spans.any(span => span.size == 0) {
     proof empty_span_has_no_cells(spans, spans.size)
     return 0
@@ -70,11 +73,39 @@ fn pages_for(spans: [Span], room: PageNumber) -> PageNumber? {
   for n, span in spans {
     invariant cells == volume(spans, n) and (n == 0 or cells <= room * cells_per_page)
 
+    proof volume_never_shrinks(spans, n + 1, spans.size)
     cells = try cells.checked_mul(span.size)
     if cells > room * cells_per_page { return none }
   }
 
   cells.ceil_div(cells_per_page)
+}
+
+// The number of members that a dimension had before slab `s`.
+pub spec fn members_before(slabs: [Slab], s: Int, dimension: Int) -> Int {
+  slab = slabs.get(s - 1) else return 0
+  span = slab.spans.get(dimension) else return 0
+  span.first + span.size
+}
+
+spec fn pages_before(slabs: [Slab], s: Int) -> Int {
+  if slabs.get(s - 1) is some(slab) { slab.end_page } else { 0 }
+}
+
+// Whether slab `s` is the only one that its extension could have made, after the slabs before it.
+spec fn follows_on(slabs: [Slab], s: Int) -> Bool {
+  require 0 <= s < slabs.size
+
+  slab = slabs[s]
+  slab.first_page == pages_before(slabs, s)
+    and (slab.end_page - slab.first_page - 1) * cells_per_page < volume(slab.spans, slab.spans.size)
+    and every d, span in slab.spans {
+      if d == slab.dimension {
+        span.first == members_before(slabs, s, d)
+      } else {
+        span.first == 0 and span.size == members_before(slabs, s, d)
+      }
+    }
 }
 
 pub type Layout {
@@ -121,6 +152,11 @@ pub type Layout {
       }
     }
   }
+
+  // Everything follows from the extensions that were made, so replaying them rebuilds it.
+  claim every s in 0..@slabs.size { follows_on(@slabs, s) }
+  claim @page_count == pages_before(@slabs, @slabs.size)
+  claim every d in 0..@history.size { @history[d].size == members_before(@slabs, @slabs.size, d) }
 
 // The layout would need more pages than a file can have.
 pub data TooLarge {}
@@ -178,6 +214,15 @@ pub proof fn addresses_are_distinct(layout: Layout, a: [Size], b: [Size]) {
   }
 }
 
+// Whether `later` has these slabs, and then one that added `count` members to the dimension.
+pub spec fn Layout.leads_to(self, later: Layout, dimension: Int, count: Int) -> Bool {
+  later.history.size == @history.size
+    and @slabs.is_prefix_of(later.slabs)
+    and later.slabs.get(@slabs.size) is some(next)
+    and next.dimension == dimension
+    and next.spans[dimension].size == count
+}
+
 // Adds `count` members to a dimension, and appends a slab for the cells that they create.
 pub fn Layout.grow(edit self, dimension: Size, count: Size) {
   require dimension < @history.size
@@ -189,7 +234,19 @@ pub fn Layout.grow(edit self, dimension: Size, count: Size) {
     }
   }
 
-  claim (old @slabs).is_prefix_of(@slabs)
+  claim if succeeds {
+    (old @slabs).is_prefix_of(@slabs)
+      and @slabs.size == old @slabs.size + 1
+      and @slabs[old @slabs.size].dimension == dimension
+      and @slabs[old @slabs.size].spans[dimension].size == count
+  }
+
+  // Repeating another layout's next extension makes the same slab.
+  claim every later: Layout {
+    if (old self).leads_to(later, dimension, count) {
+      succeeds and @slabs.is_prefix_of(later.slabs)
+    }
+  }
 
   // No cell moves.
   claim every cell: List<Size> {
@@ -207,6 +264,10 @@ pub fn Layout.grow(edit self, dimension: Size, count: Size) {
 
   var spans = @history.map(members => Span { first: 0, size: members.size })
   spans[dimension] = Span { first: @history[dimension].size, size: count }
+  prove every later: Layout {
+    if @leads_to(later, dimension, count) { later.slabs[@slabs.size].spans == spans }
+  }
+
   pages = pages_for(spans, max_pages - @page_count) else fail TooLarge {}
 
   @history[dimension].grow_by(count, @slabs.size)

@@ -30,3 +30,29 @@ pub proof fn slab_holds_what_it_covers(layout: Layout, number: Int, cell: [Size]
   dimension = layout.slabs[number].dimension
   prove layout.history[dimension][cell[dimension]] == number
 }
+
+proof fn volume_never_shrinks(spans: [Span], m: Int, n: Int) {
+  require 0 <= m <= n <= spans.size, every span in spans { span.size > 0 }
+  claim volume(spans, m) <= volume(spans, n)
+
+  if m < n { volume_never_shrinks(spans, m, n - 1) }
+}
+
+pub proof fn slabs_decide_the_layout(a: Layout, b: Layout) {
+  require a.history.size == b.history.size, a.slabs == b.slabs
+  claim a == b
+
+  prove every d in 0..a.history.size {
+    a.history[d].size == b.history[d].size
+      and every member in 0..a.history[d].size { a.history[d][member] == b.history[d][member] }
+  }
+}
+
+pub proof fn spans_have_only_members(layout: Layout, s: Int, d: Int) {
+  require 0 <= s < layout.slabs.size, 0 <= d < layout.history.size
+
+  spec span = layout.slabs[s].spans[d]
+  claim span.size == 0 or span.first + span.size <= layout.history[d].size
+
+  prove span.size == 0 or layout.history[d][span.first + span.size - 1] <= s
+}
