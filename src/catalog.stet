@@ -103,6 +103,25 @@ pub spec fn Catalog.is_start_of(self, later: Catalog) -> Bool {
     }
 }
 
+// Whether labels that named a cell in `earlier` still name it, and it's at the same address.
+pub spec fn Catalog.keeps_cells_of(self, earlier: Catalog) -> Bool {
+  every cell: List<Size> {
+    every labels: List<Text> {
+      if earlier.is_named(cell, labels) {
+        @is_named(cell, labels)
+          and @layout.exact_address(cell) == earlier.layout.exact_address(cell)
+      }
+    }
+  }
+}
+
+// Whether the dimension with this name has all of the labels.
+pub spec fn Catalog.has_labels(self, name: Str, labels: [Text]) -> Bool {
+  any dimension in @dimensions {
+    dimension.name == name and every label in labels { dimension.labels.has(label) }
+  }
+}
+
 // Whether the two have the same names, labels and layout.
 pub spec fn Catalog.is_same_as(self, other: Catalog) -> Bool {
   @layout == other.layout and @is_start_of(other) and other.is_start_of(self)
@@ -194,7 +213,7 @@ pub proof fn labels_share_no_address(catalog: Catalog, a: [Text], b: [Text]) {
 pub fn Catalog.grow(edit self, dimension: Size, labels: [Text]) {
   require dimension < @dimensions.size
   claim if fails { identical(self, old self) }
-  claim (old self).is_start_of(self)
+  claim (old self).is_start_of(self) and @keeps_cells_of(old self)
 
   // The dimension gains these labels and no others, and no other dimension gains any.
   claim every d in 0..@dimensions.size {
@@ -202,16 +221,6 @@ pub fn Catalog.grow(edit self, dimension: Size, labels: [Text]) {
       @dimensions[d].labels.has(label)
         == ((old @dimensions)[d].labels.has(label)
           or (succeeds and d == dimension and labels.has(label)))
-    }
-  }
-
-  // Labels that named a cell still name it, and it's at the same address.
-  claim every cell: List<Size> {
-    every its_labels: List<Text> {
-      if (old self).is_named(cell, its_labels) {
-        @is_named(cell, its_labels)
-          and @layout.exact_address(cell) == (old @layout).exact_address(cell)
-      }
     }
   }
 

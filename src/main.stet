@@ -5,9 +5,15 @@ import system
 import ./batch
 import ./catalog { Refusal }
 import ./cell_file { Damage }
+import ./journal
 import ./report
 import ./selection { Filter }
 import ./store { Unconfirmed }
+
+// The claims on these functions cover every way in which a cube's cells can change.
+claim never uses io.File.write_at except [store.Cube.grow, store.Cube.apply, journal.roll_back]
+claim never uses io.File.resize except [store.open_to_write]
+claim never uses journal.discard except [store.Cube.apply, journal.roll_back]
 
 type Words = List<Text> where it.size > 0
 

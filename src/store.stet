@@ -62,6 +62,11 @@ fn load(take folder: io.Folder, take lock: io.Lock, is_writable: Bool) -> Cube {
 }
 
 pub fn open_to_read(path: Path) -> Cube {
+  // No query sees a batch that was cut off.
+  claim if succeeds {
+    last journal.exists returned false or journal.roll_back returned _
+  }
+
   folder = io.Folder.open_to_read(path) catch io.Error { reason: :missing, .. } {
     fail no_cube(path.display())
   }
@@ -76,6 +81,16 @@ pub fn open_to_read(path: Path) -> Cube {
 
 // Also clears up after any command that didn't finish.
 pub fn open_to_write(path: Path) -> Cube {
+  // It never cuts off a page that the catalog names.
+  claim before io.File.resize(_, size) {
+    any load returned cube { size == cube.catalog.layout.page_count * page_size }
+  }
+
+  // Nothing is built on a batch that was cut off.
+  claim if succeeds {
+    last journal.exists returned false or journal.roll_back returned _
+  }
+
   folder = io.Folder.open_to_edit(path) catch io.Error { reason: :missing, .. } {
     fail no_cube(path.display())
   }
@@ -109,6 +124,21 @@ pub fn Cube.grow(take self, dimension: Str, labels: [Text]) {
   // It only writes pages of zeros, and only after the pages that hold cells already.
   claim before io.File.write_at(_, at, data) {
     at >= old_pages * page_size and cell_file.are_zero_pages(at, data)
+  }
+
+  // The catalog that it saves has the labels, and moves no cell.
+  claim if succeeds {
+    (old @catalog).has_labels(dimension, labels) or io.Folder.save returned _
+  }
+
+  claim before io.Folder.save(_, name, contents, _, is_durable) {
+    name == catalog_name
+      and is_durable
+      and any Catalog.encode(saved) returned encoded {
+        encoded == contents
+          and saved.has_labels(dimension, labels)
+          and saved.keeps_cells_of(old @catalog)
+      }
   }
 
   // The catalog never names a page whose zeros may not be on the disk.
