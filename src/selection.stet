@@ -1,6 +1,6 @@
 // Which cells a query is about.
 import cli
-import ./catalog { Catalog, refuse }
+import ./catalog { Catalog, Dimension, refuse }
 
 // Some of one dimension's members.
 pub type Members { pub readonly numbers: List<Size> }
@@ -10,6 +10,10 @@ pub type Members { pub readonly numbers: List<Size> }
 
 // The members below `count` that pass the test.
 pub fn Members.matching(count: Size, is_wanted: fn(Size) -> Bool) -> Members {
+  claim every member: Size {
+    result.numbers.has(member) == (member < count and is_wanted(member))
+  }
+
   var numbers = List<Size>()
   for member in 0..count {
     if is_wanted(member) { numbers.push(member) }
@@ -47,10 +51,59 @@ pub Filter is cli.Cli {
   to as "--to DIMENSION=LABEL"
 }
 
+spec fn names_member(conditions: [(Text, Text)], dimension: Dimension, member: Int) -> Bool {
+  0 <= member < dimension.labels.size and any (name, label) in conditions {
+    name == dimension.name and label == dimension.labels[member]
+  }
+}
+
+// Whether each condition names a dimension, and those for this one name its members.
+spec fn are_known(conditions: [(Text, Text)], catalog: Catalog, dimension: Dimension) -> Bool {
+  every (name, label) in conditions {
+    (any other in catalog.dimensions { other.name == name })
+      and (name != dimension.name or dimension.labels.has(label))
+  }
+}
+
+pub spec fn Filter.is_known(self, catalog: Catalog, dimension: Dimension) -> Bool {
+  are_known(@only, catalog, dimension)
+    and are_known(@from, catalog, dimension)
+    and are_known(@to, catalog, dimension)
+}
+
+pub spec fn Filter.keeps(self, dimension: Dimension, member: Int) -> Bool {
+  0 <= member < dimension.labels.size
+    and (names_member(@only, dimension, member)
+      or every (name, _) in @only { name != dimension.name })
+    and every limit in 0..dimension.labels.size {
+      (limit <= member or not names_member(@from, dimension, limit))
+        and (member <= limit or not names_member(@to, dimension, limit))
+    }
+}
+
 // The members that the conditions name in one dimension.
 fn named_members(catalog: Catalog, dimension: Size, conditions: [(Text, Text)]) -> List<Size> {
+  require dimension < catalog.dimensions.size
+  spec named = catalog.dimensions[dimension]
+  claim succeeds == are_known(conditions, catalog, named)
+  claim every member: Size {
+    if succeeds {
+      result.has(member) == names_member(conditions, named, member)
+    }
+  }
+
+  claim if succeeds {
+    result.is_empty() == every (name, _) in conditions { name != named.name }
+  }
+
   var members = List<Size>()
-  for (name, label) in conditions {
+  for done, (name, label) in conditions {
+    invariant every member: Size {
+      members.has(member) == names_member(conditions[..done], named, member)
+    }
+
+    invariant members.is_empty() == every (other, _) in conditions[..done] { other != named.name }
+
     if catalog.dimension_named(name) == dimension {
       members.push(catalog.dimensions[dimension].member_named(label))
     }
@@ -60,8 +113,28 @@ fn named_members(catalog: Catalog, dimension: Size, conditions: [(Text, Text)]) 
 }
 
 pub fn select(catalog: Catalog, filter: Filter) -> Selection {
+  // A member is wanted just if the filter keeps it.
+  claim if succeeds {
+    result.wanted.size == catalog.dimensions.size and every d, dimension in catalog.dimensions {
+      every member: Size {
+        result.wanted[d].numbers.has(member) == filter.keeps(dimension, member)
+      }
+    }
+  }
+
+  // A misspelled name or label can't pass for a selection with nothing in it.
+  claim if succeeds {
+    every dimension in catalog.dimensions { filter.is_known(catalog, dimension) }
+  }
+
   var wanted = List<Members>()
   for at, dimension in catalog.dimensions {
+    invariant wanted.size == at and every d in 0..at {
+      every member: Size {
+        wanted[d].numbers.has(member) == filter.keeps(catalog.dimensions[d], member)
+      }
+    }
+
     only = Set.of(named_members(catalog, at, filter.only))
     first = named_members(catalog, at, filter.from).max() else 0
     last = named_members(catalog, at, filter.to).min() else dimension.labels.size
