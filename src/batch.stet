@@ -41,42 +41,111 @@ pub spec fn Batch.can_apply(self, address: Int, count: Int) -> Bool {
 
 fn refuse_line(line: Int, message: Str) -> Refusal { refuse("line {line}: {message}") }
 
+// Whether a line of CSV has this value, in the column with this heading.
+spec fn has_field(header: [Text], fields: [List<u8>], heading: [u8], value: [u8]) -> Bool {
+  any column, field in fields {
+    column < header.size and header[column] == heading and field == value
+  }
+}
+
+// Whether the row has the line's number, and the address of the cell that the line's labels name.
+spec fn Row.stands_for(self, catalog: Catalog, header: [Text], fields: [List<u8>]) -> Bool {
+  (any field in fields {
+    has_field(header, fields, count_column, field) and parsed_int(field) == @amount
+  })
+    and any cell: List<Size> {
+      catalog.layout.has(cell)
+        and @address == catalog.layout.exact_address(cell)
+        and every d, dimension in catalog.dimensions {
+          has_field(header, fields, dimension.name, dimension.labels[cell[d]])
+        }
+    }
+}
+
+// Whether there's one row for each of the lines that the reader has left.
+spec fn are_rows_of(rows: [Row], catalog: Catalog, reader: csv.Reader) -> Bool {
+  lines = csv.table_of(reader.remaining(), ',')
+  rows.size == lines.size
+    and every i, row in rows { row.stands_for(catalog, reader.names, lines[i]) }
+}
+
+spec fn are_columns(columns: [Int], catalog: Catalog, header: [Text]) -> Bool {
+  columns.size == catalog.dimensions.size + 1 and every at, column in columns {
+    0 <= column < header.size
+      and header[column]
+        == if at < catalog.dimensions.size { catalog.dimensions[at].name } else { count_column }
+  }
+}
+
 // The position of each dimension's column, and then that of the counts.
 fn find_columns(catalog: Catalog, header: [Text]) -> List<Int> {
+  claim if succeeds { are_columns(result, catalog, header) }
+
   expected = catalog.names() + [count_column]
-  columns = expected.filter_map(name => header.find(name))
-  if columns.size != expected.size or header.size != expected.size {
+  if header.size != expected.size or not expected.all(name => header.has(name)) {
     fail refuse("the first line has to name the columns {expected.join(",")}, in any order")
   }
 
-  columns
+  expected.map(name => header.find(name) else never)
+}
+
+// `cell` is scratch space.
+fn parse_row(catalog: Catalog, columns: [Int], reader: csv.Reader, edit cell: List<Size>) -> Row {
+  proved require are_columns(columns, catalog, reader.names)
+  claim every fields: List<List<u8>> {
+    if succeeds and fields == reader.row { result.stands_for(catalog, reader.names, fields) }
+  }
+
+  line = reader.line
+  cell.clear()
+  for at, dimension in catalog.dimensions {
+    member = dimension.member_named(reader.row[columns[at]]) catch e {
+      fail refuse_line(line, e.message)
+    }
+
+    cell.push(member)
+  }
+
+  amount = reader.row[columns[cell.size]].to_int()
+    else fail refuse_line(line, "the count has to be a whole number that fits in 64 bits")
+  Row { address: catalog.layout.address_of(cell), amount, line }
 }
 
 fn parse_rows(catalog: Catalog, text: Str) -> List<Row> {
+  claim if succeeds {
+    any csv.named_reader(input, _, _) returned reader {
+      input == text and are_rows_of(result, catalog, reader)
+    }
+  }
+
   var reader = csv.named_reader(text, ',')
   columns = find_columns(catalog, reader.names)
+  spec lines = csv.table_of(reader.remaining(), ',')
+  spec header = reader.names
 
   var rows = List<Row>(), cell = List<Size>()
   while reader.next() {
-    line = reader.line
-    cell.clear()
-    for at, dimension in catalog.dimensions {
-      member = dimension.member_named(reader.row[columns[at]]) catch e {
-        fail refuse_line(line, e.message)
-      }
+    invariant reader.names == header and reader.separator_byte() == ',' and not reader.is_exact()
+    invariant rows.size <= lines.size
+      and csv.table_of(reader.remaining(), ',') == lines[rows.size..]
+    invariant every i, row in rows { row.stands_for(catalog, header, lines[i]) }
 
-      cell.push(member)
-    }
-
-    amount = reader.row[columns[cell.size]].to_int()
-      else fail refuse_line(line, "the count has to be a whole number that fits in 64 bits")
-    rows.push(Row { address: catalog.layout.address_of(cell), amount, line })
+    rows.push(parse_row(catalog, columns, reader, edit cell))
   }
 
   rows
 }
 
 pub fn parse(catalog: Catalog, mode: Mode, input: [u8]) -> Batch {
+  // Each line after the header becomes one row.
+  claim if succeeds {
+    result.mode == mode and any csv.named_reader(text, _, _) returned reader {
+      text == input and any parse_rows returned rows {
+        are_rows_of(rows, catalog, reader) and is_permutation(result.rows, rows)
+      }
+    }
+  }
+
   text = input.utf8() else fail refuse("the batch isn't UTF-8")
   var rows = parse_rows(catalog, text) catch csv.ParseError(e) {
     fail refuse_line(e.line, "{e.kind.message()}")

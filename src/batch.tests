@@ -36,6 +36,12 @@ test "a bad row is reported with its line" {
     == "line 2: the count has to be a whole number that fits in 64 bits"
 }
 
+test "a batch has to be UTF-8" {
+  expect parse(sample(), :add, concat(["week,region,count\n", [0xff]])) fails Refusal {
+    message: "the batch isn't UTF-8",
+  }
+}
+
 test "runs have just the changed pages, and fit the buffer" {
   weeks = [0, 0, 1, 3] + List.filled_by(70, n => 5 + n)
   input = "week,region,count\n" + weeks.map(week => "w{week},north,1\n").join("")
