@@ -5,7 +5,7 @@ import ./catalog { Catalog, Dimension, count_column, refuse }
 import ./cell_file { Pages, Run }
 import ./layout { page_of, slot_of }
 import ./plan
-import ./scan
+import ./scan { Scan }
 import ./selection { Filter, Members }
 import ./store { Cube }
 import ./totals
@@ -76,8 +76,9 @@ pub fn slice(cube: Cube, filter: Filter, print: fn([u8]) fails io.Error) {
   })
 
   print(csv_line(cube.catalog.names() + [count_column]))
-  var line = ""
-  scan.each_row(cube.catalog.layout, cube.cells, selected, row => {
+  var line = "", scan = Scan.new(cube.catalog.layout, selected)
+  while scan.advance(cube.cells) {
+    row = scan.row()
     for nth, count in row.counts {
       if count == 0 { continue }
       line.clear()
@@ -85,7 +86,7 @@ pub fn slice(cube: Cube, filter: Filter, print: fn([u8]) fails io.Error) {
       line.add("{count}\n")
       print(line)
     }
-  })
+  }
 }
 
 // Prints one number, or CSV with a subtotal for each combination of the members of `by`.

@@ -1,9 +1,10 @@
-// Carries out a plan: reads its pages in order, and visits the selected cells on them.
+// Carries out a plan: reads its pages in order, and gives the selected cells on them.
 import io
 import ./cell_file { Count, Pages, Run }
-import ./layout { Layout, Slab, page_of }
+import ./layout { Layout, page_of }
 import ./plan
-import ./selection { Members, Selection }
+import ./rows { Addresses, Rows }
+import ./selection { Selection }
 
 // Selected cells that differ in only one dimension, where they have consecutive wanted members.
 // `ranks` is the first cell, given as the rank of each of its members among the wanted ones.
@@ -32,67 +33,54 @@ fn PlanReader.copy_adjacent(edit self, cells: io.File, start: Int, edit counts: 
   }
 }
 
-// The wanted members of one dimension that a slab covers, by their ranks among the wanted ones.
-data Axis { first: Size, end: Size }
+fn PlanReader.copy_row(edit self, cells: io.File, row: Addresses, edit counts: List<Count>) {
+  counts.truncate(row.members.size)
+  counts.grow_to(row.members.size, 0)
+  if row.are_adjacent() { return @copy_adjacent(cells, row.start, edit counts) }
 
-// Moves the ranks before `inner` on to the next row, like an odometer. Returns false after the
-// last.
-fn next_row(edit ranks: [Size], axes: [Axis], inner: Size) -> Bool {
-  for dimension in reverse 0..inner {
-    ranks[dimension] += 1
-    if ranks[dimension] < axes[dimension].end { return true }
-    ranks[dimension] = axes[dimension].first
-  }
-
-  false
-}
-
-fn scan_slab<E>(
-  slab: Slab,
-  wanted: [Members],
-  cells: io.File,
-  edit reader: PlanReader,
-  visit: fn(Row) fails E,
-) {
-  axes = List.filled_by(wanted.size, dimension => {
-    span = slab.spans[dimension]
-    members = wanted[dimension]
-    Axis { first: members.rank(span.first), end: members.rank(span.first + span.size) }
-  })
-
-  if axes.any(axis => axis.first == axis.end) { return }
-
-  // A row runs along the last dimension that has a choice of members. Its cells are `stride` apart
-  // for each member between them, so only the first one's address has to be calculated in full.
-  inner = axes.find_last_where(axis => axis.end - axis.first > 1) else 0
-  row = wanted[inner].numbers[axes[inner].first..axes[inner].end]
-  var stride = 1
-  for span in slab.spans[inner + 1..] { stride *= span.size }
-  is_adjacent = (row[row.size - 1] - row[0]) * stride == row.size - 1
-
-  var ranks = axes.map(axis => axis.first), cell = List.filled(wanted.size, Size(0))
-  var counts = List.filled(row.size, Count(0))
-  loop {
-    for dimension, rank in ranks { cell[dimension] = wanted[dimension].numbers[rank] }
-    start = slab.address_of(cell)
-    if is_adjacent {
-      reader.copy_adjacent(cells, start, edit counts)
-    } else {
-      for nth, member in row {
-        address = start + (member - row[0]) * stride
-        reader.advance_to(cells, address)
-        counts[nth] = reader.pages.count_at(address)
-      }
-    }
-
-    visit(Row { ranks, along: inner, counts })
-
-    if not next_row(edit ranks, axes, inner) { return }
+  for nth in 0..counts.size {
+    address = row.at(nth)
+    @advance_to(cells, address)
+    counts[nth] = @pages.count_at(address)
   }
 }
 
-// Visits each selected cell once, in the order of their addresses.
-pub fn each_row<E>(layout: Layout, cells: io.File, selection: Selection, visit: fn(Row) fails E) {
-  var reader = PlanReader { runs: cell_file.runs_of(plan.pages_to_read(layout, selection)) }
-  for slab in layout.slabs { scan_slab(slab, selection.wanted, cells, edit reader, visit) }
+// Goes through the rows of each slab in turn.
+type Walk {
+  layout: read Layout,
+  selection: read Selection,
+  next_slab: Size = 0,
+  rows: Rows? = none,
+}
+
+fn Walk.advance(edit self) {
+  if edit @rows is some(rows) and rows.advance() { return }
+
+  @rows = none
+  while @rows is none and @next_slab < @layout.slabs.size {
+    @rows = Rows.of(@layout.slabs[@next_slab], @selection)
+    @next_slab += 1
+  }
+}
+
+// Gives each selected cell once, in the order of their addresses.
+pub type Scan { walk: Walk, reader: PlanReader, counts: List<Count> = [] }
+
+pub fn Scan.new(layout: Layout, selection: Selection) -> Scan {
+  runs = cell_file.runs_of(plan.pages_to_read(layout, selection))
+  Scan { walk: Walk { layout, selection }, reader: PlanReader { runs } }
+}
+
+// Moves on to the next row and reads it, or returns false if there are no more.
+pub fn Scan.advance(edit self, cells: io.File) -> Bool {
+  @walk.advance()
+  rows = @walk.rows else return false
+  @reader.copy_row(cells, rows.addresses(), edit @counts)
+  true
+}
+
+// The row that `advance` has just read.
+pub fn Scan.row(self) -> Row {
+  rows = @walk.rows else panic("the scan is at a row")
+  Row { ranks: rows.ranks, along: rows.along, counts: @counts }
 }

@@ -21,14 +21,15 @@ fn check_scan(grown: Layout, selected: Selection) {
   cells = numbered_cells(grown.page_count)
   earlier_reads = Disk.read_at_yielding.calls.size
 
-  var visited = List<Int>()
-  each_row(grown, cells, selected, row => {
+  var visited = List<Int>(), scan = Scan.new(grown, selected)
+  while scan.advance(cells) {
+    row = scan.row()
     for nth, count in row.counts {
       cell = List.filled_by(grown.history.size, d => selected.wanted[d].numbers[row.rank(nth, d)])
       expect count == grown.address_of(cell)
       visited.push(count)
     }
-  })
+  }
 
   addresses = selected_cells(selected).map(cell => grown.address_of(cell)).sorted()
   expect visited == addresses

@@ -1,5 +1,5 @@
 // Adds up a selection's cells, with a subtotal for each combination of members of some dimensions.
-import ./scan
+import ./scan { Scan }
 import ./selection { Selection }
 import ./store { Cube }
 
@@ -23,7 +23,9 @@ pub fn add_up(cube: Cube, selection: Selection, by: [Size]) -> Subtotals {
   }
 
   var sums = List.filled(group_count, i128(0))
-  scan.each_row(cube.catalog.layout, cube.cells, selection, row => {
+  var scan = Scan.new(cube.catalog.layout, selection)
+  while scan.advance(cube.cells) {
+    row = scan.row()
     var group = 0, step = 0
     for key in keys {
       group += row.ranks[key.dimension] * key.stride
@@ -37,7 +39,7 @@ pub fn add_up(cube: Cube, selection: Selection, by: [Size]) -> Subtotals {
     } else {
       for nth, count in row.counts { sums[group + nth * step] += count }
     }
-  })
+  }
 
   Subtotals { keys, sums }
 }
