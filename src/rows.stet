@@ -3,13 +3,8 @@
 // A row is the selected cells that differ only in the last dimension that has a choice of members.
 // Here a member is mostly known by its rank among the wanted ones.
 import ./layout { Slab, Span }
-import ./selection { Members, Selection }
-
-// The ranks of the wanted members that a span covers.
-fn axis_of(span: Span, wanted: Members) -> Span {
-  first = wanted.rank(span.first)
-  Span { first, size: wanted.rank(span.first + span.size) - first }
-}
+import ./order { axis_of }
+import ./selection { Selection }
 
 // It's always at one of the slab's rows.
 pub type Rows {

@@ -37,6 +37,17 @@ pub spec fn Selection.has(self, cell: [Size]) -> Bool {
   cell.size == @wanted.size and every d in 0..cell.size { @wanted[d].numbers.has(cell[d]) }
 }
 
+pub spec fn Selection.has_ranks(self, ranks: [Size]) -> Bool {
+  ranks.size == @wanted.size and every d in 0..ranks.size { ranks[d] < @wanted[d].numbers.size }
+}
+
+// Whether each of the cell's members has that rank among the wanted ones.
+pub spec fn Selection.is_ranked(self, cell: [Size], ranks: [Size]) -> Bool {
+  @has_ranks(ranks)
+    and cell.size == ranks.size
+    and every d in 0..ranks.size { cell[d] == @wanted[d].numbers[ranks[d]] }
+}
+
 // A query's conditions, each a dimension's name and a label. A member is wanted if it's among those
 // that `only` gives for its dimension, if any, and within all of that dimension's limits.
 pub data Filter {

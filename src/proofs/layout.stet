@@ -15,7 +15,7 @@ pub proof fn row_major_is_in_range(spans: [Span], cell: [Size], n: Int) {
   if n > 0 { row_major_is_in_range(spans, cell, n - 1) }
 }
 
-proof fn row_major_is_one_to_one(spans: [Span], a: [Size], b: [Size], n: Int) {
+pub proof fn row_major_is_one_to_one(spans: [Span], a: [Size], b: [Size], n: Int) {
   require covers(spans, a), covers(spans, b), 0 <= n <= spans.size
   require row_major(spans, a, n) == row_major(spans, b, n)
   claim every d in 0..n { a[d] == b[d] }
@@ -55,4 +55,11 @@ pub proof fn spans_have_only_members(layout: Layout, s: Int, d: Int) {
   claim span.size == 0 or span.first + span.size <= layout.history[d].size
 
   prove span.size == 0 or layout.history[d][span.first + span.size - 1] <= s
+}
+
+pub proof fn row_major_ignores_later_members(spans: [Span], a: [Size], b: [Size], n: Int) {
+  require 0 <= n <= spans.size, n <= a.size, n <= b.size, every d in 0..n { a[d] == b[d] }
+  claim row_major(spans, a, n) == row_major(spans, b, n)
+
+  if n > 0 { row_major_ignores_later_members(spans, a, b, n - 1) }
 }

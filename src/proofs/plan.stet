@@ -36,13 +36,6 @@ proof fn selected_cells_are_wanted(spans: [Span], selection: Selection) {
   }
 }
 
-proof fn row_major_ignores_later_members(spans: [Span], a: [Size], b: [Size], n: Int) {
-  require 0 <= n <= spans.size, n <= a.size, n <= b.size, every d in 0..n { a[d] == b[d] }
-  claim row_major(spans, a, n) == row_major(spans, b, n)
-
-  if n > 0 { row_major_ignores_later_members(spans, a, b, n - 1) }
-}
-
 // The first `n` members of the cell at a wanted offset.
 spec fn cell_at(spans: [Span], wanted: [Members], n: Int, offset: Int) -> [Size] {
   require 0 <= n <= spans.size, n <= wanted.size, wants_offset(spans, wanted, n, offset)
@@ -58,7 +51,7 @@ spec fn cell_at(spans: [Span], wanted: [Members], n: Int, offset: Int) -> [Size]
   span = spans[n - 1]
   before = cell_at(spans, wanted, n - 1, offset / span.size)
   cell = before + [Size(span.first + offset % span.size)]
-  proof row_major_ignores_later_members(spans, before, cell, n - 1)
+  proof layout.row_major_ignores_later_members(spans, before, cell, n - 1)
   cell
 }
 
