@@ -2,14 +2,16 @@
 //
 // A row is the selected cells that differ only in the last dimension that has a choice of members.
 // Here a member is mostly known by its rank among the wanted ones.
-import ./layout { Slab, Span }
-import ./order { axis_of }
+import ./layout { Slab, Span, cells_per_page, covers, row_major, volume }
+import ./order { axes_of, axis_of, slab_cells }
 import ./selection { Selection }
+
+part proofs/rows
 
 // It's always at one of the slab's rows.
 pub type Rows {
-  slab: read Slab,
-  selection: read Selection,
+  pub readonly slab: read Slab,
+  pub readonly selection: read Selection,
   axes: List<Span>,
   pub readonly along: Size,
 
@@ -21,44 +23,132 @@ pub type Rows {
   pub readonly ranks: List<Size>,
   cell: List<Size>,
 }
+  claim @slab.spans.size == @selection.wanted.size and @axes == axes_of(@slab, @selection)
+  claim covers(@axes, @ranks) and @selection.is_ranked(@cell, @ranks)
+  claim @along < @axes.size and @ranks[@along] == @axes[@along].first
+  claim every d in @along + 1..@axes.size { @axes[d].size == 1 }
+  claim @stride == stride_of(@slab.spans, @along, @axes.size)
+
+// How many of the slab's selected cells come before this row.
+pub spec fn Rows.position(self) -> Int { row_major(@axes, @ranks, @axes.size) }
+
+pub spec fn Rows.size(self) -> Int { @axes[@along].size }
+
+// The row's cells are the ones that are listed from its position on, and have its ranks.
+pub proof fn row_is_listed(rows: Rows) {
+  spec cells = slab_cells(rows.slab, rows.selection)
+  claim 0 <= rows.position() and 0 < rows.size() and rows.position() + rows.size() <= cells.size
+  claim every nth in 0..rows.size() {
+    rows.selection.is_in_row(cells[rows.position() + nth], rows.ranks, rows.along, nth)
+  } by {
+    nth_cell_is_listed(rows, nth)
+  }
+
+  nth_cell_is_listed(rows, 0)
+  nth_cell_is_listed(rows, rows.size() - 1)
+}
 
 // Starts at the first row, or returns none if the slab has no selected cells.
 pub fn Rows.of(slab: Slab, selection: Selection) -> Rows? {
+  require 0 < slab.spans.size == selection.wanted.size
+  claim if result is some(rows) {
+    rows.slab == slab and rows.selection == selection and rows.position() == 0
+  } else {
+    slab_cells(slab, selection).size == 0
+  }
+
   wanted = selection.wanted
   axes = List.filled_by(wanted.size, d => axis_of(slab.spans[d], wanted[d]))
+  prove axes == axes_of(slab, selection)
+  proof layout.empty_span_has_no_cells(axes, axes.size)
   if axes.any(axis => axis.size == 0) { return none }
 
   along = axes.find_last_where(axis => axis.size > 1) else 0
   var stride = 1
-  for d in along + 1..axes.size { stride *= slab.spans[d].size }
+  for d in along + 1..axes.size {
+    invariant stride == stride_of(slab.spans, along, d)
+
+    stride *= slab.spans[d].size
+  }
 
   ranks = axes.map(axis => axis.first)
   cell = List.filled_by(wanted.size, d => wanted[d].numbers[ranks[d]])
+  proof first_cell_is_at_zero(axes, ranks, axes.size)
   Rows { slab, selection, axes, along, stride, ranks, cell }
 }
 
 // Moves on to the next row, like an odometer. After the last, it goes back to the first and returns
 // false.
 pub fn Rows.advance(edit self) -> Bool {
+  claim @slab == old @slab and @selection == old @selection
+  claim (old self).position() + (old self).size()
+    == if result { @position() } else { slab_cells(@slab, @selection).size }
+
+  spec last = @ranks.with_item_at(@along, Size(@ranks[@along] + @size() - 1))
+  proof moving_along(@axes, @ranks, last, @along, @axes.size)
+  proof single_members_are_adjacent(@axes, @along, @axes.size)
+
   for d in reverse 0..@along {
+    invariant @ranks.size == @axes.size and @selection.is_ranked(@cell, @ranks)
+    invariant every e in 0..d { @ranks[e] == last[e] }
+    invariant every e in d..@axes.size {
+      @ranks[e] == @axes[e].first and last[e] == @axes[e].first + @axes[e].size - 1
+    }
+
     axis = @axes[d]
     is_carried = @ranks[d] == axis.first + axis.size - 1
     @ranks[d] = if is_carried { axis.first } else { @ranks[d] + 1 }
     @cell[d] = @selection.wanted[d].numbers[@ranks[d]]
-    if not is_carried { return true }
+    if not is_carried {
+      proof carrying_adds_one(@axes, last, @ranks, d, @axes.size)
+      return true
+    }
   }
 
+  proof last_cell_is_at_the_end(@axes, last, @axes.size)
   false
 }
 
 // Where a row's cells are.
-pub data Addresses { start: Int, stride: Int, members: [Size] }
+pub type Addresses { pub readonly start: Int, stride: Int, pub readonly members: [Size] }
+  claim @stride > 0 and every i in 1..@members.size { @members[i - 1] < @members[i] }
 
-pub fn Addresses.at(self, nth: Size) -> Int { @start + (@members[nth] - @members[0]) * @stride }
+pub spec fn Addresses.exact(self, nth: Int) -> Int {
+  require 0 <= nth < @members.size
 
-pub fn Addresses.are_adjacent(self) -> Bool { @at(@members.size - 1) == @start + @members.size - 1 }
+  @start + (@members[nth] - @members[0]) * @stride
+}
+
+pub fn Addresses.at(self, nth: Size) -> Int {
+  require nth < @members.size
+  claim result == @exact(nth)
+
+  @start + (@members[nth] - @members[0]) * @stride
+}
+
+pub fn Addresses.are_adjacent(self) -> Bool {
+  claim if result {
+    every nth in 0..@members.size { @exact(nth) == @start + nth }
+  }
+
+  proof members_are_apart(@members)
+  @at(@members.size - 1) == @start + @members.size - 1
+}
 
 pub fn Rows.addresses(self) -> Addresses {
+  claim result.members.size == @size()
+
+  // The stride gives the addresses that the layout does.
+  claim every nth in 0..@size() {
+    slab_cells(@slab, @selection).get(@position() + nth) is some(cell)
+      and cell.size == @slab.spans.size
+      and result.exact(nth)
+        == @slab.first_page * cells_per_page + row_major(@slab.spans, cell, cell.size)
+  } by {
+    nth_cell_is_listed(self, nth)
+  }
+
+  proof stride_is_positive(@slab.spans, @cell, @along, @axes.size)
   axis = @axes[@along]
   members = @selection.wanted[@along].numbers[axis.first..axis.first + axis.size]
   Addresses { start: @slab.address_of(@cell), stride: @stride, members }

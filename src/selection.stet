@@ -48,6 +48,13 @@ pub spec fn Selection.is_ranked(self, cell: [Size], ranks: [Size]) -> Bool {
     and every d in 0..ranks.size { cell[d] == @wanted[d].numbers[ranks[d]] }
 }
 
+// The same, for the cell that's `nth` ranks further along one dimension.
+pub spec fn Selection.is_in_row(self, cell: [Size], ranks: [Size], along: Int, nth: Int) -> Bool {
+  ranks.size == @wanted.size and cell.size == ranks.size and every d in 0..ranks.size {
+    @wanted[d].numbers.get(ranks[d] + if d == along { nth } else { 0 }) == cell[d]
+  }
+}
+
 // A query's conditions, each a dimension's name and a label. A member is wanted if it's among those
 // that `only` gives for its dimension, if any, and within all of that dimension's limits.
 pub data Filter {

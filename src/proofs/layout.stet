@@ -1,7 +1,7 @@
 // Facts about row-major order.
 part of layout
 
-proof fn empty_span_has_no_cells(spans: [Span], n: Int) {
+pub proof fn empty_span_has_no_cells(spans: [Span], n: Int) {
   require 0 <= n <= spans.size
   claim if any d in 0..n { spans[d].size == 0 } { volume(spans, n) == 0 }
 

@@ -1,0 +1,88 @@
+// How row-major order changes from one cell to another.
+part of rows
+
+// How far apart the members of a dimension are, in the row-major order of the first `n` spans.
+spec fn stride_of(spans: [Span], along: Int, n: Int) -> Int {
+  require 0 <= along, n <= spans.size
+
+  if n <= along + 1 { 1 } else { stride_of(spans, along, n - 1) * spans[n - 1].size }
+}
+
+proof fn stride_is_positive(spans: [Span], cell: [Size], along: Int, n: Int) {
+  require covers(spans, cell), 0 <= along, n <= spans.size
+  claim stride_of(spans, along, n) > 0
+}
+
+proof fn single_members_are_adjacent(spans: [Span], along: Int, n: Int) {
+  require 0 <= along, n <= spans.size, every d in along + 1..n { spans[d].size == 1 }
+  claim stride_of(spans, along, n) == 1
+}
+
+proof fn moving_along(spans: [Span], a: [Size], b: [Size], along: Int, n: Int) {
+  require 0 <= along < n <= spans.size, n <= a.size, n <= b.size
+  require every d in 0..n { d == along or a[d] == b[d] }
+  claim row_major(spans, b, n)
+    == row_major(spans, a, n) + (b[along] - a[along]) * stride_of(spans, along, n)
+
+  if n - 1 > along {
+    moving_along(spans, a, b, along, n - 1)
+  } else {
+    layout.row_major_ignores_later_members(spans, a, b, along)
+  }
+}
+
+proof fn first_cell_is_at_zero(spans: [Span], cell: [Size], n: Int) {
+  require 0 <= n <= spans.size, n <= cell.size, every d in 0..n { cell[d] == spans[d].first }
+  claim row_major(spans, cell, n) == 0
+}
+
+proof fn last_cell_is_at_the_end(spans: [Span], cell: [Size], n: Int) {
+  require 0 <= n <= spans.size, n <= cell.size
+  require every d in 0..n { cell[d] == spans[d].first + spans[d].size - 1 }
+  claim row_major(spans, cell, n) == volume(spans, n) - 1
+
+  if n > 0 { last_cell_is_at_the_end(spans, cell, n - 1) }
+}
+
+// One dimension goes up by one, and each after it goes from its last member to its first.
+proof fn carrying_adds_one(spans: [Span], a: [Size], b: [Size], raised: Int, n: Int) {
+  require 0 <= raised < n <= spans.size, n <= a.size, n <= b.size
+  require b[raised] == a[raised] + 1, every d in 0..raised { a[d] == b[d] }
+  require every d in raised + 1..n {
+    a[d] == spans[d].first + spans[d].size - 1 and b[d] == spans[d].first
+  }
+
+  claim row_major(spans, b, n) == row_major(spans, a, n) + 1
+
+  if n - 1 > raised {
+    carrying_adds_one(spans, a, b, raised, n - 1)
+  } else {
+    layout.row_major_ignores_later_members(spans, a, b, raised)
+  }
+}
+
+proof fn members_are_apart(members: [Size]) {
+  require every i in 1..members.size { members[i - 1] < members[i] }
+  claim every i in 0..members.size {
+    every j in i..members.size { members[j] - members[i] >= j - i }
+  }
+}
+
+proof fn nth_cell_is_listed(rows: Rows, nth: Int) {
+  require 0 <= nth < rows.size()
+
+  spec cells = slab_cells(rows.slab, rows.selection)
+  spec rank = Size(rows.ranks[rows.along] + nth)
+  spec member = rows.selection.wanted[rows.along].numbers[rank]
+  spec cell = rows.cell.with_item_at(rows.along, member)
+  claim 0 <= rows.position() + nth < cells.size and cells[rows.position() + nth] == cell
+  claim row_major(rows.slab.spans, cell, cell.size)
+    == row_major(rows.slab.spans, rows.cell, cell.size)
+      + (member - rows.cell[rows.along]) * rows.stride
+
+  ranks = rows.ranks.with_item_at(rows.along, rank)
+  moving_along(rows.axes, rows.ranks, ranks, rows.along, ranks.size)
+  single_members_are_adjacent(rows.axes, rows.along, ranks.size)
+  order.ranks_give_the_position(rows.slab, rows.selection, cell, ranks)
+  moving_along(rows.slab.spans, rows.cell, cell, rows.along, cell.size)
+}
