@@ -45,7 +45,7 @@ pub spec fn cells_before(grown: Layout, selection: Selection, s: Int) -> [[Size]
   cells_before(grown, selection, s - 1) + slab_cells(grown.slabs[s - 1], selection)
 }
 
-pub spec fn selected_cells(grown: Layout, selection: Selection) -> [[Size]] {
+pub spec fn cells_in_order(grown: Layout, selection: Selection) -> [[Size]] {
   require selection.wanted.size == grown.history.size
 
   cells_before(grown, selection, grown.slabs.size)
@@ -55,7 +55,7 @@ pub spec fn selected_cells(grown: Layout, selection: Selection) -> [[Size]] {
 pub proof fn each_cell_is_listed_once(grown: Layout, selection: Selection) {
   require selection.wanted.size == grown.history.size
 
-  spec cells = selected_cells(grown, selection)
+  spec cells = cells_in_order(grown, selection)
   claim every cell in cells { grown.has(cell) and selection.has(cell) }
   claim every cell: List<Size> {
     if grown.has(cell) and selection.has(cell) { cells.has(cell) }

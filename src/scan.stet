@@ -1,9 +1,10 @@
 // Carries out a plan: reads its pages in order, and gives the selected cells on them.
 import io
-import ./cell_file { Count, Pages, Run }
+import ./cell_file { Count, Pages, Run, stored_count }
 import ./layout { Layout, page_of }
+import ./order { cells_before, cells_in_order }
 import ./plan
-import ./rows { Addresses, Rows }
+import ./rows { Addresses, Rows, row_is_listed }
 import ./selection { Selection }
 
 // Selected cells that differ in only one dimension, where they have consecutive wanted members.
@@ -26,19 +27,49 @@ fn PlanReader.advance_to(edit self, cells: io.File, address: Int) {
 }
 
 fn PlanReader.copy_adjacent(edit self, cells: io.File, start: Int, edit counts: [Count]) {
+  claim every contents: List<u8> {
+    if succeeds and io.holds(cells.name, contents) and (old @pages).agree_with(contents) {
+      @pages.agree_with(contents)
+        and every nth, count in counts { count == stored_count(contents, start + nth) }
+    }
+  }
+
   var done = 0
   while done < counts.size {
+    invariant 0 <= done <= counts.size
+    invariant every contents: List<u8> {
+      if io.holds(cells.name, contents) and (old @pages).agree_with(contents) {
+        @pages.agree_with(contents)
+          and every nth in 0..done { counts[nth] == stored_count(contents, start + nth) }
+      }
+    }
+
     @advance_to(cells, start + done)
     done += @pages.copy_counts(start + done, edit counts[done..])
   }
 }
 
 fn PlanReader.copy_row(edit self, cells: io.File, row: Addresses, edit counts: List<Count>) {
+  claim counts.size == row.members.size
+  claim every contents: List<u8> {
+    if succeeds and io.holds(cells.name, contents) and (old @pages).agree_with(contents) {
+      @pages.agree_with(contents)
+        and every nth, count in counts { count == stored_count(contents, row.exact(nth)) }
+    }
+  }
+
   counts.truncate(row.members.size)
   counts.grow_to(row.members.size, 0)
   if row.are_adjacent() { return @copy_adjacent(cells, row.start, edit counts) }
 
   for nth in 0..counts.size {
+    invariant every contents: List<u8> {
+      if io.holds(cells.name, contents) and (old @pages).agree_with(contents) {
+        @pages.agree_with(contents)
+          and every done in 0..nth { counts[done] == stored_count(contents, row.exact(done)) }
+      }
+    }
+
     address = row.at(nth)
     @advance_to(cells, address)
     counts[nth] = @pages.count_at(address)
@@ -52,12 +83,31 @@ type Walk {
   next_slab: Size = 0,
   rows: Rows? = none,
 }
+  claim @selection.wanted.size == @layout.history.size and @next_slab <= @layout.slabs.size
+  claim if @rows is some(rows) {
+    @layout.slabs.get(@next_slab - 1) == rows.slab and rows.selection == @selection
+  }
+
+// How many of the selected cells it has reached, including the row that it's at.
+spec fn Walk.reached(self) -> Int {
+  rows = @rows else return cells_before(@layout, @selection, @next_slab).size
+  cells_before(@layout, @selection, @next_slab - 1).size + rows.position() + rows.size()
+}
 
 fn Walk.advance(edit self) {
+  claim @layout == old @layout and @selection == old @selection
+  claim if @rows is some(rows) {
+    @reached() == (old self).reached() + rows.size()
+  } else {
+    @reached() == (old self).reached() == cells_in_order(@layout, @selection).size
+  }
+
   if edit @rows is some(rows) and rows.advance() { return }
 
   @rows = none
   while @rows is none and @next_slab < @layout.slabs.size {
+    invariant @reached() == (old self).reached() + if @rows is some(rows) { rows.size() } else { 0 }
+
     @rows = Rows.of(@layout.slabs[@next_slab], @selection)
     @next_slab += 1
   }
@@ -66,21 +116,77 @@ fn Walk.advance(edit self) {
 // Gives each selected cell once, in the order of their addresses.
 pub type Scan { walk: Walk, reader: PlanReader, counts: List<Count> = [] }
 
+pub spec fn Scan.is_of(self, layout: Layout, selection: Selection) -> Bool {
+  @walk.layout == layout
+    and @walk.selection == selection
+    and selection.wanted.size == layout.history.size
+}
+
+// How many of the selected cells it has given.
+pub spec fn Scan.given(self) -> Int { @walk.reached() }
+
+// The row that it's at.
+pub spec fn Scan.current(self) -> Row? {
+  rows = @walk.rows else return none
+  Row { ranks: rows.ranks, along: rows.along, counts: @counts }
+}
+
+pub spec fn Scan.agrees_with(self, contents: [u8]) -> Bool { @reader.pages.agree_with(contents) }
+
+// The count that the layout finds for a cell, in a file with these contents.
+pub spec fn count_of(layout: Layout, contents: [u8], cell: [Size]) -> Int {
+  if layout.has(cell) { stored_count(contents, layout.exact_address(cell)) } else { 0 }
+}
+
 pub fn Scan.new(layout: Layout, selection: Selection) -> Scan {
+  require selection.wanted.size == layout.history.size
+  claim result.is_of(layout, selection) and result.given() == 0
+  claim every contents: List<u8> { result.agrees_with(contents) }
+
   runs = cell_file.runs_of(plan.pages_to_read(layout, selection))
   Scan { walk: Walk { layout, selection }, reader: PlanReader { runs } }
 }
 
 // Moves on to the next row and reads it, or returns false if there are no more.
 pub fn Scan.advance(edit self, cells: io.File) -> Bool {
+  spec listed = cells_in_order(old @walk.layout, old @walk.selection)
+  spec first = (old self).given()
+  claim never uses files except [io.File.read_at]
+  claim @is_of(old @walk.layout, old @walk.selection)
+
+  // It only ends once it has given every selected cell.
+  claim if succeeds and not result { first == listed.size }
+
+  // Until then, each row has the next of them, with the counts that the file has for them.
+  claim if succeeds and result {
+    @current() is some(row)
+      and @given() == first + row.counts.size
+      and 0 <= first < @given() <= listed.size
+      and every nth in 0..row.counts.size {
+        @walk.selection.is_in_row(listed[first + nth], row.ranks, row.along, nth)
+      }
+  }
+
+  claim every contents: List<u8> {
+    if succeeds and result and io.holds(cells.name, contents) and (old self).agrees_with(contents) {
+      @agrees_with(contents) and every nth, count in @counts {
+        listed.get(first + nth) is some(cell) and count == count_of(@walk.layout, contents, cell)
+      }
+    }
+  }
+
   @walk.advance()
   rows = @walk.rows else return false
+  proof row_is_listed(rows)
+  proof order.slab_is_in_place(@walk.layout, @walk.selection, @walk.next_slab - 1)
   @reader.copy_row(cells, rows.addresses(), edit @counts)
   true
 }
 
 // The row that `advance` has just read.
 pub fn Scan.row(self) -> Row {
+  claim @current() == result
+
   rows = @walk.rows else panic("the scan is at a row")
   Row { ranks: rows.ranks, along: rows.along, counts: @counts }
 }

@@ -128,3 +128,26 @@ proof fn first_slabs_are_listed(grown: Layout, selection: Selection, s: Int) {
     slab_is_listed(grown, selection, s - 1)
   }
 }
+
+proof fn list_only_grows(grown: Layout, selection: Selection, s: Int, t: Int) {
+  require selection.wanted.size == grown.history.size, 0 <= s <= t <= grown.slabs.size
+  claim cells_before(grown, selection, s).is_prefix_of(cells_before(grown, selection, t))
+
+  if s < t { list_only_grows(grown, selection, s, t - 1) }
+}
+
+pub proof fn slab_is_in_place(grown: Layout, selection: Selection, s: Int) {
+  require selection.wanted.size == grown.history.size, 0 <= s < grown.slabs.size
+
+  spec first = cells_before(grown, selection, s).size
+  spec cells = slab_cells(grown.slabs[s], selection)
+  claim first + cells.size <= cells_in_order(grown, selection).size
+  claim every p, cell in cells {
+    cells_in_order(grown, selection)[first + p] == cell
+      and grown.has(cell)
+      and grown.slab_of(cell) == s
+  }
+
+  list_only_grows(grown, selection, s + 1, grown.slabs.size)
+  slab_is_listed(grown, selection, s)
+}
