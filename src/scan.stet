@@ -135,7 +135,11 @@ pub spec fn Scan.agrees_with(self, contents: [u8]) -> Bool { @reader.pages.agree
 
 // The count that the layout finds for a cell, in a file with these contents.
 pub spec fn count_of(layout: Layout, contents: [u8], cell: [Size]) -> Int {
-  if layout.has(cell) { stored_count(contents, layout.exact_address(cell)) } else { 0 }
+  if cell.size == layout.history.size and layout.has(cell) {
+    stored_count(contents, layout.exact_address(cell))
+  } else {
+    0
+  }
 }
 
 pub fn Scan.new(layout: Layout, selection: Selection) -> Scan {
