@@ -5,7 +5,7 @@ import ./catalog { Catalog, Dimension, count_column, refuse }
 import ./cell_file { Pages, Run }
 import ./layout { page_of, slot_of }
 import ./plan
-import ./scan { Scan }
+import ./scan { Scan, has_read_only_before, is_next_read }
 import ./selection { Filter, Members }
 import ./store { Cube }
 import ./totals
@@ -68,8 +68,23 @@ fn csv_labels(dimension: Dimension, wanted: Members) -> List<Text> {
   wanted.numbers.map(member => "{csv_line([dimension.labels[member], ""]).trim_suffix("\n")}")
 }
 
+// Whether a read is only of pages that the filter's cells are on, after all those read so far.
+spec fn is_needed_next(cube: Cube, filter: Filter, at: Int, size: Int) -> Bool {
+  any selection.select(catalog, asked) returned selected {
+    catalog.layout == cube.catalog.layout
+      and asked == filter
+      and is_next_read(cube.catalog.layout, selected, at, size)
+  }
+}
+
 // Prints the cells as it reads them, in a form that a batch accepts.
 pub fn slice(cube: Cube, filter: Filter, print: fn([u8]) fails io.Error) {
+  claim never uses files except [io.File.read_at]
+  claim before io.File.read_at(_, at, into) { is_needed_next(cube, filter, at, into.size) }
+
+  // It doesn't stop before the last selected cell.
+  claim if succeeds { last Scan.advance returned false }
+
   selected = selection.select(cube.catalog, filter)
   labels = List.filled_by(selected.wanted.size, dimension => {
     csv_labels(cube.catalog.dimensions[dimension], selected.wanted[dimension])
@@ -78,6 +93,8 @@ pub fn slice(cube: Cube, filter: Filter, print: fn([u8]) fails io.Error) {
   print(csv_line(cube.catalog.names() + [count_column]))
   var line = "", scan = Scan.new(cube.catalog.layout, selected)
   while scan.advance(cube.cells) {
+    invariant scan.is_of(cube.catalog.layout, selected) and has_read_only_before(scan.read_to())
+
     row = scan.row()
     for nth, count in row.counts {
       if count == 0 { continue }
@@ -91,6 +108,9 @@ pub fn slice(cube: Cube, filter: Filter, print: fn([u8]) fails io.Error) {
 
 // Prints one number, or CSV with a subtotal for each combination of the members of `by`.
 pub fn total(cube: Cube, filter: Filter, by: [Text], print: fn([u8]) fails io.Error) {
+  claim never uses files except [io.File.read_at]
+  claim before io.File.read_at(_, at, into) { is_needed_next(cube, filter, at, into.size) }
+
   if Set.of(by).size < by.size { fail refuse("a dimension can only be grouped by once") }
 
   dimensions = by.map(name => cube.catalog.dimension_named(name))

@@ -1,6 +1,6 @@
 // Carries out a plan: reads its pages in order, and gives the selected cells on them.
 import io
-import ./cell_file { Count, Pages, Run, stored_count }
+import ./cell_file { Count, Pages, Run, are_orderly, page_size, stored_count }
 import ./layout { Layout, page_of }
 import ./order { cells_before, cells_in_order }
 import ./plan
@@ -18,8 +18,34 @@ pub fn Row.rank(self, nth: Size, dimension: Size) -> Size {
 
 // Only moves forward through the plan, so it can't read a page twice.
 type PlanReader { runs: List<Run>, next_run: Size = 0, pages: Pages = Pages.new() }
+  claim are_orderly(@runs) and @next_run <= @runs.size
+
+// The offset in the file at which its latest read ended.
+spec fn PlanReader.read_to(self) -> Int {
+  if @runs.get(@next_run - 1) is some(run) { run.end * page_size } else { 0 }
+}
+
+// Whether all of the reads so far have ended by this offset.
+pub spec fn has_read_only_before(end: Int) -> Bool {
+  every io.File.read_at(_, at, into) returned _ { at + into.size <= end }
+}
+
+// Whether a read is of one of the runs that are left, and comes after all the others so far.
+spec fn PlanReader.may_read(self, at: Int, size: Int) -> Bool {
+  at >= @read_to() and has_read_only_before(at) and any run in @runs {
+    at == run.first * page_size and at + size == run.end * page_size
+  }
+}
+
+// Whether it has only moved forward since it was `earlier`, and is past all of the reads so far.
+spec fn PlanReader.has_come_from(self, earlier: PlanReader) -> Bool {
+  @runs == earlier.runs and @read_to() >= earlier.read_to() and has_read_only_before(@read_to())
+}
 
 fn PlanReader.advance_to(edit self, cells: io.File, address: Int) {
+  claim before io.File.read_at(_, at, into) { (old self).may_read(at, into.size) }
+  claim if succeeds { @has_come_from(old self) }
+
   if page_of(address) >= @pages.end() {
     @pages.read(cells, @runs[@next_run])
     @next_run += 1
@@ -27,6 +53,8 @@ fn PlanReader.advance_to(edit self, cells: io.File, address: Int) {
 }
 
 fn PlanReader.copy_adjacent(edit self, cells: io.File, start: Int, edit counts: [Count]) {
+  claim before io.File.read_at(_, at, into) { (old self).may_read(at, into.size) }
+  claim if succeeds { @has_come_from(old self) }
   claim every contents: List<u8> {
     if succeeds and io.holds(cells.name, contents) and (old @pages).agree_with(contents) {
       @pages.agree_with(contents)
@@ -36,7 +64,7 @@ fn PlanReader.copy_adjacent(edit self, cells: io.File, start: Int, edit counts: 
 
   var done = 0
   while done < counts.size {
-    invariant 0 <= done <= counts.size
+    invariant 0 <= done <= counts.size and @has_come_from(old self)
     invariant every contents: List<u8> {
       if io.holds(cells.name, contents) and (old @pages).agree_with(contents) {
         @pages.agree_with(contents)
@@ -50,6 +78,8 @@ fn PlanReader.copy_adjacent(edit self, cells: io.File, start: Int, edit counts: 
 }
 
 fn PlanReader.copy_row(edit self, cells: io.File, row: Addresses, edit counts: List<Count>) {
+  claim before io.File.read_at(_, at, into) { (old self).may_read(at, into.size) }
+  claim if succeeds { @has_come_from(old self) }
   claim counts.size == row.members.size
   claim every contents: List<u8> {
     if succeeds and io.holds(cells.name, contents) and (old @pages).agree_with(contents) {
@@ -63,6 +93,7 @@ fn PlanReader.copy_row(edit self, cells: io.File, row: Addresses, edit counts: L
   if row.are_adjacent() { return @copy_adjacent(cells, row.start, edit counts) }
 
   for nth in 0..counts.size {
+    invariant @has_come_from(old self)
     invariant every contents: List<u8> {
       if io.holds(cells.name, contents) and (old @pages).agree_with(contents) {
         @pages.agree_with(contents)
@@ -115,6 +146,22 @@ fn Walk.advance(edit self) {
 
 // Gives each selected cell once, in the order of their addresses.
 pub type Scan { walk: Walk, reader: PlanReader, counts: List<Count> = [] }
+  claim every run in @reader.runs {
+    every page in run.first..run.end { plan.is_needed(@walk.layout, @walk.selection, page) }
+  }
+
+pub spec fn Scan.read_to(self) -> Int { @reader.read_to() }
+
+// Whether a read is only of pages that hold selected cells, and that come after all those that have
+// been read so far.
+pub spec fn is_next_read(layout: Layout, selection: Selection, at: Int, size: Int) -> Bool {
+  at % page_size == 0
+    and size % page_size == 0
+    and has_read_only_before(at)
+    and every page in at / page_size..(at + size) / page_size {
+      plan.is_needed(layout, selection, page)
+    }
+}
 
 pub spec fn Scan.is_of(self, layout: Layout, selection: Selection) -> Bool {
   @walk.layout == layout
@@ -144,7 +191,7 @@ pub spec fn count_of(layout: Layout, contents: [u8], cell: [Size]) -> Int {
 
 pub fn Scan.new(layout: Layout, selection: Selection) -> Scan {
   require selection.wanted.size == layout.history.size
-  claim result.is_of(layout, selection) and result.given() == 0
+  claim result.is_of(layout, selection) and result.given() == 0 and result.read_to() == 0
   claim every contents: List<u8> { result.agrees_with(contents) }
 
   runs = cell_file.runs_of(plan.pages_to_read(layout, selection))
@@ -157,6 +204,16 @@ pub fn Scan.advance(edit self, cells: io.File) -> Bool {
   spec first = (old self).given()
   claim never uses files except [io.File.read_at]
   claim @is_of(old @walk.layout, old @walk.selection)
+
+  // It reads only the pages that it needs, in order and each once.
+  claim before io.File.read_at(_, at, into) {
+    at >= (old self).read_to()
+      and is_next_read(old @walk.layout, old @walk.selection, at, into.size)
+  }
+
+  claim if succeeds {
+    @read_to() >= (old self).read_to() and has_read_only_before(@read_to())
+  }
 
   // It only ends once it has given every selected cell.
   claim if succeeds and not result { first == listed.size }

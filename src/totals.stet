@@ -3,7 +3,7 @@ import io
 import ./cell_file { Count }
 import ./layout { Layout }
 import ./order { cells_in_order }
-import ./scan { Row, Scan, count_of }
+import ./scan { Row, Scan, count_of, has_read_only_before, is_next_read }
 import ./selection { Selection }
 import ./store { Cube }
 
@@ -100,6 +100,11 @@ pub fn add_up(cube: Cube, selection: Selection, by: [Size]) -> Subtotals {
   spec cells = cells_in_order(cube.catalog.layout, selection)
   claim never uses files except [io.File.read_at]
 
+  // It reads only the pages that it needs, in order and each once.
+  claim before io.File.read_at(_, at, into) {
+    is_next_read(cube.catalog.layout, selection, at, into.size)
+  }
+
   // Each subtotal is the exact sum of its cells' counts.
   claim every contents: List<u8> {
     if succeeds and io.holds(cube.cells.name, contents) {
@@ -135,7 +140,7 @@ pub fn add_up(cube: Cube, selection: Selection, by: [Size]) -> Subtotals {
   var scan = Scan.new(cube.catalog.layout, selection)
   while scan.advance(cube.cells) {
     invariant scan.is_of(cube.catalog.layout, selection) and 0 <= scan.given() <= cells.size
-    invariant sums.size == group_count(keys)
+    invariant sums.size == group_count(keys) and has_read_only_before(scan.read_to())
     invariant every contents: List<u8> {
       if io.holds(cube.cells.name, contents) {
         scan.agrees_with(contents) and every group, sum in sums {
