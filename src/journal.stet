@@ -7,7 +7,7 @@
 // The numbers are 8 little-endian bytes. A page's own checksum shows that it belongs where it's
 // put.
 import io
-import ./cell_file { Damage, Pages, Run, buffer_pages }
+import ./cell_file { Damage, Pages, Run, buffer_pages, is_written, page_size, stored_count }
 import ./layout { PageNumber }
 
 const file_name = "journal"
@@ -72,7 +72,45 @@ pub fn discard(folder: io.Folder) { folder.remove(file_name) }
 
 fn damage() -> Damage { Damage { message: "the journal can't be read" } }
 
+spec fn number_at(journal: [u8], at: Int) -> Int {
+  if 0 <= at and at + 8 <= journal.size { little_endian(journal[at..at + 8]) } else { -1 }
+}
+
+// Where a journal's nth run starts.
+spec fn start_of_run(journal: [u8], nth: Int) -> Int {
+  if nth <= 0 { return 8 }
+  at = start_of_run(journal, nth - 1)
+  at + 16 + (number_at(journal, at + 8) - number_at(journal, at)) * page_size
+}
+
+// Whether a write is to the place of a journal's nth run, and has that run's counts.
+spec fn restores_run(journal: [u8], nth: Int, at: Int, data: [u8]) -> Bool {
+  start = start_of_run(journal, nth)
+  at == number_at(journal, start) * page_size
+    and at + data.size == number_at(journal, start + 8) * page_size
+    and 0 <= start
+    and start + 16 + data.size <= journal.size
+    and every cell: Int {
+      stored_count(data, cell) == stored_count(journal[start + 16..start + 16 + data.size], cell)
+    }
+}
+
+// Whether all the pages of a journal's first `n` runs have been written.
+spec fn has_restored(journal: [u8], n: Int, cells: io.File) -> Bool {
+  every nth in 0..n {
+    start = start_of_run(journal, nth)
+    every page in number_at(journal, start)..number_at(journal, start + 8) {
+      is_written(cells, page)
+    }
+  }
+}
+
 fn read_number(journal: io.File, edit at: Int) -> Int {
+  claim if succeeds { result >= 0 and at == old at + 8 }
+  claim every contents: List<u8> {
+    if succeeds and io.holds(journal.name, contents) { result == number_at(contents, old at) }
+  }
+
   bytes = journal.read_exact(at, 8) else fail damage()
   at += 8
   Int.of(bytes.load_le64(0)) else fail damage()
@@ -80,6 +118,24 @@ fn read_number(journal: io.File, edit at: Int) -> Int {
 
 // Puts the old pages back. If it's interrupted, the journal stays and it can be run again.
 pub fn roll_back(folder: io.Folder, cells: io.File, page_count: PageNumber) {
+  spec name = folder.name_of(file_name)
+
+  // It only writes the journal's pages, each to its own place.
+  claim before io.File.write_at(_, at, data) {
+    cell_file.are_sealed(data, at / page_size) and every contents: List<u8> {
+      if io.holds(name, contents) {
+        any nth in 0..number_at(contents, 0) { restores_run(contents, nth, at, data) }
+      }
+    }
+  }
+
+  // It leaves none of them out.
+  claim before discard(_) {
+    every contents: List<u8> {
+      if io.holds(name, contents) { has_restored(contents, number_at(contents, 0), cells) }
+    }
+  }
+
   // The journal is only given up once all of the restored pages are durable.
   claim before discard(_) { io.File.sync returned _ and Pages.write never failed }
   claim after io.File.sync(_) returned _ { Pages.write never called }
@@ -87,7 +143,15 @@ pub fn roll_back(folder: io.Folder, cells: io.File, page_count: PageNumber) {
   journal = folder.open(file_name)
   var at = 0, pages = Pages.new()
   run_count = read_number(journal, edit at)
-  for _ in 0..run_count {
+  for _done in 0..run_count {
+    invariant every contents: List<u8> {
+      if io.holds(name, contents) {
+        run_count == number_at(contents, 0)
+          and at == start_of_run(contents, _done)
+          and has_restored(contents, _done, cells)
+      }
+    }
+
     first = read_number(journal, edit at)
     end = read_number(journal, edit at)
     if not (first < end <= page_count and end - first <= buffer_pages) { fail damage() }
