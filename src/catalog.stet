@@ -308,12 +308,6 @@ fn Saved.replay(self) -> Catalog? {
       }
     }
 
-    prove every original: Catalog {
-      if @describes(original) {
-        catalog.leads_to(original, extension.dimension, extension.labels)
-      }
-    }
-
     if extension.dimension >= catalog.dimensions.size { return none }
     catalog.grow(extension.dimension, extension.labels) catch _ { return none }
   }

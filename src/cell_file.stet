@@ -61,14 +61,7 @@ pub fn runs_of(pages: [PageNumber]) -> List<Run> {
   }
 
   var runs = List<Run>()
-  for at, page in pages {
-    invariant if runs.last() is some(last) { at > 0 and last.end == pages[at - 1] + 1 }
-    invariant are_orderly(runs)
-    invariant every done in 0..at { is_in_runs(runs, pages[done]) }
-    invariant every run in runs {
-      every number in run.first..run.end { pages.has(number) }
-    }
-
+  for page in pages {
     if edit runs.last() is some(run) and page <= run.end and page < run.first + buffer_pages {
       run.end = page + 1
     } else {
@@ -200,8 +193,6 @@ pub fn Pages.read_copy(edit self, file: io.File, at: Int, run: Run) {
   }
 
   for number in run.first..run.end {
-    invariant every nth in 0..number - @first { is_sealed(@bytes, nth, @first + nth) }
-
     page = @bytes[(number - run.first) * page_size..][..page_size]
     if page.load_le64(checksum_at) != checksum(number, page[..checksum_at]) {
       fail Damage { message: "page {number} doesn't match its checksum" }
@@ -220,7 +211,6 @@ fn Pages.seal(edit self) {
   claim every nth: Int { stored_count(@bytes, nth) == stored_count(old @bytes, nth) }
 
   for number in @first..@end() {
-    invariant @bytes.size == old @bytes.size
     invariant every nth in 0..number - @first { is_sealed(@bytes, nth, @first + nth) }
     invariant every at in 0..@bytes.size {
       at % page_size >= checksum_at or @bytes[at] == (old @bytes)[at]
@@ -271,10 +261,6 @@ pub fn write_zeros(file: io.File, run: Run) {
   for done, piece in pieces {
     invariant every nth in 0..done {
       every page in pieces[nth].first..pieces[nth].end { is_written(file, page) }
-    }
-
-    invariant every at in 0..pages.bytes.size {
-      at % page_size >= checksum_at or pages.bytes[at] == 0
     }
 
     pages.move_to(piece)

@@ -138,9 +138,7 @@ pub fn pages_to_read(layout: Layout, selection: Selection) -> List<PageNumber> {
 
   var pages = List<PageNumber>()
   for number, slab in layout.slabs {
-    invariant is_ascending(pages)
     invariant every page in pages { number > 0 and page < layout.slabs[number - 1].end_page }
-    invariant every page in pages { is_needed(layout, selection, page) }
     invariant every cell: List<Size> {
       if layout.has(cell) and selection.has(cell) and layout.slab_of(cell) < number {
         any page in pages { page == layout.exact_address(cell) / cells_per_page }

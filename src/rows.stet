@@ -44,7 +44,6 @@ pub proof fn row_is_listed(rows: Rows) {
     nth_cell_is_listed(rows, nth)
   }
 
-  nth_cell_is_listed(rows, 0)
   nth_cell_is_listed(rows, rows.size() - 1)
 }
 
@@ -59,17 +58,12 @@ pub fn Rows.of(slab: Slab, selection: Selection) -> Rows? {
 
   wanted = selection.wanted
   axes = List.filled_by(wanted.size, d => axis_of(slab.spans[d], wanted[d]))
-  prove axes == axes_of(slab, selection)
   proof layout.empty_span_has_no_cells(axes, axes.size)
   if axes.any(axis => axis.size == 0) { return none }
 
   along = axes.find_last_where(axis => axis.size > 1) else 0
   var stride = 1
-  for d in along + 1..axes.size {
-    invariant stride == stride_of(slab.spans, along, d)
-
-    stride *= slab.spans[d].size
-  }
+  for d in along + 1..axes.size { stride *= slab.spans[d].size }
 
   ranks = axes.map(axis => axis.first)
   cell = List.filled_by(wanted.size, d => wanted[d].numbers[ranks[d]])
@@ -84,13 +78,13 @@ pub fn Rows.advance(edit self) -> Bool {
   claim (old self).position() + (old self).size()
     == if result { @position() } else { slab_cells(@slab, @selection).size }
 
+  // The next row starts one position after this one's last cell.
   spec last = @ranks.with_item_at(@along, Size(@ranks[@along] + @size() - 1))
   proof moving_along(@axes, @ranks, last, @along, @axes.size)
   proof single_members_are_adjacent(@axes, @along, @axes.size)
 
   for d in reverse 0..@along {
-    invariant @ranks.size == @axes.size and @selection.is_ranked(@cell, @ranks)
-    invariant every e in 0..d { @ranks[e] == last[e] }
+    // Each dimension that has been passed has gone from its last wanted member to its first.
     invariant every e in d..@axes.size {
       @ranks[e] == @axes[e].first and last[e] == @axes[e].first + @axes[e].size - 1
     }
@@ -131,7 +125,6 @@ pub fn Addresses.are_adjacent(self) -> Bool {
     every nth in 0..@members.size { @exact(nth) == @start + nth }
   }
 
-  proof members_are_apart(@members)
   @at(@members.size - 1) == @start + @members.size - 1
 }
 

@@ -65,12 +65,6 @@ fn PlanReader.copy_adjacent(edit self, cells: io.File, start: Int, edit counts: 
   var done = 0
   while done < counts.size {
     invariant 0 <= done <= counts.size and @has_come_from(old self)
-    invariant every contents: List<u8> {
-      if io.holds(cells.name, contents) and (old @pages).agree_with(contents) {
-        @pages.agree_with(contents)
-          and every nth in 0..done { counts[nth] == stored_count(contents, start + nth) }
-      }
-    }
 
     @advance_to(cells, start + done)
     done += @pages.copy_counts(start + done, edit counts[done..])

@@ -116,10 +116,6 @@ fn named_members(catalog: Catalog, dimension: Size, conditions: [(Text, Text)]) 
 
   var members = List<Size>()
   for done, (name, label) in conditions {
-    invariant every member: Size {
-      members.has(member) == names_member(conditions[..done], named, member)
-    }
-
     invariant members.is_empty() == every (other, _) in conditions[..done] { other != named.name }
 
     if catalog.dimension_named(name) == dimension {

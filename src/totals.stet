@@ -60,18 +60,13 @@ fn add_row(edit sums: [i128], keys: [Key], row: Row) {
   }
 
   var group = 0, step = 0
-  for n, key in keys {
-    invariant group == group_of(keys, row.ranks, row.along, 0, n)
-      and step == step_of(keys, row.along, n)
-
+  for key in keys {
     group = group * key.size + row.ranks[key.dimension]
     step = step * key.size + Int(key.dimension == row.along)
   }
 
   prove every nth in 0..row.counts.size {
     group_of(keys, row.ranks, row.along, nth, keys.size) == group + nth * step
-  } by {
-    groups_are_evenly_spaced(keys, row.ranks, row.along, nth, keys.size)
   }
 
   if step == 0 {

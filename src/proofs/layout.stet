@@ -41,11 +41,6 @@ proof fn volume_never_shrinks(spans: [Span], m: Int, n: Int) {
 pub proof fn slabs_decide_the_layout(a: Layout, b: Layout) {
   require a.history.size == b.history.size, a.slabs == b.slabs
   claim a == b
-
-  prove every d in 0..a.history.size {
-    a.history[d].size == b.history[d].size
-      and every member in 0..a.history[d].size { a.history[d][member] == b.history[d][member] }
-  }
 }
 
 pub proof fn spans_have_only_members(layout: Layout, s: Int, d: Int) {
@@ -53,8 +48,6 @@ pub proof fn spans_have_only_members(layout: Layout, s: Int, d: Int) {
 
   spec span = layout.slabs[s].spans[d]
   claim span.size == 0 or span.first + span.size <= layout.history[d].size
-
-  prove span.size == 0 or layout.history[d][span.first + span.size - 1] <= s
 }
 
 pub proof fn row_major_ignores_later_members(spans: [Span], a: [Size], b: [Size], n: Int) {

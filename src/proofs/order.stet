@@ -46,7 +46,6 @@ pub proof fn ranks_give_the_position(
   layout.row_major_is_in_range(axes, ranks, ranks.size)
   layout.row_major_is_one_to_one(axes, ranks, ranks_at(axes, ranks.size, position), ranks.size)
   prove cell_at(slab, selection, position) == cell
-  unfold slab_cells(slab, selection)
 }
 
 proof fn selected_cell_is_listed(slab: Slab, selection: Selection, cell: [Size]) {
@@ -54,7 +53,6 @@ proof fn selected_cell_is_listed(slab: Slab, selection: Selection, cell: [Size])
   claim slab_cells(slab, selection).has(cell)
 
   ranks = range_list(0, cell.size).map(d => selection.wanted[d].rank(cell[d]))
-  prove selection.is_ranked(cell, ranks)
   ranks_give_the_position(slab, selection, cell, ranks)
 }
 
@@ -92,9 +90,7 @@ proof fn slab_is_listed(grown: Layout, selection: Selection, s: Int) {
 
   claim are_ascending(grown, cells)
 
-  prove every p in 0..cells.size { cells[p] == cell_at(slab, selection, p) } by {
-    unfold slab_cells(slab, selection)
-  }
+  prove every p in 0..cells.size { cells[p] == cell_at(slab, selection, p) }
 
   prove every cell in cells { grown.has(cell) and grown.slab_of(cell) == s } by {
     layout.slab_holds_what_it_covers(grown, s, cell)

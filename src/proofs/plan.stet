@@ -17,7 +17,6 @@ proof fn selected_cell_is_wanted(spans: [Span], selection: Selection, cell: [Siz
 
   if n > 0 {
     selected_cell_is_wanted(spans, selection, cell, n - 1)
-    layout.row_major_is_in_range(spans, cell, n - 1)
 
     // Dividing by the last span's size undoes the last step of row-major order.
     prove row_major(spans, cell, n) / spans[n - 1].size == row_major(spans, cell, n - 1)

@@ -24,11 +24,7 @@ proof fn moving_along(spans: [Span], a: [Size], b: [Size], along: Int, n: Int) {
   claim row_major(spans, b, n)
     == row_major(spans, a, n) + (b[along] - a[along]) * stride_of(spans, along, n)
 
-  if n - 1 > along {
-    moving_along(spans, a, b, along, n - 1)
-  } else {
-    layout.row_major_ignores_later_members(spans, a, b, along)
-  }
+  if n - 1 > along { moving_along(spans, a, b, along, n - 1) }
 }
 
 proof fn first_cell_is_at_zero(spans: [Span], cell: [Size], n: Int) {
@@ -54,18 +50,7 @@ proof fn carrying_adds_one(spans: [Span], a: [Size], b: [Size], raised: Int, n: 
 
   claim row_major(spans, b, n) == row_major(spans, a, n) + 1
 
-  if n - 1 > raised {
-    carrying_adds_one(spans, a, b, raised, n - 1)
-  } else {
-    layout.row_major_ignores_later_members(spans, a, b, raised)
-  }
-}
-
-proof fn members_are_apart(members: [Size]) {
-  require every i in 1..members.size { members[i - 1] < members[i] }
-  claim every i in 0..members.size {
-    every j in i..members.size { members[j] - members[i] >= j - i }
-  }
+  if n - 1 > raised { carrying_adds_one(spans, a, b, raised, n - 1) }
 }
 
 proof fn nth_cell_is_listed(rows: Rows, nth: Int) {

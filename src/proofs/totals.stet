@@ -29,21 +29,6 @@ spec fn group_of(keys: [Key], ranks: [Size], along: Int, nth: Int, n: Int) -> In
     + rank_in(ranks, along, nth, keys[n - 1].dimension)
 }
 
-spec fn step_of(keys: [Key], along: Int, n: Int) -> Int {
-  require n <= keys.size
-
-  if n <= 0 { return 0 }
-  step_of(keys, along, n - 1) * keys[n - 1].size + Int(keys[n - 1].dimension == along)
-}
-
-proof fn groups_are_evenly_spaced(keys: [Key], ranks: [Size], along: Int, nth: Int, n: Int) {
-  require n <= keys.size
-  claim group_of(keys, ranks, along, nth, n)
-    == group_of(keys, ranks, along, 0, n) + nth * step_of(keys, along, n)
-
-  if n > 0 { groups_are_evenly_spaced(keys, ranks, along, nth, n - 1) }
-}
-
 // What a row's first `n` cells add to a subtotal.
 spec fn row_sum(keys: [Key], row: Row, group: Int, n: Int) -> Int {
   require n <= row.counts.size
@@ -96,7 +81,6 @@ proof fn ranks_give_the_group(
     key = keys[n - 1]
     rank = rank_in(ranks, along, nth, key.dimension)
     dividing_twice(group, key.stride, key.size)
-    prove 0 <= rank < key.size
     prove (selection.wanted[key.dimension].numbers.get(group / key.stride % key.size)
         == cell[key.dimension])
       == (group / key.stride % key.size == rank)
@@ -137,7 +121,6 @@ proof fn cell_has_one_group(selection: Selection, by: [Size], keys: [Key], cell:
   claim has_one_group(selection, keys, cell)
 
   ranks = range_list(0, cell.size).map(d => selection.wanted[d].rank(cell[d]))
-  prove selection.is_in_row(cell, ranks, 0, 0)
   group_is_in_range(selection, by, keys, cell, ranks, keys.size)
   group = group_of(keys, ranks, 0, 0, keys.size)
   prove every other in 0..group_count(keys) {
