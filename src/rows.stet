@@ -8,6 +8,38 @@ import ./selection { Selection }
 
 part proofs/rows
 
+// Where a row's cells are. They're `stride` apart for each member between them.
+pub type Addresses {
+  pub readonly start: Int,
+  stride: Int,
+  pub readonly members: [Size],
+  pub readonly are_adjacent: Bool,
+}
+  claim if @are_adjacent {
+    every nth in 0..@members.size { (@members[nth] - @members[0]) * @stride == nth }
+  }
+
+fn Addresses.new(start: Int, stride: Int, members: [Size]) -> Addresses {
+  proved require stride > 0 and every i in 1..members.size { members[i - 1] < members[i] }
+  claim result.start == start and result.stride == stride and result.members == members
+
+  are_adjacent = (members[members.size - 1] - members[0]) * stride == members.size - 1
+  Addresses { start, stride, members, are_adjacent }
+}
+
+pub spec fn Addresses.exact(self, nth: Int) -> Int {
+  require 0 <= nth < @members.size
+
+  @start + (@members[nth] - @members[0]) * @stride
+}
+
+pub fn Addresses.at(self, nth: Size) -> Int {
+  require nth < @members.size
+  claim result == @exact(nth)
+
+  @start + (@members[nth] - @members[0]) * @stride
+}
+
 // It's always at one of the slab's rows.
 pub type Rows {
   pub readonly slab: read Slab,
@@ -15,9 +47,10 @@ pub type Rows {
   axes: List<Span>,
   pub readonly along: Size,
 
-  // A row's cells are this far apart for each member between them, so only the first one's address
-  // has to be calculated in full.
-  stride: Int,
+  // How far apart each dimension's members are, so that only the first address has to be calculated
+  // in full.
+  strides: List<Int>,
+  pub readonly addresses: Addresses,
 
   // The row's first cell, by rank and by member.
   pub readonly ranks: List<Size>,
@@ -27,7 +60,15 @@ pub type Rows {
   claim covers(@axes, @ranks) and @selection.is_ranked(@cell, @ranks)
   claim @along < @axes.size and @ranks[@along] == @axes[@along].first
   claim every d in @along + 1..@axes.size { @axes[d].size == 1 }
-  claim @stride == stride_of(@slab.spans, @along, @axes.size)
+  claim @strides.size == @axes.size
+  claim every d, stride in @strides { stride == stride_of(@slab.spans, d, @axes.size) }
+  claim @addresses.start == address_in(@slab, @cell) and @addresses.stride == @strides[@along]
+  claim @addresses.members
+    == @selection.wanted[@along].numbers[@axes[@along].first..][..@axes[@along].size]
+
+pub spec fn address_in(slab: Slab, cell: [Size]) -> Int {
+  slab.first_page * cells_per_page + row_major(slab.spans, cell, min(cell.size, slab.spans.size))
+}
 
 // How many of the slab's selected cells come before this row.
 pub spec fn Rows.position(self) -> Int { row_major(@axes, @ranks, @axes.size) }
@@ -44,7 +85,29 @@ pub proof fn row_is_listed(rows: Rows) {
     nth_cell_is_listed(rows, nth)
   }
 
+  // The strides give the addresses that the layout does.
+  claim rows.addresses.members.size == rows.size()
+  claim every nth in 0..rows.size() {
+    rows.addresses.exact(nth) == address_in(rows.slab, cells[rows.position() + nth])
+  } by {
+    nth_cell_is_listed(rows, nth)
+  }
+
   nth_cell_is_listed(rows, rows.size() - 1)
+}
+
+fn stride_along(spans: [Span], dimension: Size) -> Int {
+  require dimension < spans.size
+  claim result == stride_of(spans, dimension, spans.size)
+
+  var stride = 1
+  for d in dimension + 1..spans.size {
+    invariant stride == stride_of(spans, dimension, d)
+
+    stride *= spans[d].size
+  }
+
+  stride
 }
 
 // Starts at the first row, or returns none if the slab has no selected cells.
@@ -62,13 +125,16 @@ pub fn Rows.of(slab: Slab, selection: Selection) -> Rows? {
   if axes.any(axis => axis.size == 0) { return none }
 
   along = axes.find_last_where(axis => axis.size > 1) else 0
-  var stride = 1
-  for d in along + 1..axes.size { stride *= slab.spans[d].size }
-
   ranks = axes.map(axis => axis.first)
   cell = List.filled_by(wanted.size, d => wanted[d].numbers[ranks[d]])
   proof first_cell_is_at_zero(axes, ranks, axes.size)
-  Rows { slab, selection, axes, along, stride, ranks, cell }
+  proof order.ranks_give_the_position(slab, selection, cell, ranks)
+  proof stride_is_positive(slab.spans, cell, along, axes.size)
+
+  strides = List.filled_by(axes.size, d => stride_along(slab.spans, d))
+  members = selection.wanted[along].numbers[axes[along].first..][..axes[along].size]
+  addresses = Addresses.new(slab.address_of(cell), strides[along], members)
+  Rows { slab, selection, axes, along, strides, addresses, ranks, cell }
 }
 
 // Moves on to the next row, like an odometer. After the last, it goes back to the first and returns
@@ -84,6 +150,8 @@ pub fn Rows.advance(edit self) -> Bool {
   proof single_members_are_adjacent(@axes, @along, @axes.size)
 
   for d in reverse 0..@along {
+    invariant @cell.size == @axes.size and @addresses.start == address_in(@slab, @cell)
+
     // Each dimension that has been passed has gone from its last wanted member to its first.
     invariant every e in d..@axes.size {
       @ranks[e] == @axes[e].first and last[e] == @axes[e].first + @axes[e].size - 1
@@ -92,7 +160,10 @@ pub fn Rows.advance(edit self) -> Bool {
     axis = @axes[d]
     is_carried = @ranks[d] == axis.first + axis.size - 1
     @ranks[d] = if is_carried { axis.first } else { @ranks[d] + 1 }
-    @cell[d] = @selection.wanted[d].numbers[@ranks[d]]
+    member = @selection.wanted[d].numbers[@ranks[d]]
+    proof moving_along(@slab.spans, @cell, @cell.with_item_at(d, member), d, @axes.size)
+    @addresses.start += (member - @cell[d]) * @strides[d]
+    @cell[d] = member
     if not is_carried {
       proof carrying_adds_one(@axes, last, @ranks, d, @axes.size)
       return true
@@ -101,48 +172,4 @@ pub fn Rows.advance(edit self) -> Bool {
 
   proof last_cell_is_at_the_end(@axes, last, @axes.size)
   false
-}
-
-// Where a row's cells are.
-pub type Addresses { pub readonly start: Int, stride: Int, pub readonly members: [Size] }
-  claim @stride > 0 and every i in 1..@members.size { @members[i - 1] < @members[i] }
-
-pub spec fn Addresses.exact(self, nth: Int) -> Int {
-  require 0 <= nth < @members.size
-
-  @start + (@members[nth] - @members[0]) * @stride
-}
-
-pub fn Addresses.at(self, nth: Size) -> Int {
-  require nth < @members.size
-  claim result == @exact(nth)
-
-  @start + (@members[nth] - @members[0]) * @stride
-}
-
-pub fn Addresses.are_adjacent(self) -> Bool {
-  claim if result {
-    every nth in 0..@members.size { @exact(nth) == @start + nth }
-  }
-
-  @at(@members.size - 1) == @start + @members.size - 1
-}
-
-pub fn Rows.addresses(self) -> Addresses {
-  claim result.members.size == @size()
-
-  // The stride gives the addresses that the layout does.
-  claim every nth in 0..@size() {
-    slab_cells(@slab, @selection).get(@position() + nth) is some(cell)
-      and cell.size == @slab.spans.size
-      and result.exact(nth)
-        == @slab.first_page * cells_per_page + row_major(@slab.spans, cell, cell.size)
-  } by {
-    nth_cell_is_listed(self, nth)
-  }
-
-  proof stride_is_positive(@slab.spans, @cell, @along, @axes.size)
-  axis = @axes[@along]
-  members = @selection.wanted[@along].numbers[axis.first..axis.first + axis.size]
-  Addresses { start: @slab.address_of(@cell), stride: @stride, members }
 }

@@ -82,9 +82,8 @@ fn PlanReader.copy_row(edit self, cells: io.File, row: Addresses, edit counts: L
     }
   }
 
-  counts.truncate(row.members.size)
-  counts.grow_to(row.members.size, 0)
-  if row.are_adjacent() { return @copy_adjacent(cells, row.start, edit counts) }
+  if counts.size != row.members.size { counts = List.filled(row.members.size, 0) }
+  if row.are_adjacent { return @copy_adjacent(cells, row.start, edit counts) }
 
   for nth in 0..counts.size {
     invariant @has_come_from(old self)
@@ -234,7 +233,7 @@ pub fn Scan.advance(edit self, cells: io.File) -> Bool {
   rows = @walk.rows else return false
   proof row_is_listed(rows)
   proof order.slab_is_in_place(@walk.layout, @walk.selection, @walk.next_slab - 1)
-  @reader.copy_row(cells, rows.addresses(), edit @counts)
+  @reader.copy_row(cells, rows.addresses, edit @counts)
   true
 }
 

@@ -63,7 +63,7 @@ proof fn nth_cell_is_listed(rows: Rows, nth: Int) {
   claim 0 <= rows.position() + nth < cells.size and cells[rows.position() + nth] == cell
   claim row_major(rows.slab.spans, cell, cell.size)
     == row_major(rows.slab.spans, rows.cell, cell.size)
-      + (member - rows.cell[rows.along]) * rows.stride
+      + (member - rows.cell[rows.along]) * rows.addresses.stride
 
   ranks = rows.ranks.with_item_at(rows.along, rank)
   moving_along(rows.axes, rows.ranks, ranks, rows.along, ranks.size)
