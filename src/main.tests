@@ -198,6 +198,20 @@ fn wide_batch() -> Text {
   input
 }
 
+test "a batch that's larger than the buffer changes each of its cells once" with scenarios {
+  with_wide_cube(buffer_pages + 3, () => {
+    _ = output_of("add c", wide_batch())
+
+    var expected = "week,region,plan,count\nw0,r0,p0,5\n"
+    for week in 0..buffer_pages + 3 {
+      count = week + 1 + if week == 1 { 20 } else { 0 }
+      if week != buffer_pages + 1 { expected.add("w{week},r72,p6,{count}\n") }
+    }
+
+    expect output_of("slice c") == expected
+  })
+}
+
 test "whatever fails, an extension that's larger than the buffer is absent or whole"
     with scenarios {
   set_time_limit(120s)
