@@ -101,11 +101,7 @@ fn stride_along(spans: [Span], dimension: Size) -> Int {
   claim result == stride_of(spans, dimension, spans.size)
 
   var stride = 1
-  for d in dimension + 1..spans.size {
-    invariant stride == stride_of(spans, dimension, d)
-
-    stride *= spans[d].size
-  }
+  for d in dimension + 1..spans.size { stride *= spans[d].size }
 
   stride
 }
@@ -128,7 +124,6 @@ pub fn Rows.of(slab: Slab, selection: Selection) -> Rows? {
   ranks = axes.map(axis => axis.first)
   cell = List.filled_by(wanted.size, d => wanted[d].numbers[ranks[d]])
   proof first_cell_is_at_zero(axes, ranks, axes.size)
-  proof order.ranks_give_the_position(slab, selection, cell, ranks)
   proof stride_is_positive(slab.spans, cell, along, axes.size)
 
   strides = List.filled_by(axes.size, d => stride_along(slab.spans, d))
@@ -150,8 +145,6 @@ pub fn Rows.advance(edit self) -> Bool {
   proof single_members_are_adjacent(@axes, @along, @axes.size)
 
   for d in reverse 0..@along {
-    invariant @cell.size == @axes.size and @addresses.start == address_in(@slab, @cell)
-
     // Each dimension that has been passed has gone from its last wanted member to its first.
     invariant every e in d..@axes.size {
       @ranks[e] == @axes[e].first and last[e] == @axes[e].first + @axes[e].size - 1

@@ -86,14 +86,6 @@ fn PlanReader.copy_row(edit self, cells: io.File, row: Addresses, edit counts: L
   if row.are_adjacent { return @copy_adjacent(cells, row.start, edit counts) }
 
   for nth in 0..counts.size {
-    invariant @has_come_from(old self)
-    invariant every contents: List<u8> {
-      if io.holds(cells.name, contents) and (old @pages).agree_with(contents) {
-        @pages.agree_with(contents)
-          and every done in 0..nth { counts[done] == stored_count(contents, row.exact(done)) }
-      }
-    }
-
     address = row.at(nth)
     @advance_to(cells, address)
     counts[nth] = @pages.count_at(address)

@@ -115,9 +115,7 @@ fn named_members(catalog: Catalog, dimension: Size, conditions: [(Text, Text)]) 
   }
 
   var members = List<Size>()
-  for done, (name, label) in conditions {
-    invariant members.is_empty() == every (other, _) in conditions[..done] { other != named.name }
-
+  for (name, label) in conditions {
     if catalog.dimension_named(name) == dimension {
       members.push(catalog.dimensions[dimension].member_named(label))
     }
