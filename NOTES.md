@@ -29,5 +29,7 @@
   cells has a total of 0 and no subtotals. A slice is in the order of addresses.
 - A slice prints as it reads, so one that meets a damaged page has printed part of its rows.
 - An extension that the disk has no room for is refused before anything is written.
+- A batch that's killed while it saves its journal leaves a hidden, unfinished copy in the folder.
+  That's never read, and takes up room until the next batch.
 - Queries run together, and a change waits until it has the cube to itself. After a batch was cut
   off, even a query needs permission to write, since it has to roll that back.
