@@ -1,6 +1,5 @@
 // Adds up a selection's cells, with a subtotal for each combination of members of some dimensions.
 import io
-import ./cell_file { Count }
 import ./layout { Layout }
 import ./order { cells_in_order }
 import ./scan { Row, Scan, count_of, has_read_only_before, is_next_read }
