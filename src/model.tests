@@ -1,5 +1,4 @@
 // Compares the whole program with a map from cells to counts, which knows nothing of pages.
-import arrays
 import server/scenarios { run_command }
 import ./commands { output_of, run_all }
 import ./cubes { combinations }
@@ -172,13 +171,19 @@ pub fn check_steps(dimension_count: DimensionCount, steps: [Step]) {
   for cell in model.places.keys() { model.locate(cell) }
 }
 
+fn picks_of(cell: [Pick]) -> [Pick; 4] {
+  var picks = [Pick(0); 4]
+  for dimension, pick in cell { picks[dimension] = pick }
+  picks
+}
+
 // A batch that gives every cell of the first slab a different count, some of them large, so that a
 // query can't pass by finding only zeros.
 pub fn fill(dimension_count: DimensionCount) -> Step {
   members = List.filled_by(first_sizes[dimension_count - 1], member => Pick(member))
   cells = combinations(List.filled(dimension_count, members))
   :set(List.filled_by(cells.size, n => Row {
-    picks: arrays.map([0, 1, 2, 3], d => cells[n].get(d) else 0),
+    picks: picks_of(cells[n]),
     amount: if n % 3 == 0 { :large(u8(n / 3)) } else { :small(n) },
   }))
 }
