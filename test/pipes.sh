@@ -13,3 +13,21 @@ for batch in $(seq 10); do cube grow c site $(seq -f "cell-site-of-batch-$batch-
 cube members c site | sed s/^cell/roof/ | timeout 30 xargs "$PROGRAM" grow c site ||
   fail "members | xargs grow: exit code $?"
 [ "$(cube members c site | wc -l)" -eq 200000 ] || fail "some labels weren't added"
+
+# Nothing reads this pipe, and it's full, so a query that prints to it waits there.
+mkfifo full
+exec 3<> full
+dd if=/dev/zero of=full bs=4096 oflag=nonblock 2> /dev/null || true
+
+# Only a slice, which prints as it reads, may keep a change waiting while it waits to print.
+cube grow c week w1
+blockers=
+for query in "info c" "members c week" "plan c" "locate c cell-site-of-batch-1-000001 w1" \
+  "total c" "total c --by week"; do
+  "$PROGRAM" $query >&3 &
+  sleep 0.5
+  timeout 10 "$PROGRAM" grow c week w1 || blockers="$blockers [$query]"
+  kill $! || fail "$query didn't wait to print"
+  wait $! 2> /dev/null || true
+done
+[ -z "$blockers" ] || fail "a change had to wait for the output of$blockers"
