@@ -33,3 +33,5 @@
   That's never read, and takes up room until the next batch.
 - Queries run together, and a change waits until it has the cube to itself. After a batch was cut
   off, even a query needs permission to write, since it has to roll that back.
+- A query lets go of the cube before it prints, so whatever reads its output may change the cube. A
+  slice is the exception, and keeps changes waiting until its output has been read.

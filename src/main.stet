@@ -8,7 +8,7 @@ import ./cell_file { Damage }
 import ./journal
 import ./report
 import ./selection { Filter }
-import ./store { Unconfirmed }
+import ./store { Cube, Unconfirmed }
 
 // The claims on these functions cover every way in which a cube's cells can change.
 claim never uses io.File.write_at except [store.Cube.grow, store.Cube.apply, journal.roll_back]
@@ -44,21 +44,24 @@ fn run(command: Command) {
     :add(folder, file) => run_batch(folder.path(), :add, file?.path())
     :set(folder, file) => run_batch(folder.path(), :set, file?.path())
     :total(folder, filter, grouping) => {
-      cube = store.open_to_read(folder.path())
-      io.with_stdout(add => report.total(cube, filter, grouping.by, add))
+      answer = ask(folder, cube => report.total(cube, filter, grouping.by))
+      io.with_stdout(add => answer.print(add))
     }
     :slice(folder, filter) => {
+      // A slice may be larger than memory, so it alone keeps the cube while it prints.
       cube = store.open_to_read(folder.path())
       io.with_stdout(add => report.slice(cube, filter, add))
     }
-    :plan(folder, filter) =>
-      print(report.planned_pages(store.open_to_read(folder.path()).catalog, filter))
-    :info(folder) => print(report.summary(store.open_to_read(folder.path()).catalog))
-    :members(folder, dimension) => {
-      print(report.members(store.open_to_read(folder.path()).catalog, dimension))
-    }
-    :locate(folder, labels) => print(report.location(store.open_to_read(folder.path()), labels))
+    :plan(folder, filter) => print(ask(folder, cube => report.planned_pages(cube.catalog, filter)))
+    :info(folder) => print(ask(folder, cube => report.summary(cube.catalog)))
+    :members(folder, name) => print(ask(folder, cube => report.members(cube.catalog, name)))
+    :locate(folder, labels) => print(ask(folder, cube => report.location(cube, labels)))
   }
+}
+
+// The cube is unlocked before the answer is printed, since whoever reads that may change the cube.
+fn ask<T: Owned, E>(folder: cli.File, query: fn(Cube) -> T fails E) -> T {
+  query(store.open_to_read(folder.path()))
 }
 
 fn run_batch(folder: Path, mode: batch.Mode, file: Path?) {

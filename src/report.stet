@@ -8,7 +8,7 @@ import ./plan
 import ./scan { Scan, has_read_only_before, is_next_read }
 import ./selection { Filter, Members }
 import ./store { Cube }
-import ./totals
+import ./totals { Subtotals }
 
 // The size of each dimension, and then each extension with its pages.
 pub fn summary(catalog: Catalog) -> Text {
@@ -106,8 +106,10 @@ pub fn slice(cube: Cube, filter: Filter, print: fn([u8]) fails io.Error) {
   }
 }
 
-// Prints one number, or CSV with a subtotal for each combination of the members of `by`.
-pub fn total(cube: Cube, filter: Filter, by: [Text], print: fn([u8]) fails io.Error) {
+// Subtotals, with the names of the dimensions that they're grouped by and those members' labels.
+pub type Total { by: List<Text>, labels: List<List<Text>>, subtotals: Subtotals }
+
+pub fn total(cube: Cube, filter: Filter, by: [Text]) -> Total {
   claim never uses files except [io.File.read_at]
   claim before io.File.read_at(_, at, into) { is_needed_next(cube, filter, at, into.size) }
 
@@ -115,15 +117,19 @@ pub fn total(cube: Cube, filter: Filter, by: [Text], print: fn([u8]) fails io.Er
 
   dimensions = by.map(name => cube.catalog.dimension_named(name))
   selected = selection.select(cube.catalog, filter)
-  subtotals = totals.add_up(cube, selected, dimensions)
-  if by.is_empty() { return print("{subtotals.sums.sum()}\n") }
-
   labels = dimensions.map(at => csv_labels(cube.catalog.dimensions[at], selected.wanted[at]))
-  print(csv_line(by + [count_column]))
+  Total { by, labels, subtotals: totals.add_up(cube, selected, dimensions) }
+}
+
+// Prints one number, or CSV with a subtotal for each combination of the members of `by`.
+pub fn Total.print(self, print: fn([u8]) fails io.Error) {
+  if @by.is_empty() { return print("{@subtotals.sums.sum()}\n") }
+
+  print(csv_line(@by + [count_column]))
   var line = ""
-  for group, sum in subtotals.sums {
+  for group, sum in @subtotals.sums {
     line.clear()
-    for nth in 0..by.size { line.add(labels[nth][subtotals.rank(group, nth)]) }
+    for nth in 0..@by.size { line.add(@labels[nth][@subtotals.rank(group, nth)]) }
     line.add("{sum}\n")
     print(line)
   }
