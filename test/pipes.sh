@@ -31,3 +31,12 @@ for query in "info c" "members c week" "plan c" "locate c cell-site-of-batch-1-0
   wait $! 2> /dev/null || true
 done
 [ -z "$blockers" ] || fail "a change had to wait for the output of$blockers"
+
+# Queries run together, even if one of them first has to roll back a batch that was cut off.
+{ echo site,week,count; cube members c site | sed 's/$/,w1,1/'; } | cube set c
+head -c 8 /dev/zero > c/journal  # It has no pages, as when the batch had no rows.
+cube slice c | {
+  read -r header
+  total=$(timeout 30 "$PROGRAM" total c) || fail "a total beside a slice: exit code $?"
+  [ "$total" -eq "$(wc -l)" ] || fail "the total isn't that of the slice"
+}
