@@ -62,6 +62,9 @@ fn load(take folder: io.Folder, take lock: io.Lock, is_writable: Bool) -> Cube {
 }
 
 pub fn open_to_read(path: Path) -> Cube {
+  // No query keeps another out of the cube.
+  claim before io.Folder.lock(_, _, is_shared) { is_shared }
+
   // No query sees a batch that was cut off.
   claim if succeeds {
     last journal.exists returned false or journal.roll_back returned _
