@@ -283,6 +283,24 @@ test "commands that find a cut-off batch at the same time all see it rolled back
   })
 }
 
+test "whatever cuts off a query's rollback, one that runs beside it sees none of the batch"
+    with scenarios {
+  set_time_limit(120s)
+  with_wide_cube(buffer_pages + 3, () => {
+    old_cells = contents_of("c/cells")
+    cut_off_wide_batch()
+
+    outcomes = simulate(() => tasks.map(["total c", "total c"], command => run_command(command)))
+    for outcome in outcomes {
+      expect was_cut_off(outcome) or outcome == CommandResult { stdout: "25\n" }
+    }
+
+    expect output_of("total c") == "25\n"
+    scenarios.power_loss()
+    expect contents_of("c/cells") == old_cells and read_file_bytes("c/journal") is none
+  })
+}
+
 test "whatever cuts off the clearing up after a killed extension, new cells read as zero"
     with scenarios {
   set_time_limit(120s)

@@ -75,11 +75,34 @@ pub fn open_to_read(path: Path) -> Cube {
   }
 
   lock = folder.lock(shared: true)
-  if not journal.exists(folder) { return load(folder, lock, is_writable: false) }
+  if journal.exists(folder) { return open_and_roll_back(path) }
 
-  // A batch was cut off, and only a writer can undo it.
-  _ = take lock
-  open_to_write(path)
+  load(folder, lock, is_writable: false)
+}
+
+fn open_to_edit(path: Path) -> io.Folder {
+  io.Folder.open_to_edit(path) catch io.Error { reason: :missing, .. } {
+    fail no_cube(path.display())
+  }
+}
+
+// For a query that finds a journal. A shared lock keeps changes out, and no query reads a page
+// while the journal is there, so those that find it only have to take turns at rolling it back.
+fn open_and_roll_back(path: Path) -> Cube {
+  folder = open_to_edit(path)
+  lock = folder.lock(shared: true)
+  cube = load(folder, lock, is_writable: true)
+
+  cube.cells.lock()
+  cube.undo_cut_off_batch()
+  cube.cells.unlock()
+  cube
+}
+
+fn Cube.undo_cut_off_batch(self) {
+  if journal.exists(@folder) {
+    journal.roll_back(@folder, @cells, @catalog.layout.page_count)
+  }
 }
 
 // Also clears up after any command that didn't finish.
@@ -94,15 +117,10 @@ pub fn open_to_write(path: Path) -> Cube {
     last journal.exists returned false or journal.roll_back returned _
   }
 
-  folder = io.Folder.open_to_edit(path) catch io.Error { reason: :missing, .. } {
-    fail no_cube(path.display())
-  }
-
+  folder = open_to_edit(path)
   lock = folder.lock()
   cube = load(folder, lock, is_writable: true)
-  if journal.exists(cube.folder) {
-    journal.roll_back(cube.folder, cube.cells, cube.catalog.layout.page_count)
-  }
+  cube.undo_cut_off_batch()
 
   // Pages that the catalog doesn't know are from an extension that never took effect.
   size = cube.catalog.layout.page_count * page_size
