@@ -325,6 +325,22 @@ test "whatever cuts off the clearing up after a killed extension, new cells read
   })
 }
 
+test "an older catalog doesn't cost the counts that came after it" with scenarios {
+  with_sample(() => {
+    older = contents_of("c/catalog")
+    run_all(["grow c week w4"])
+    _ = output_of("add c", header + "w4,north,4000\n")
+    newer = contents_of("c/catalog")
+
+    write_file("c/catalog", older)
+    outcome = run_command("add c", input: header + "w4,north,1\n")
+    write_file("c/catalog", newer)
+    expect run_command("total c") == CommandResult { stdout: "4325\n" }
+    expect outcome
+      == failure(4, "the cube is damaged: page 3 has counts that the catalog doesn't know")
+  })
+}
+
 table Concurrent | arguments: Str {
   add            | "add c batch.csv"
   set            | "set c batch.csv"
