@@ -341,6 +341,33 @@ test "an older catalog doesn't cost the counts that came after it" with scenario
   })
 }
 
+// The first and last pages of a slab that's larger than the buffer, and those at the buffer's end.
+const late_weeks: List<Int> = [2, buffer_pages + 1, buffer_pages + 2, buffer_pages + 4]
+
+test "no change cuts off a count, wherever it is past the catalog's end" with scenarios {
+  set_time_limit(120s)
+  with_wide_cube(2, () => {
+    older = contents_of("c/catalog")
+    run_all(["grow c week {numbered("w", 2, buffer_pages + 5)}"])
+    week = each(late_weeks)
+    _ = output_of("add c", "week,region,plan,count\nw{week},{each("r0,p0", "r72,p6")},1\n")
+
+    // Neither damage to an earlier page nor part of a later one hides it.
+    var cells = contents_of("c/cells") + List.filled(100, u8(7))
+    cells[3 * 4096] ^= 1
+    write_file("c/cells", cells)
+    write_file("c/catalog", older)
+
+    for command in ["grow c week x", "grow c week w0", "add c", "set c"] {
+      expect run_command(command, input: "week,region,plan,count\nw0,r0,p0,1\n")
+        == failure(4, "the cube is damaged: page {week} has counts that the catalog doesn't know")
+      expect contents_of("c/cells") == cells
+    }
+
+    expect output_of("total c") == "25\n"
+  })
+}
+
 table Concurrent | arguments: Str {
   add            | "add c batch.csv"
   set            | "set c batch.csv"
