@@ -29,6 +29,8 @@
   cells has a total of 0 and no subtotals. A slice is in the order of addresses.
 - A slice prints as it reads, so one that meets a damaged page has printed part of its rows.
 - An extension that the disk has no room for is refused before anything is written.
+- If `cells` has counts past the catalog's last page, as when an older catalog has been put back,
+  every change reports damage. Queries still answer for the members that the catalog has.
 - A batch that's killed while it saves its journal leaves a hidden, unfinished copy in the folder.
   That's never read, and takes up room until the next batch.
 - Queries run together, and a change waits until it has the cube to itself. After a batch was cut

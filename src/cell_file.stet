@@ -200,6 +200,18 @@ pub fn Pages.read_copy(edit self, file: io.File, at: Int, run: Run) {
   }
 }
 
+// The first of the run's pages that has a count above zero. It passes over those with a wrong
+// checksum, which is how a write that was cut off leaves them.
+pub fn find_page_with_counts(file: io.File, run: Run) -> Int? {
+  var page = Pages.new()
+  for number in run.first..run.end {
+    page.read(file, Run { first: number, end: number + 1 }) catch Damage(_) { continue }
+    if page.bytes[..checksum_at].any(byte => byte != 0) { return number }
+  }
+
+  none
+}
+
 // Updates the checksums, and nothing else.
 fn Pages.seal(edit self) {
   claim @first == old @first and @bytes.size == old @bytes.size

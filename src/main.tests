@@ -305,13 +305,18 @@ test "whatever cuts off the clearing up after a killed extension, new cells read
     with scenarios {
   set_time_limit(120s)
   with_wide_cube(2, () => {
-    // The worst that could lie past the catalog's end is whole pages that have counts and pass
-    // their checksums, and then part of another.
+    // Past the catalog's end are torn pages that seem to have counts, a good one of zeros, and then
+    // part of another.
     old_catalog = contents_of("c/catalog")
     run_all(["grow c week {numbered("w", 2, buffer_pages + 3)}"])
     _ = output_of("add c", wide_batch())
+    var cells = contents_of("c/cells") + List.filled(100, u8(7))
+    for page in 2..buffer_pages + 3 {
+      if page != buffer_pages + 1 { cells[page * 4096] ^= 1 }
+    }
+
     write_file("c/catalog", old_catalog)
-    write_file("c/cells", contents_of("c/cells") + List.filled(100, u8(7)))
+    write_file("c/cells", cells)
 
     // The first only clears up, and the second goes on to write where the leftovers were.
     command = each("grow c week w0", "grow c week x y")

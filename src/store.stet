@@ -112,6 +112,9 @@ pub fn open_to_write(path: Path) -> Cube {
     any load returned cube { size == cube.catalog.layout.page_count * page_size }
   }
 
+  // Nor does it cut off others without looking for counts in them.
+  claim before io.File.resize(_, _) { Cube.check_leftover_pages returned _ }
+
   // Nothing is built on a batch that was cut off.
   claim if succeeds {
     last journal.exists returned false or journal.roll_back returned _
@@ -122,11 +125,22 @@ pub fn open_to_write(path: Path) -> Cube {
   cube = load(folder, lock, is_writable: true)
   cube.undo_cut_off_batch()
 
-  // Pages that the catalog doesn't know are from an extension that never took effect.
   size = cube.catalog.layout.page_count * page_size
-  if cube.cells.size() > size { cube.cells.resize(size) }
+  if cube.cells.size() > size {
+    cube.check_leftover_pages()
+    cube.cells.resize(size)
+  }
 
   cube
+}
+
+// An extension that never took effect leaves only zeros past the catalog's end. Counts there mean
+// that the catalog is an older one, and they mustn't be thrown away.
+fn Cube.check_leftover_pages(self) {
+  (first, end) = (@catalog.layout.page_count, @cells.size() / page_size)
+  if first < end and cell_file.find_page_with_counts(@cells, Run { first, end }) is some(page) {
+    fail Damage { message: "page {page} has counts that the catalog doesn't know" }
+  }
 }
 
 // Refuses a slab that can't fit before it fills the disk. Not every disk says what it has free.
