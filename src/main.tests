@@ -373,6 +373,16 @@ test "no change cuts off a count, wherever it is past the catalog's end" with sc
   })
 }
 
+fn names_in_cube() -> List<Text> { main_host().run_function(() => io.list_names("c")) }
+
+test "growth gets back the room that a killed batch's journal took" with scenarios {
+  with_sample(() => {
+    _ = simulate(() => run_command("add c", input: header + "w1,north,1\n"))
+    run_all(["grow c week w4"])
+    expect names_in_cube() == ["catalog", "cells"]
+  })
+}
+
 table Concurrent | arguments: Str {
   add            | "add c batch.csv"
   set            | "set c batch.csv"
