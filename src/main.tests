@@ -383,6 +383,20 @@ test "growth gets back the room that a killed batch's journal took" with scenari
   })
 }
 
+test "whatever cuts off a change, the next one clears up after it, and keeps the user's files"
+    with scenarios {
+  set_time_limit(120s)
+  with_sample(() => {
+    write_file("c/.notes", "mine")
+    write_file("c/batch.csv", header + "w1,north,1\n")
+    first = each("add c c/batch.csv", "grow c week w4")
+    second = each("set c c/batch.csv", "grow c week w1")
+    _ = simulate(() => run_command(first))
+    run_all([second])
+    expect names_in_cube() == [".notes", "batch.csv", "catalog", "cells"]
+  })
+}
+
 table Concurrent | arguments: Str {
   add            | "add c batch.csv"
   set            | "set c batch.csv"
