@@ -32,7 +32,7 @@
 - If `cells` has counts past the catalog's last page, as when an older catalog has been put back,
   every change reports damage. Queries still answer for the members that the catalog has.
 - A batch that's killed while it saves its journal leaves a hidden, unfinished copy in the folder.
-  That's never read, and takes up room until the next batch.
+  That's never read, and takes up room until the next change.
 - Queries run together, and a change waits until it has the cube to itself. After a batch was cut
   off, even a query needs permission to write, since it has to roll that back.
 - A query lets go of the cube before it prints, so whatever reads its output may change the cube. A

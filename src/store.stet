@@ -105,6 +105,12 @@ fn Cube.undo_cut_off_batch(self) {
   }
 }
 
+// Whether the file is a journal or a catalog that was still being saved.
+fn is_unfinished(name: Str) -> Bool {
+  file_trees.is_unfinished(name)
+    and (name.starts_with(".journal.") or name.starts_with(".catalog."))
+}
+
 // Also clears up after any command that didn't finish.
 pub fn open_to_write(path: Path) -> Cube {
   // It never cuts off a page that the catalog names.
@@ -129,6 +135,10 @@ pub fn open_to_write(path: Path) -> Cube {
   if cube.cells.size() > size {
     cube.check_leftover_pages()
     cube.cells.resize(size)
+  }
+
+  for name in cube.folder.list_names() {
+    if is_unfinished(name) { cube.folder.remove(name) }
   }
 
   cube
