@@ -1,3 +1,4 @@
+import file_details
 import server/scenarios {
   CommandResult, check_all_or_nothing, check_concurrent, main_host, read_file_bytes, remove_file,
   run_command, write_file,
@@ -394,6 +395,26 @@ test "whatever cuts off a change, the next one clears up after it, and keeps the
     _ = simulate(() => run_command(first))
     run_all([second])
     expect names_in_cube() == [".notes", "batch.csv", "catalog", "cells"]
+  })
+}
+
+fn mode_of(name: Str) -> Int? {
+  main_host().run_function(() => file_details.metadata("c/{name}", follow: false)?.mode)
+}
+
+test "whatever cuts off a batch, its copies of the cells have the cells' permissions"
+    with scenarios {
+  with_sample(() => {
+    mode = each(0o600, 0o660)
+    main_host().run_function(() => {
+      file_details.chmod("c/cells", mode)
+      io.sync("c/cells")
+    })
+
+    _ = simulate(() => run_command("add c", input: header + "w1,north,1\n"))
+    for name in names_in_cube() {
+      if name != "catalog" { expect (name, mode_of(name)) == (name, mode) }
+    }
   })
 }
 
