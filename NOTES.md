@@ -31,6 +31,7 @@
 - An extension that the disk has no room for is refused before anything is written.
 - If `cells` has counts past the catalog's last page, as when an older catalog has been put back,
   every change reports damage. Queries still answer for the members that the catalog has.
+- The journal has the same permissions as `cells`.
 - A batch that's killed while it saves its journal leaves a hidden, unfinished copy in the folder.
   That's never read, and takes up room until the next change.
 - Queries run together, and a change waits until it has the cube to itself. After a batch was cut

@@ -6,6 +6,8 @@ import crc
 import io
 import ./layout { PageNumber, cells_per_page, page_of, slot_of }
 
+pub const cells_name = "cells"
+
 pub const page_size = 4096
 const checksum_at = cells_per_page * 8
 

@@ -7,10 +7,15 @@
 // The numbers are 8 little-endian bytes. A page's own checksum shows that it belongs where it's
 // put.
 import io
-import ./cell_file { Damage, Pages, Run, buffer_pages, is_written, page_size, stored_count }
+import ./cell_file {
+  Damage, Pages, Run, buffer_pages, cells_name, is_written, page_size, stored_count,
+}
 import ./layout { PageNumber }
 
 const file_name = "journal"
+
+// Its name until it's whole.
+pub const draft_name = ".journal.draft"
 
 pub fn exists(folder: io.Folder) -> Bool { folder.exists(file_name) }
 
@@ -64,7 +69,9 @@ pub fn save<E>(
 ) fails E | io.Error | Damage {
   claim if succeeds { has_old_runs(cells, runs) }
 
-  folder.save_with(file_name, add => add_runs(cells, runs, check, add))
+  // It's a copy of some of the cells, so it gets their permissions.
+  folder.stage_with(cells_name, at: draft_name, fill: add => add_runs(cells, runs, check, add))
+  folder.rename(draft_name, file_name)
 }
 
 // Makes what's now in the cells permanent.

@@ -4,12 +4,11 @@ import io
 import system { Disk }
 import ./batch { Batch }
 import ./catalog { Catalog, Refusal, refuse }
-import ./cell_file { Damage, Pages, Run, page_size }
+import ./cell_file { Damage, Pages, Run, cells_name, page_size }
 import ./journal
 import ./layout { cells_per_page }
 
 const catalog_name = "catalog"
-const cells_name = "cells"
 
 // An open cube. It holds the folder's lock until it's dropped, so readers may run together, and a
 // writer runs alone. A change uses it up, since one that fails leaves work for the next opening.
@@ -107,8 +106,11 @@ fn Cube.undo_cut_off_batch(self) {
 
 // Whether the file is a journal or a catalog that was still being saved.
 fn is_unfinished(name: Str) -> Bool {
+  if name == journal.draft_name { return true }
+
+  // These have the names that `save` gives them. Earlier versions saved the journal that way too.
   file_trees.is_unfinished(name)
-    and (name.starts_with(".journal.") or name.starts_with(".catalog."))
+    and (name.starts_with(".catalog.") or name.starts_with(".journal."))
 }
 
 // Also clears up after any command that didn't finish.
