@@ -398,6 +398,14 @@ test "whatever cuts off a change, the next one clears up after it, and keeps the
   })
 }
 
+test "a change removes the unfinished journal that an earlier version left" with scenarios {
+  with_sample(() => {
+    write_file("c/.journal.380681e886cb2118.saving~", "part of a journal")
+    run_all(["grow c week w1"])
+    expect names_in_cube() == ["catalog", "cells"]
+  })
+}
+
 fn mode_of(name: Str) -> Int? {
   main_host().run_function(() => file_details.metadata("c/{name}", follow: false)?.mode)
 }
