@@ -69,13 +69,27 @@ pub fn save<E>(
 ) fails E | io.Error | Damage {
   claim if succeeds { has_old_runs(cells, runs) }
 
+  // It's on the disk by then, under the name that the next command looks for.
+  claim if succeeds {
+    any io.Folder.rename(_, from, to, is_durable, _) returned _ {
+      from == draft_name and to == file_name and is_durable
+    }
+  }
+
   // It's a copy of some of the cells, so it gets their permissions.
   folder.stage_with(cells_name, at: draft_name, fill: add => add_runs(cells, runs, check, add))
   folder.rename(draft_name, file_name)
 }
 
 // Makes what's now in the cells permanent.
-pub fn discard(folder: io.Folder) { folder.remove(file_name) }
+pub fn discard(folder: io.Folder) {
+  // A power cut can't bring the journal back, to undo a batch that was reported as done.
+  claim if succeeds {
+    any io.Folder.remove(_, name, is_durable) returned _ { name == file_name and is_durable }
+  }
+
+  folder.remove(file_name)
+}
 
 fn damage() -> Damage { Damage { message: "the journal can't be read" } }
 

@@ -10,7 +10,17 @@ import ./report
 import ./selection { Filter }
 import ./store { Cube, Unconfirmed }
 
-// The claims on these functions cover every way in which a cube's cells can change.
+// Only the store changes files, and only these of its functions write or cut off pages.
+claim never uses files except [
+  files.read,
+  store.create,
+  store.open_to_read,
+  store.open_to_write,
+  store.Cube.grow,
+  store.Cube.apply,
+]
+
+claim never uses io.File.add
 claim never uses io.File.write_at except [store.Cube.grow, store.Cube.apply, journal.roll_back]
 claim never uses io.File.resize except [store.open_to_write]
 claim never uses journal.discard except [store.Cube.apply, journal.roll_back]

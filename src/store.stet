@@ -64,6 +64,13 @@ pub fn open_to_read(path: Path) -> Cube {
   // No query keeps another out of the cube.
   claim before io.Folder.lock(_, _, is_shared) { is_shared }
 
+  // It keeps changes out before it looks at anything, and rolls back only when it's its turn.
+  claim before journal.exists(_) { io.Folder.lock returned _ }
+  claim before load(_, _, _) { io.Folder.lock returned _ }
+  claim before journal.roll_back(_, _, _) {
+    io.File.lock(shared: false) returned _ and io.File.unlock never called
+  }
+
   // No query sees a batch that was cut off.
   claim if succeeds {
     last journal.exists returned false or journal.roll_back returned _
@@ -115,6 +122,9 @@ fn is_unfinished(name: Str) -> Bool {
 
 // Also clears up after any command that didn't finish.
 pub fn open_to_write(path: Path) -> Cube {
+  // It has the cube to itself before it reads the catalog.
+  claim before load(_, _, _) { io.Folder.lock(shared: false) returned _ }
+
   // It never cuts off a page that the catalog names.
   claim before io.File.resize(_, size) {
     any load returned cube { size == cube.catalog.layout.page_count * page_size }
