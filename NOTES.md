@@ -5,6 +5,20 @@
   a mistake can be corrected, but a batch that would leave a cell below zero is refused.
 - **Should a batch grow the cube when it names a new label?** It doesn't: it's refused, since a
   label can never be removed and a typing mistake would stay for good.
+- **Should a page that's out of date be noticed?** It isn't, which is a gap in rule 6. If a disk
+  loses a write, or someone copies a cube during a batch or mixes the files of two cubes, the pages
+  pass their checksums and totals are wrong with no warning. Noticing it needs a new file format,
+  with a version for each page that every batch also has to save.
+- **Should a batch have to show that it's complete?** It needn't. If its sender dies, the rows that
+  arrived are applied, and a last line that's cut from `12345` to `1234` counts as 1234. Requiring a
+  final line break would catch that, but refuse some valid CSV. Catching missing rows needs a row
+  count or a closing line.
+- **Should new queries wait behind a change that's waiting?** They don't, so queries that keep
+  overlapping hold a change off until they stop. If they did, one stalled slice would hold up every
+  query as well.
+- **Should a slice let go of the cube before it prints?** It doesn't, so `slice | less` holds up
+  changes, and a script hangs if it changes the cube before it has read all of a large slice. The
+  alternative is to keep the whole slice in memory or in a temporary file first.
 
 ## Rules that must always hold
 1. Growing a dimension never changes an existing cell's address.
