@@ -134,6 +134,25 @@ test "a batch with one bad row changes nothing" with scenarios {
   })
 }
 
+fn cut_short() -> CommandResult {
+  failure(1, "the batch doesn't end with a line break, so it may have been cut short")
+}
+
+test "a batch that doesn't end with a line break is refused" with scenarios {
+  scenarios.run(main, autostart: false, () => {
+    run_all(["create c region", "grow c region north south east"])
+    expect run_command("add c", input: "region,count\nsouth,7\nnorth,1234") == cut_short()
+
+    write_file("cut.csv", "region,count\r\neast,5\r\nsouth,\"9\"")
+    expect run_command("set c cut.csv") == cut_short()
+    expect run_command("add c", input: "region,count\neast,3\nnor") == cut_short()
+    expect run_command("add c", input: "region,count") == cut_short()
+
+    expect output_of("add c", "region,count\r\nsouth,7\r\nnorth,12345\r\n") == ""
+    expect output_of("slice c") == "region,count\nnorth,12345\nsouth,7\n"
+  })
+}
+
 test "whatever fails, a batch is applied whole or not at all" with scenarios {
   set_time_limit(120s)
   with_sample(() => {
