@@ -25,6 +25,11 @@ claim never uses io.File.write_at except [store.Cube.grow, store.Cube.apply, jou
 claim never uses io.File.resize except [store.open_to_write]
 claim never uses journal.discard except [store.Cube.apply, journal.roll_back]
 
+// Counts only change after an input has been read whose last line, if it has any, is finished.
+claim before store.Cube.apply(_, _) {
+  any io.Reader.read_all(_) returned input { input.is_empty() or input.ends_with("\n") }
+}
+
 type Words = List<Text> where it.size > 0
 
 // Keeps counts in a cube that can grow along any dimension. CUBE is a folder.

@@ -153,6 +153,30 @@ test "a batch that doesn't end with a line break is refused" with scenarios {
   })
 }
 
+test "wherever in a line a batch is cut, that's what's reported, and no count changes"
+    with scenarios {
+  with_sample(() => {
+    run_all(["grow c region Zürich"])
+    before = read_file_bytes("c/cells")
+
+    // A cut can fall in a character, a quote, a number or a CRLF, and after a row that's refused.
+    command = each("add c", "set c")
+    input = "\u{feff}{header}w1,Zürich,12\r\n\nw2,east,\"34\"\nw9,east,5\nw3,south,67\n".bytes
+    for size in 1..input.size {
+      if input[size - 1] == '\n' { continue }
+      expect run_command(command, input: input[..size]) == cut_short()
+      expect read_file_bytes("c/cells") == before
+    }
+
+    // A line break inside quotes doesn't finish a line, and an empty batch has no line to finish.
+    expect run_command(command, input: header + "w1,north,\"1\n")
+      == failure(1, "line 2: a quote isn't closed")
+    expect run_command(command)
+      == failure(1, "the first line has to name the columns week,region,count, in any order")
+    expect output_of(command, header) == "" and read_file_bytes("c/cells") == before
+  })
+}
+
 test "whatever fails, a batch is applied whole or not at all" with scenarios {
   set_time_limit(120s)
   with_sample(() => {
