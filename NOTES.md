@@ -9,10 +9,6 @@
   loses a write, or someone copies a cube during a batch or mixes the files of two cubes, the pages
   pass their checksums and totals are wrong with no warning. Noticing it needs a new file format,
   with a version for each page that every batch also has to save.
-- **Should a batch have to show that it's complete?** It needn't. If its sender dies, the rows that
-  arrived are applied, and a last line that's cut from `12345` to `1234` counts as 1234. Requiring a
-  final line break would catch that, but refuse some valid CSV. Catching missing rows needs a row
-  count or a closing line.
 - **Should new queries wait behind a change that's waiting?** They don't, so queries that keep
   overlapping hold a change off until they stop. If they did, one stalled slice would hold up every
   query as well.
@@ -27,6 +23,7 @@
 4. A batch is applied whole or not at all, and one that was reported as done is never lost.
 5. A slice reads each page that it needs once, in order, and no other page.
 6. Totals are exact. Damaged data gives an error, and not a wrong number.
+7. A batch whose last line is unfinished changes no count.
 
 ## Other rules that a user would notice
 - A count is a whole number from 0 to 2^63 - 1. Totals may be larger.

@@ -146,6 +146,11 @@ pub fn parse(catalog: Catalog, mode: Mode, input: [u8]) -> Batch {
     }
   }
 
+  // This comes first, since a cut can also cause any of the other refusals.
+  if not input.is_empty() and not input.ends_with("\n") {
+    fail refuse("the batch doesn't end with a line break, so it may have been cut short")
+  }
+
   text = input.utf8() else fail refuse("the batch isn't UTF-8")
   var rows = parse_rows(catalog, text) catch csv.ParseError(e) {
     fail refuse_line(e.line, "{e.kind.message()}")

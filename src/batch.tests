@@ -16,28 +16,28 @@ fn rows_of(amounts: [Int]) -> List<Row> {
 }
 
 test "columns come in any order, and rows are sorted by address" {
-  input = "\u{feff}count,region,week\r\n5,north,w1\r\n\r\n-2,\"south, far\",w0"
+  input = "\u{feff}count,region,week\r\n5,north,w1\r\n\r\n-2,\"south, far\",w0\n"
   expect parse(sample(), :add, input).rows
     == [Row { address: 1, amount: -2, line: 4 }, Row { address: 511, amount: 5, line: 2 }]
 }
 
 test "the header names every dimension and the count, and nothing else" {
-  header = each("", "week,count", "week,region,total", "week,region,count,plan")
+  header = each("", "week,count\n", "week,region,total\n", "week,region,count,plan\n")
   expect refusal_of(header)
     == "the first line has to name the columns week,region,count, in any order"
 }
 
 test "a bad row is reported with its line" {
   header = "week,region,count\n"
-  expect refusal_of(header + "w0,north,1\nw9,north,1") == `line 3: week has no member "w9"`
-  expect refusal_of(header + "w0,north")
+  expect refusal_of(header + "w0,north,1\nw9,north,1\n") == `line 3: week has no member "w9"`
+  expect refusal_of(header + "w0,north\n")
     == "line 2: a row has a different number of cells than the header"
-  expect refusal_of(header + "w0,north," + each("", "1.5", " 1", "9223372036854775808"))
+  expect refusal_of(header + "w0,north," + each("", "1.5", " 1", "9223372036854775808") + "\n")
     == "line 2: the count has to be a whole number that fits in 64 bits"
 }
 
 test "a batch has to be UTF-8" {
-  expect parse(sample(), :add, concat(["week,region,count\n", [0xff]])) fails Refusal {
+  expect parse(sample(), :add, concat(["week,region,count\n", [0xff], "\n"])) fails Refusal {
     message: "the batch isn't UTF-8",
   }
 }
