@@ -518,7 +518,7 @@ test "a damaged page fails the queries that need it, and no others" with scenari
     write_file("c/cells", cells)
 
     damaged = failure(4, "the cube is damaged: page 1 doesn't match its checksum")
-    expect run_command("slice c --where week=w3") == CommandResult { ..damaged, stdout: header }
+    expect run_command("slice c --where week=w3") == damaged
     expect run_command("add c", input: header + "w3,south,1\n") == damaged
     expect output_of("slice c --where week=w1") == header + "w1,north,5\n"
   })

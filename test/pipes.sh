@@ -32,8 +32,18 @@ for query in "info c" "members c week" "plan c" "locate c cell-site-of-batch-1-0
 done
 [ -z "$blockers" ] || fail "a change had to wait for the output of$blockers"
 
+# A slice can drive a change to the same cube, and still shows the cube as it was.
+{ echo site,week,count; cube members c site | sed 's/$/,w1,1/'; } > ones.csv
+cube set c ones.csv
+cube slice c | {
+  read -r header
+  timeout 10 "$PROGRAM" grow c week w2 || fail "grow beside a slice: exit code $?"
+  timeout 10 "$PROGRAM" add c ones.csv || fail "add beside a slice: exit code $?"
+  { echo "$header"; cat; } | cmp - ones.csv
+}
+
 # Queries run together, even if one of them first has to roll back a batch that was cut off.
-{ echo site,week,count; cube members c site | sed 's/$/,w1,1/'; } | cube set c
+cube set c ones.csv
 head -c 8 /dev/zero > c/journal  # It has no pages, as when the batch had no rows.
 cube slice c | {
   read -r header
