@@ -25,6 +25,11 @@ claim never uses io.File.write_at except [store.Cube.grow, store.Cube.apply, jou
 claim never uses io.File.resize except [store.open_to_write]
 claim never uses journal.discard except [store.Cube.apply, journal.roll_back]
 
+// No command has the cube open while it reads its input or prints. A query only has it in `ask`.
+claim never uses store.open_to_read except [ask]
+claim before io.Reader.read_all(_) { store.open_to_write never called }
+claim before io.with_stdout(_) { store.open_to_write never called }
+
 // Counts only change after an input has been read whose last line, if it has any, is finished.
 claim before store.Cube.apply(_, _) {
   any io.Reader.read_all(_) returned input { input.is_empty() or input.ends_with("\n") }
@@ -76,6 +81,10 @@ fn run(command: Command) {
 
 // The cube is unlocked before the answer is printed, since whoever reads that may change the cube.
 fn ask<T: Owned, E>(folder: cli.File, query: fn(Cube) -> T fails E) -> T {
+  claim never uses Stdout
+  claim never uses Console
+  claim never uses io.Reader.read_all
+
   query(store.open_to_read(folder.path()))
 }
 

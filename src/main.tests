@@ -524,6 +524,38 @@ test "a damaged page fails the queries that need it, and no others" with scenari
   })
 }
 
+test "whichever page is damaged, a slice or a total prints nothing" with scenarios {
+  with_wide_cube(buffer_pages + 3, () => {
+    _ = output_of("add c", wide_batch())
+    page = each(0, buffer_pages - 1, buffer_pages, buffer_pages + 2)
+    var cells = contents_of("c/cells")
+    cells[page * 4096] ^= 1
+    write_file("c/cells", cells)
+
+    for query in ["slice c", "slice c --where plan=p6", "total c", "total c --by week"] {
+      expect run_command(query)
+        == failure(4, "the cube is damaged: page {page} doesn't match its checksum")
+    }
+  })
+}
+
+test "whichever read fails, a slice or a total prints all of its answer or nothing" with scenarios {
+  with_wide_cube(buffer_pages + 3, () => {
+    query = each("slice c", "total c --by week")
+    answer = CommandResult { stdout: output_of(query) }
+
+    // One call to the disk fails in each run, until a run ends before its turn comes.
+    var earlier_calls = 0
+    loop {
+      main_host().edit_disk((edit disk) => { disk.failing_calls = [earlier_calls] })
+      outcome = run_command(query)
+      expect outcome == answer or (outcome.exit_code == 3 and outcome.stdout == "")
+      if main_host().edit_disk((edit disk) => not disk.failing_calls.is_empty()) { break }
+      earlier_calls += 1
+    }
+  })
+}
+
 test "totals and subtotals" with scenarios {
   with_sample(() => {
     expect output_of("total c") == "325\n"

@@ -19,11 +19,11 @@ mkfifo full
 exec 3<> full
 dd if=/dev/zero of=full bs=4096 oflag=nonblock 2> /dev/null || true
 
-# Only a slice, which prints as it reads, may keep a change waiting while it waits to print.
+# No query keeps a change waiting while it waits to print.
 cube grow c week w1
 blockers=
 for query in "info c" "members c week" "plan c" "locate c cell-site-of-batch-1-000001 w1" \
-  "total c" "total c --by week"; do
+  "total c" "total c --by week" "slice c"; do
   "$PROGRAM" $query >&3 &
   sleep 0.5
   timeout 10 "$PROGRAM" grow c week w1 || blockers="$blockers [$query]"
