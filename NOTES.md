@@ -12,9 +12,6 @@
 - **Should new queries wait behind a change that's waiting?** They don't, so queries that keep
   overlapping hold a change off until they stop. If they did, one stalled slice would hold up every
   query as well.
-- **Should a slice let go of the cube before it prints?** It doesn't, so `slice | less` holds up
-  changes, and a script hangs if it changes the cube before it has read all of a large slice. The
-  alternative is to keep the whole slice in memory or in a temporary file first.
 
 ## Rules that must always hold
 1. Growing a dimension never changes an existing cell's address.
@@ -24,6 +21,8 @@
 5. A slice reads each page that it needs once, in order, and no other page.
 6. Totals are exact. Damaged data gives an error, and not a wrong number.
 7. A batch whose last line is unfinished changes no count.
+8. No command holds the cube while it waits for its input or for its output to be read.
+9. A slice or a total that fails on the cube's data prints nothing.
 
 ## Other rules that a user would notice
 - A count is a whole number from 0 to 2^63 - 1. Totals may be larger.
@@ -38,7 +37,8 @@
 - A query that names an unknown dimension or label, or a range that ends before it starts, is refused.
 - Subtotals include zeros, and are in the order of `--by` and then of growth. A selection with no
   cells has a total of 0 and no subtotals. A slice is in the order of addresses.
-- A slice prints as it reads, so one that meets a damaged page has printed part of its rows.
+- A slice keeps its rows nowhere that another user can read or that outlasts a kill. Ten million
+  rows should take under a second, and under 400 MB.
 - An extension that the disk has no room for is refused before anything is written.
 - If `cells` has counts past the catalog's last page, as when an older catalog has been put back,
   every change reports damage. Queries still answer for the members that the catalog has.
@@ -47,5 +47,3 @@
   That's never read, and takes up room until the next change.
 - Queries run together, and a change waits until it has the cube to itself. After a batch was cut
   off, even a query needs permission to write, since it has to roll that back.
-- A query lets go of the cube before it prints, so whatever reads its output may change the cube. A
-  slice is the exception, and keeps changes waiting until its output has been read.

@@ -68,9 +68,8 @@ fn run(command: Command) {
       io.with_stdout(add => answer.print(add))
     }
     :slice(folder, filter) => {
-      // A slice may be larger than memory, so it alone keeps the cube while it prints.
-      cube = store.open_to_read(folder.path())
-      io.with_stdout(add => report.slice(cube, filter, add))
+      answer = ask(folder, cube => report.slice(cube, filter))
+      io.with_stdout(add => answer.print(add))
     }
     :plan(folder, filter) => print(ask(folder, cube => report.planned_pages(cube.catalog, filter)))
     :info(folder) => print(ask(folder, cube => report.summary(cube.catalog)))

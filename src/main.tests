@@ -345,6 +345,14 @@ test "whatever cuts off a query's rollback, one that runs beside it sees none of
   })
 }
 
+test "queries run together, even if one of them had to roll back" with scenarios {
+  with_wide_cube(buffer_pages + 3, () => {
+    cut_off_wide_batch()
+    _running = main_host().run_function(() => store.open_to_read("c"))
+    expect output_of("total c") == "25\n"
+  })
+}
+
 test "whatever cuts off the clearing up after a killed extension, new cells read as zero"
     with scenarios {
   set_time_limit(120s)

@@ -2,7 +2,7 @@
 import csv
 import io
 import ./catalog { Catalog, Dimension, count_column, refuse }
-import ./cell_file { Pages, Run }
+import ./cell_file { Count, Pages, Run }
 import ./layout { page_of, slot_of }
 import ./plan
 import ./scan { Scan, has_read_only_before, is_next_read }
@@ -77,8 +77,14 @@ spec fn is_needed_next(cube: Cube, filter: Filter, at: Int, size: Int) -> Bool {
   }
 }
 
-// Prints the cells as it reads them, in a form that a batch accepts.
-pub fn slice(cube: Cube, filter: Filter, print: fn([u8]) fails io.Error) {
+// `position` is the cell's place among all the selected ones, in row-major order. So it takes the
+// same room however many labels it has, and however long they are.
+data KeptCell { position: Int, count: Count }
+
+// The selected cells that aren't zero, with the dimensions' names and the wanted members' labels.
+pub type Slice { names: List<Text>, labels: List<List<Text>>, cells: List<KeptCell> }
+
+pub fn slice(cube: Cube, filter: Filter) -> Slice {
   claim never uses files except [io.File.read_at]
   claim before io.File.read_at(_, at, into) { is_needed_next(cube, filter, at, into.size) }
 
@@ -90,19 +96,58 @@ pub fn slice(cube: Cube, filter: Filter, print: fn([u8]) fails io.Error) {
     csv_labels(cube.catalog.dimensions[dimension], selected.wanted[dimension])
   })
 
-  print(csv_line(cube.catalog.names() + [count_column]))
-  var line = "", scan = Scan.new(cube.catalog.layout, selected)
+  var cells = List<KeptCell>(), scan = Scan.new(cube.catalog.layout, selected)
   while scan.advance(cube.cells) {
     invariant scan.is_of(cube.catalog.layout, selected) and has_read_only_before(scan.read_to())
+    invariant any selection.select(catalog, asked) returned found {
+      catalog.layout == cube.catalog.layout and asked == filter and found == selected
+    }
 
     row = scan.row()
     for nth, count in row.counts {
       if count == 0 { continue }
-      line.clear()
-      for dimension in 0..labels.size { line.add(labels[dimension][row.rank(nth, dimension)]) }
-      line.add("{count}\n")
-      print(line)
+      var position = 0
+      for dimension, wanted in labels {
+        position = position * wanted.size + row.rank(nth, dimension)
+      }
+
+      cells.push(KeptCell { position, count })
     }
+  }
+
+  Slice { names: cube.catalog.names(), labels, cells }
+}
+
+// Prints CSV that a batch accepts.
+pub fn Slice.print(self, print: fn([u8]) fails io.Error) {
+  print(csv_line(@names + [count_column]))
+  var line = ""
+  leading = @labels[..@labels.size - 1]
+  last = @labels[@labels.size - 1]
+
+  // Neighbors mostly differ only in their last label, so `line` keeps the others for as long as the
+  // positions are from `first` up to `end`.
+  var first = 0, end = 0, leading_size = 0, ranks = List.filled(leading.size, 0)
+  for cell in @cells {
+    if not (first <= cell.position < end) {
+      var rest = cell.position / last.size
+      first = rest * last.size
+      end = first + last.size
+      for dimension, wanted in reverse leading {
+        ranks[dimension] = rest % wanted.size
+        rest /= wanted.size
+      }
+
+      line.clear()
+      for dimension, wanted in leading { line.add(wanted[ranks[dimension]]) }
+      leading_size = line.size
+    }
+
+    line.truncate(leading_size)
+    line.add(last[cell.position - first])
+    line.add_int(cell.count)
+    line.push('\n')
+    print(line)
   }
 }
 
