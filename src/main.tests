@@ -1,7 +1,7 @@
 import file_details
 import server/scenarios {
-  CommandResult, check_all_or_nothing, check_concurrent, main_host, read_file_bytes, remove_file,
-  run_command, write_file,
+  CommandResult, HostProcess, check_all_or_nothing, check_concurrent, main_host, read_file_bytes,
+  remove_file, run_command, start_command, write_file,
 }
 import tasks
 import ./cell_file { buffer_pages }
@@ -348,7 +348,7 @@ test "whatever cuts off a query's rollback, one that runs beside it sees none of
 test "queries run together, even if one of them had to roll back" with scenarios {
   with_wide_cube(buffer_pages + 3, () => {
     cut_off_wide_batch()
-    _running = main_host().run_function(() => store.open_to_read("c"))
+    _running = running_query()
     expect output_of("total c") == "25\n"
   })
 }
@@ -491,6 +491,29 @@ test "two commands at once act as if one ran after the other" with scenarios {
     write_file("batch.csv", header + "w1,north,1\nw2,east,2\n")
     (first, second) = (each(Concurrent.all), each(Concurrent.all))
     check_concurrent(first.arguments, second.arguments, reads: sample_reads + ["info c"])
+  })
+}
+
+// Stands for a query that's still reading, until it's dropped.
+fn running_query() -> Cube { main_host().run_function(() => store.open_to_read("c")) }
+
+// Starts a command, and gives it time to end or to start waiting.
+fn launch(command: Str) -> HostProcess {
+  process = start_command(command)
+  scenarios.wait(200ms)
+  process
+}
+
+test "a query that starts later doesn't overtake a change that's waiting" with scenarios {
+  with_sample(() => {
+    write_file("batch.csv", header + "w1,north,1\n")
+    running = running_query()
+    change = launch("add c batch.csv")
+    query = launch("total c")
+
+    _ = take running
+    expect change.wait_for_exit(1s) == 0 and query.wait_for_exit(1s) == 0
+    expect query.stdout() == "326\n"
   })
 }
 
