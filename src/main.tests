@@ -517,6 +517,69 @@ test "a query that starts later doesn't overtake a change that's waiting" with s
   })
 }
 
+test "every kind of query waits behind every kind of change" with scenarios {
+  with_sample(() => {
+    write_file("batch.csv", header + "w1,north,1\n")
+    (command, exit_code) = each(
+      ("add c batch.csv", 0),
+      ("set c batch.csv", 0),
+      ("grow c week w4", 0),
+      ("create c week", 1),
+    )
+
+    running = running_query()
+    change = launch(command)
+    asked = ["total c", "slice c", "plan c", "info c", "members c week", "locate c w1 north"]
+    queries = asked.map(query => launch(query))
+    expect queries.all(query => query.exit_code() is none)
+
+    _ = take running
+    expect change.wait_for_exit(1s) == exit_code
+    for nth, query in queries {
+      expect query.wait_for_exit(1s) == 0 and query.stdout() == output_of(asked[nth])
+    }
+  })
+}
+
+type Event = query | change | change_still_reading | kill_change(u8)
+type Events = List<Event> where it.size <= 10
+
+test "whatever starts or is killed, queries wait behind waiting changes, and only then" (
+  events: Events,
+) with scenarios {
+  set_time_limit(120s)
+  with_sample(() => {
+    running = running_query()
+
+    // Each change adds a bit of its own to a cell, so a query's answer shows which came before it.
+    var changes = List<(Int, HostProcess)>(), queries = List<(Int, HostProcess)>()
+    for time, event in events {
+      match event {
+        :query => queries.push((time, launch("total c --where week=w1 --where region=south")))
+        :change => {
+          write_file("{time}.csv", header + "w1,south,{1 << time}\n")
+          changes.push((time, launch("add c {time}.csv")))
+        }
+        :change_still_reading => launch("add c").type_text(header)
+        :kill_change(pick) => if not changes.is_empty() {
+          changes.remove(Int(pick) % changes.size).1.signal(:kill)
+          scenarios.wait(200ms)
+        }
+      }
+
+      if changes.is_empty() { expect queries.all(((_, query)) => query.exit_code() == 0) }
+    }
+
+    _ = take running
+    for (_, change) in changes { expect change.wait_for_exit(5s) == 0 }
+    for (started, query) in queries {
+      expect query.wait_for_exit(5s) == 0
+      seen = query.stdout().trim().to_int() else panic("a total is a number")
+      expect changes.all(((time, _)) => time > started or (seen & (1 << time)) != 0)
+    }
+  })
+}
+
 test "a plan lists the pages that a slice needs" with scenarios {
   with_sample(() => {
     expect output_of("plan c") == "pages 0-2\n3 of 3 pages\n"
