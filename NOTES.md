@@ -9,9 +9,6 @@
   loses a write, or someone copies a cube during a batch or mixes the files of two cubes, the pages
   pass their checksums and totals are wrong with no warning. Noticing it needs a new file format,
   with a version for each page that every batch also has to save.
-- **Should new queries wait behind a change that's waiting?** They don't, so queries that keep
-  overlapping hold a change off until they stop. If they did, one stalled slice would hold up every
-  query as well.
 
 ## Rules that must always hold
 1. Growing a dimension never changes an existing cell's address.
@@ -23,6 +20,7 @@
 7. A batch whose last line is unfinished changes no count.
 8. No command holds the cube while it waits for its input or for its output to be read.
 9. A slice or a total that fails on the cube's data prints nothing.
+10. Later queries never keep a waiting change out.
 
 ## Other rules that a user would notice
 - A count is a whole number from 0 to 2^63 - 1. Totals may be larger.
@@ -45,5 +43,9 @@
 - The journal has the same permissions as `cells`.
 - A batch that's killed while it saves its journal leaves a hidden, unfinished copy in the folder.
   That's never read, and takes up room until the next change.
-- Queries run together, and a change waits until it has the cube to itself. After a batch was cut
-  off, even a query needs permission to write, since it has to roll that back.
+- A query needs only permission to read. But after a batch was cut off, it needs permission to write
+  too, since it has to roll that back.
+- Changes that wait together go in no set order. One that's suspended while it waits, as by Ctrl-Z,
+  holds up later queries until it's resumed or killed.
+- A change waits in silence. A query that has waited 10 s for a change that's running says so on
+  standard error.

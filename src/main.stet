@@ -6,6 +6,7 @@ import ./batch
 import ./catalog { Refusal }
 import ./cell_file { Damage }
 import ./journal
+import ./locks
 import ./report
 import ./selection { Filter }
 import ./store { Cube, Unconfirmed }
@@ -34,6 +35,9 @@ claim before io.with_stdout(_) { store.open_to_write never called }
 claim before store.Cube.apply(_, _) {
   any io.Reader.read_all(_) returned input { input.is_empty() or input.ends_with("\n") }
 }
+
+// No command takes the cube without regard to the changes that are waiting for it.
+claim never uses io.Folder.lock except [locks.for_query, locks.for_change, store.open_and_roll_back]
 
 type Words = List<Text> where it.size > 0
 

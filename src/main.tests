@@ -541,6 +541,60 @@ test "every kind of query waits behind every kind of change" with scenarios {
   })
 }
 
+test "a query doesn't wait in line for a change that came after it" with scenarios {
+  with_sample(() => {
+    running = running_query()
+    earlier = launch("grow c week w4")
+    query = launch("members c week")
+    later = launch("grow c week w5")
+
+    later.signal(:stop)
+    _ = take running
+    expect earlier.wait_for_exit(1s) == 0 and query.wait_for_exit(1s) == 0
+    expect query.stdout() == "w1\nw2\nw3\nw4\n"
+
+    later.signal(:cont)
+    expect later.wait_for_exit(1s) == 0
+  })
+}
+
+test "a change prints nothing while queries wait behind it, however long that is" with scenarios {
+  with_sample(() => {
+    running = running_query()
+    change = launch("grow c week w4")
+    scenarios.wait(15s)
+    expect change.exit_code() is none and change.stderr() == ""
+
+    _ = take running
+    expect change.wait_for_exit(1s) == 0
+  })
+}
+
+test "a change that begins to wait at any step of a query's rollback doesn't block it"
+    with scenarios {
+  with_sample(() => {
+    write_file("c/journal", List.filled(8, u8(0)))  // It has no pages.
+    check_concurrent("total c", "grow c week w4", reads: ["info c"])
+  })
+}
+
+test "a query needs no permission to write, even to wait for a change" with scenarios {
+  with_sample(() => {
+    running = running_query()
+    change = launch("grow c week w4")
+    main_host().run_function(() => {
+      for name in ["cells", "catalog"] { file_details.chmod("c/{name}", 0o444) }
+      file_details.chmod("c", 0o555)
+    })
+
+    query = launch("total c")
+    expect query.exit_code() is none
+    change.signal(:kill)
+    expect query.wait_for_exit(1s) == 0 and query.stdout() == "325\n"
+    _ = take running
+  })
+}
+
 type Event = query | change | change_still_reading | kill_change(u8)
 type Events = List<Event> where it.size <= 10
 

@@ -7,6 +7,7 @@ import ./catalog { Catalog, Refusal, refuse }
 import ./cell_file { Damage, Pages, Run, cells_name, page_size }
 import ./journal
 import ./layout { cells_per_page }
+import ./locks
 
 const catalog_name = "catalog"
 
@@ -28,7 +29,7 @@ fn is_leftover(entry: io.Entry) -> Bool {
 pub fn create(path: Path, dimensions: [Text]) {
   contents = Catalog.new(dimensions).encode()
   folder = io.Folder.open_or_create(path)
-  _lock = folder.lock()
+  _lock = locks.for_change(folder)
   if not folder.list().all(is_leftover) { fail refuse("{folder.name} isn't empty") }
 
   folder.open_to_write(cells_name).sync()
@@ -68,7 +69,7 @@ pub fn open_to_read(path: Path) -> Cube {
   claim before journal.exists(_) { io.Folder.lock returned _ }
   claim before load(_, _, _) { io.Folder.lock returned _ }
   claim before journal.roll_back(_, _, _) {
-    io.File.lock(shared: false) returned _ and io.File.unlock never called
+    last Disk.lock(_, _, _, mode) returned :done and mode is :exclusive
   }
 
   // No query sees a batch that was cut off.
@@ -80,7 +81,7 @@ pub fn open_to_read(path: Path) -> Cube {
     fail no_cube(path.display())
   }
 
-  lock = folder.lock(shared: true)
+  lock = locks.for_query(folder)
   if journal.exists(folder) { return open_and_roll_back(path) }
 
   load(folder, lock, is_writable: false)
@@ -96,12 +97,14 @@ fn open_to_edit(path: Path) -> io.Folder {
 // while the journal is there, so those that find it only have to take turns at rolling it back.
 fn open_and_roll_back(path: Path) -> Cube {
   folder = open_to_edit(path)
+
+  // The caller has the lock already, so a change that has begun to wait is waiting for this query.
   lock = folder.lock(shared: true)
   cube = load(folder, lock, is_writable: true)
 
-  cube.cells.lock()
+  locks.begin_rollback(cube.cells)
   cube.undo_cut_off_batch()
-  cube.cells.unlock()
+  locks.end_rollback(cube.cells)
   cube
 }
 
@@ -139,7 +142,7 @@ pub fn open_to_write(path: Path) -> Cube {
   }
 
   folder = open_to_edit(path)
-  lock = folder.lock()
+  lock = locks.for_change(folder)
   cube = load(folder, lock, is_writable: true)
   cube.undo_cut_off_batch()
 
