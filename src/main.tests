@@ -398,6 +398,20 @@ test "an older catalog doesn't cost the counts that came after it" with scenario
   })
 }
 
+test "an older catalog doesn't give a wrong total" with scenarios {
+  scenarios.run(main, autostart: false, () => {
+    run_all(["create c region", "grow c region north"])
+    _ = output_of("add c", "region,count\nnorth,30\n")
+    older = contents_of("c/catalog")
+    run_all(["grow c region south"])
+    _ = output_of("add c", "region,count\nsouth,100\n")
+
+    write_file("c/catalog", older)
+    expect run_command("total c")
+      == failure(4, "the cube is damaged: page 1 has counts that the catalog doesn't know")
+  })
+}
+
 // The first and last pages of a slab that's larger than the buffer, and those at the buffer's end.
 const late_weeks: List<Int> = [2, buffer_pages + 1, buffer_pages + 2, buffer_pages + 4]
 
