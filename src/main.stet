@@ -8,6 +8,7 @@ import ./cell_file { Damage }
 import ./journal
 import ./locks
 import ./report
+import ./scan
 import ./selection { Filter }
 import ./store { Cube, Unconfirmed }
 
@@ -38,6 +39,9 @@ claim before store.Cube.apply(_, _) {
 
 // No command takes the cube without regard to the changes that are waiting for it.
 claim never uses io.Folder.lock except [locks.for_query, locks.for_change, store.open_and_roll_back]
+
+// No cells are listed or added up without a look for counts that the catalog doesn't know.
+claim before scan.Scan.new(_, _) { store.Cube.check_leftover_pages returned _ }
 
 type Words = List<Text> where it.size > 0
 

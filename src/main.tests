@@ -435,7 +435,63 @@ test "no change cuts off a count, wherever it is past the catalog's end" with sc
       expect contents_of("c/cells") == cells
     }
 
-    expect output_of("total c") == "25\n"
+    expect run_command("total c")
+      == failure(4, "the cube is damaged: page {week} has counts that the catalog doesn't know")
+  })
+}
+
+// What a page past the catalog's end may hold.
+type Leftover = zeros | counts | torn
+type Leftovers = List<Leftover> where it.size <= 4
+
+test "a total or a slice reports counts past the catalog's end just when a change does" (
+  leftovers: Leftovers,
+  has_part_of_page: Bool,
+  has_journal: Bool,
+) with scenarios {
+  set_time_limit(120s)
+  with_sample(() => {
+    // The last three are refused if the cube isn't damaged.
+    sums: List<Text> = [
+      "total c",
+      "slice c",
+      "total c --where week=w1 --by region",
+      "slice c --where week=w1 --from week=w2",
+      "total c --where week=x0",
+      "slice c --from week=w3 --to week=w1",
+      "total c --by week --by week",
+    ]
+
+    others: List<Text> = ["plan c", "info c", "members c week", "locate c w1 north"]
+    before = Map.of(sums + others, query => (query, run_command(query)))
+
+    older = contents_of("c/catalog")
+    for nth, leftover in leftovers {
+      run_all(["grow c week x{nth}"])
+      if leftover is not :zeros { _ = output_of("add c", header + "x{nth},east,1\n") }
+    }
+
+    var cells = contents_of("c/cells")
+    for nth, leftover in leftovers {
+      if leftover is :torn { cells[(3 + nth) * 4096] ^= 1 }
+    }
+
+    if has_part_of_page { cells.grow_by(100, 7) }
+    write_file("c/cells", cells)
+    write_file("c/catalog", older)
+
+    damage = leftovers.find(:counts).map(nth => {
+      failure(4, "the cube is damaged: page {3 + nth} has counts that the catalog doesn't know")
+    })
+
+    for query in sums + others {
+      if has_journal { write_file("c/journal", List.filled(8, u8(0))) }  // It has no pages.
+      expected = if sums.has(query) { damage else before[query] } else { before[query] }
+      expect (query, run_command(query)) == (query, expected)
+    }
+
+    expect contents_of("c/cells") == cells
+    expect run_command("grow c week w1") == (damage else CommandResult {})
   })
 }
 
