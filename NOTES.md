@@ -15,7 +15,7 @@
 2. No two cells share an address.
 3. New cells read as zero, even after a kill during growth.
 4. A batch is applied whole or not at all, and one that was reported as done is never lost.
-5. A slice reads each page that it needs once, in order, and no other page.
+5. A slice reads each page that it needs once, in order, and no other page that the catalog names.
 6. Totals are exact. Damaged data gives an error, and not a wrong number.
 7. A batch whose last line is unfinished changes no count.
 8. No command holds the cube while it waits for its input or for its output to be read.
@@ -39,7 +39,9 @@
   rows should take under a second, and under 400 MB.
 - An extension that the disk has no room for is refused before anything is written.
 - If `cells` has counts past the catalog's last page, as when an older catalog has been put back,
-  every change reports damage. Queries still answer for the members that the catalog has.
+  every change, total and slice reports damage, even before a mistake in its filter. The other
+  queries still answer for the members that the catalog has. What a killed extension leaves is no
+  damage, but each total and slice reads it until the next change clears it up.
 - The journal has the same permissions as `cells`.
 - A batch that's killed while it saves its journal leaves a hidden, unfinished copy in the folder.
   That's never read, and takes up room until the next change.

@@ -72,11 +72,11 @@ fn run(command: Command) {
     :add(folder, file) => run_batch(folder.path(), :add, file?.path())
     :set(folder, file) => run_batch(folder.path(), :set, file?.path())
     :total(folder, filter, grouping) => {
-      answer = ask(folder, cube => report.total(cube, filter, grouping.by))
+      answer = ask_of_whole(folder, cube => report.total(cube, filter, grouping.by))
       io.with_stdout(add => answer.print(add))
     }
     :slice(folder, filter) => {
-      answer = ask(folder, cube => report.slice(cube, filter))
+      answer = ask_of_whole(folder, cube => report.slice(cube, filter))
       io.with_stdout(add => answer.print(add))
     }
     :plan(folder, filter) => print(ask(folder, cube => report.planned_pages(cube.catalog, filter)))
@@ -93,6 +93,15 @@ fn ask<T: Owned, E>(folder: cli.File, query: fn(Cube) -> T fails E) -> T {
   claim never uses io.Reader.read_all
 
   query(store.open_to_read(folder.path()))
+}
+
+// For a query whose answer would be wrong if the catalog left out counts. That's reported first,
+// since it may also be why a filter's label is unknown.
+fn ask_of_whole<T: Owned, E>(folder: cli.File, query: fn(Cube) -> T fails E) -> T {
+  ask(folder, cube => {
+    cube.check_leftover_pages()
+    query(cube)
+  })
 }
 
 fn run_batch(folder: Path, mode: batch.Mode, file: Path?) {

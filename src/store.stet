@@ -160,8 +160,11 @@ pub fn open_to_write(path: Path) -> Cube {
 }
 
 // An extension that never took effect leaves only zeros past the catalog's end. Counts there mean
-// that the catalog is an older one, and they mustn't be thrown away.
-fn Cube.check_leftover_pages(self) {
+// that the catalog is an older one, and they mustn't be thrown away or left out of a total.
+pub fn Cube.check_leftover_pages(self) {
+  // It reads no page that a plan could list.
+  claim before io.File.read_at(_, at, _) { at >= @catalog.layout.page_count * page_size }
+
   (first, end) = (@catalog.layout.page_count, @cells.size() / page_size)
   if first < end and cell_file.find_page_with_counts(@cells, Run { first, end }) is some(page) {
     fail Damage { message: "page {page} has counts that the catalog doesn't know" }
