@@ -1,14 +1,7 @@
 # Notes
 
 ## Open questions about the spec
-- **May a count go down?** The spec only says that batches update cells. A row may subtract, so that
-  a mistake can be corrected, but a batch that would leave a cell below zero is refused.
-- **Should a batch grow the cube when it names a new label?** It doesn't: it's refused, since a
-  label can never be removed and a typing mistake would stay for good.
-- **Should a page that's out of date be noticed?** It isn't, which is a gap in rule 6. If a disk
-  loses a write, or someone copies a cube during a batch or mixes the files of two cubes, the pages
-  pass their checksums and totals are wrong with no warning. Noticing it needs a new file format,
-  with a version for each page that every batch also has to save.
+None.
 
 ## Rules that must always hold
 1. Growing a dimension never changes an existing cell's address.
@@ -16,7 +9,8 @@
 3. New cells read as zero, even after a kill during growth.
 4. A batch is applied whole or not at all, and one that was reported as done is never lost.
 5. A slice reads each page that it needs once, in order, and no other page that the catalog names.
-6. Totals are exact. Damaged data gives an error, and not a wrong number.
+6. Totals are exact. Damaged data gives an error, and not a wrong number. The limit is that an older
+   copy of a page, or another cube's page, isn't noticed.
 7. A batch whose last line is unfinished changes no count.
 8. No command holds the cube while it waits for its input or for its output to be read.
 9. A slice or a total that fails on the cube's data prints nothing.
@@ -25,8 +19,9 @@
 ## Other rules that a user would notice
 - A count is a whole number from 0 to 2^63 - 1. Totals may be larger.
 - A batch's first line names every dimension and `count`, in any order, and no other column.
-- `add` sums the rows for one cell, and only the result has to be in range. `set` refuses two rows
-  for one cell.
+- `add` sums the rows for one cell, and only the result has to be in range. So a row may subtract,
+  but no count may end below zero. `set` refuses two rows for one cell.
+- A batch that names an unknown label is refused.
 - A cube has from 1 to 64 dimensions, fixed when it's created. With two members each, 64 would
   already be larger than any file.
 - Names and labels are compared exactly. They're UTF-8, aren't empty, and have no character below a
