@@ -32,9 +32,12 @@ claim never uses store.open_to_read except [ask]
 claim before io.Reader.read_all(_) { store.open_to_write never called }
 claim before io.with_stdout(_) { store.open_to_write never called }
 
-// Counts only change after an input has been read whose last line, if it has any, is finished.
-claim before store.Cube.apply(_, _) {
-  any io.Reader.read_all(_) returned input { input.is_empty() or input.ends_with("\n") }
+// A batch that's applied came from an input whose last line, if it has any, is finished.
+claim before store.Cube.apply(_, changes) {
+  any io.Reader.read_all(_) returned input {
+    (input.is_empty() or input.ends_with("\n"))
+      and any batch.parse(_, _, text) returned parsed { text == input and parsed == changes }
+  }
 }
 
 // No command takes the cube without regard to the changes that are waiting for it.
@@ -66,6 +69,10 @@ Command is cli.Cli
 Grouping is cli.Cli { by as "--by DIMENSION" }
 
 fn run(command: Command) {
+  // The claims about input and output only name these two calls.
+  claim never uses Stdout except [io.with_stdout]
+  claim never uses Stdin except [io.reader_or_stdin, io.Reader.read_all]
+
   match command {
     :create(folder, dimensions) => store.create(folder.path(), dimensions)
     :grow(folder, dimension, labels) => store.open_to_write(folder.path()).grow(dimension, labels)
@@ -89,7 +96,6 @@ fn run(command: Command) {
 // The cube is unlocked before the answer is printed, since whoever reads that may change the cube.
 fn ask<T: Owned, E>(folder: cli.File, query: fn(Cube) -> T fails E) -> T {
   claim never uses Stdout
-  claim never uses Console
   claim never uses io.Reader.read_all
 
   query(store.open_to_read(folder.path()))
