@@ -15,13 +15,27 @@ None.
 8. No command holds the cube while it waits for its input or for its output to be read.
 9. A slice or a total that fails on the cube's data prints nothing.
 10. Later queries never keep a waiting change out.
+11. However often a load is repeated, killed or run at the same time, its rows are counted at most
+    once, and exactly once if any run succeeded.
+12. A load's members, counts and record appear together or not at all.
+13. A damaged or lost record of loads gives an error, and is never taken for an empty one.
+14. A command that exits with 1 to 4 has applied no batch and no load.
 
 ## Other rules that a user would notice
 - A count is a whole number from 0 to 2^63 - 1. Totals may be larger.
 - A batch's first line names every dimension and `count`, in any order, and no other column.
 - `add` sums the rows for one cell, and only the result has to be in range. So a row may subtract,
   but no count may end below zero. `set` refuses two rows for one cell.
-- A batch that names an unknown label is refused.
+- A batch that names an unknown label is refused, unless it's a load that may grow that dimension.
+- A load's ID follows the rules for labels.
+- A load is checked before it's compared with the record. So a bad row, an empty batch or an unknown
+  dimension after `--grow` is reported as such, even if the ID has been used.
+- Numbers are compared by value, so a repeat may have `+07` for `7`.
+- A repeat that can't print exits with 3, since it applied nothing.
+- Only `load` and `loads` read the record of loads, so the other commands still work if it's damaged.
+- Apart from writing new pages, a load of 5 million rows should take at most twice the time and
+  memory of an `add`. The record doesn't grow with a batch's size, and 10,000 loads should add under
+  10 ms to a total.
 - A cube has from 1 to 64 dimensions, fixed when it's created. With two members each, 64 would
   already be larger than any file.
 - Names and labels are compared exactly. They're UTF-8, aren't empty, and have no character below a
@@ -34,14 +48,14 @@ None.
   rows should take under a second, and under 400 MB.
 - An extension that the disk has no room for is refused before anything is written.
 - If `cells` has counts past the catalog's last page, as when an older catalog has been put back,
-  every change, total and slice reports damage, even before a mistake in its filter. The other
-  queries still answer for the members that the catalog has. What a killed extension leaves is no
-  damage, but each total and slice reads it until the next change clears it up.
-- The journal has the same permissions as `cells`.
+  every change, total, slice and `loads` reports damage, even before a mistake in its filter. The
+  other queries still answer for the members that the catalog has. What a killed extension or load
+  leaves is no damage, but each total, slice and `loads` reads it until the next change clears it up.
+- The journal and the record of loads get the same permissions as `cells`.
 - A batch that's killed while it saves its journal leaves a hidden, unfinished copy in the folder.
   That's never read, and takes up room until the next change.
-- A query needs only permission to read. But after a batch was cut off, it needs permission to write
-  too, since it has to roll that back.
+- A query needs only permission to read. But after a batch or a load was cut off, it needs
+  permission to write too, since it has to roll that back or remove its journal.
 - Changes that wait together go in no set order. One that's suspended while it waits, as by Ctrl-Z,
   holds up later queries until it's resumed or killed.
 - A change waits in silence. A query that has waited 10 s for a change that's running says so on
