@@ -39,7 +39,7 @@ pub fn create(path: Path, dimensions: [Text]) {
 // A `create` that didn't finish may have left a folder, which is no different from having none.
 fn no_cube(name: Str) -> Refusal { refuse("{name} isn't a cube") }
 
-fn load(take folder: io.Folder, take lock: io.Lock, is_writable: Bool) -> Cube {
+fn read_cube(take folder: io.Folder, take lock: io.Lock, is_writable: Bool) -> Cube {
   // A command may have been killed after its change became visible and before it was durable.
   folder.sync()
 
@@ -67,7 +67,7 @@ pub fn open_to_read(path: Path) -> Cube {
 
   // It keeps changes out before it looks at anything, and rolls back only when it's its turn.
   claim before journal.exists(_) { io.Folder.lock returned _ }
-  claim before load(_, _, _) { io.Folder.lock returned _ }
+  claim before read_cube(_, _, _) { io.Folder.lock returned _ }
   claim before journal.roll_back(_, _, _) {
     last Disk.lock(_, _, _, mode) returned :done and mode is :exclusive
   }
@@ -84,7 +84,7 @@ pub fn open_to_read(path: Path) -> Cube {
   lock = locks.for_query(folder)
   if journal.exists(folder) { return open_and_roll_back(path) }
 
-  load(folder, lock, is_writable: false)
+  read_cube(folder, lock, is_writable: false)
 }
 
 fn open_to_edit(path: Path) -> io.Folder {
@@ -100,7 +100,7 @@ fn open_and_roll_back(path: Path) -> Cube {
 
   // The caller has the lock already, so a change that has begun to wait is waiting for this query.
   lock = folder.lock(shared: true)
-  cube = load(folder, lock, is_writable: true)
+  cube = read_cube(folder, lock, is_writable: true)
 
   locks.begin_rollback(cube.cells)
   cube.undo_cut_off_batch()
@@ -126,11 +126,11 @@ fn is_unfinished(name: Str) -> Bool {
 // Also clears up after any command that didn't finish.
 pub fn open_to_write(path: Path) -> Cube {
   // It has the cube to itself before it reads the catalog.
-  claim before load(_, _, _) { io.Folder.lock(shared: false) returned _ }
+  claim before read_cube(_, _, _) { io.Folder.lock(shared: false) returned _ }
 
   // It never cuts off a page that the catalog names.
   claim before io.File.resize(_, size) {
-    any load returned cube { size == cube.catalog.layout.page_count * page_size }
+    any read_cube returned cube { size == cube.catalog.layout.page_count * page_size }
   }
 
   // Nor does it cut off others without looking for counts in them.
@@ -143,20 +143,24 @@ pub fn open_to_write(path: Path) -> Cube {
 
   folder = open_to_edit(path)
   lock = locks.for_change(folder)
-  cube = load(folder, lock, is_writable: true)
-  cube.undo_cut_off_batch()
-
-  size = cube.catalog.layout.page_count * page_size
-  if cube.cells.size() > size {
-    cube.check_leftover_pages()
-    cube.cells.resize(size)
-  }
-
-  for name in cube.folder.list_names() {
-    if is_unfinished(name) { cube.folder.remove(name) }
-  }
-
+  cube = read_cube(folder, lock, is_writable: true)
+  cube.clear_up()
   cube
+}
+
+// Removes all that's left of a change that didn't take effect.
+fn Cube.clear_up(self) {
+  @undo_cut_off_batch()
+
+  size = @catalog.layout.page_count * page_size
+  if @cells.size() > size {
+    @check_leftover_pages()
+    @cells.resize(size)
+  }
+
+  for name in @folder.list_names() {
+    if is_unfinished(name) { @folder.remove(name) }
+  }
 }
 
 // An extension that never took effect leaves only zeros past the catalog's end. Counts there mean
@@ -176,6 +180,16 @@ fn check_room(cells: io.File, slab: Run) {
   needed = (slab.end - slab.first) * page_size
   if Disk.free_space(cells.handle) is :ok(free) and free < needed {
     fail refuse("the new cells need {needed} bytes, which is more than the disk has free")
+  }
+}
+
+// Durably writes zeros to the pages that `grown` has and the cube's catalog doesn't.
+fn Cube.add_pages_for(self, grown: Catalog) {
+  if grown.layout.page_count > @catalog.layout.page_count {
+    slab = Run { first: @catalog.layout.page_count, end: grown.layout.page_count }
+    check_room(@cells, slab)
+    cell_file.write_zeros(@cells, slab)
+    @cells.sync()
   }
 }
 
@@ -224,25 +238,36 @@ pub fn Cube.grow(take self, dimension: Str, labels: [Text]) {
   grown.grow(grown.dimension_named(dimension), labels)
   if grown.layout.slabs.size == @catalog.layout.slabs.size { return }
 
-  if grown.layout.page_count > @catalog.layout.page_count {
-    slab = Run { first: @catalog.layout.page_count, end: grown.layout.page_count }
-    check_room(@cells, slab)
-    cell_file.write_zeros(@cells, slab)
-    @cells.sync()
-  }
-
+  @add_pages_for(grown)
   @folder.save(catalog_name, grown.encode())
 }
 
 // The last step of a batch failed, so it may have been applied whole, or not at all.
 pub data Unconfirmed { cause: io.Error }
 
-// Updates the cells in place. It reads the pages twice, so that it needn't keep them in memory.
+// A batch takes effect when its journal is removed.
 pub fn Cube.apply(take self, changes: Batch) {
-  // No page is overwritten until the journal has been saved.
-  claim before io.File.write_at(_, _, _) {
-    journal.save returned _ and journal.discard never called
+  // It writes the batch once, and nothing else.
+  claim never uses io.File.write_at except [Cube.update_cells]
+  claim Cube.update_cells.calls.size <= 1
+
+  // The journal stays until every write has succeeded and been synced.
+  claim before journal.discard(_) {
+    any Cube.update_cells(_, written) returned _ { written == changes }
   }
+
+  claim if succeeds { journal.discard returned _ }
+
+  @update_cells(changes)
+  journal.discard(@folder) catch cause { fail Unconfirmed { cause } }
+}
+
+// Updates the cells in place, and leaves a journal that can undo that. It reads the pages twice, so
+// that it needn't keep them in memory.
+fn Cube.update_cells(self, changes: Batch) {
+  // No page is overwritten until the journal has been saved.
+  claim before io.File.write_at(_, _, _) { journal.save returned _ }
+  claim never uses journal.discard
 
   // By then it has each page that's written, as it was before the batch.
   claim before io.File.write_at(_, at, data) {
@@ -276,10 +301,9 @@ pub fn Cube.apply(take self, changes: Batch) {
     }
   }
 
-  // The journal stays until every write has succeeded and been synced.
-  claim before journal.discard(_) { io.File.sync returned _ and Pages.write never failed }
+  // It succeeds only once every write has, and has been synced.
+  claim if succeeds { io.File.sync returned _ and Pages.write never failed }
   claim after io.File.sync(_) returned _ { io.File.write_at never called }
-  claim if succeeds { journal.discard returned _ }
 
   // Trying the changes on the journal's copies refuses a bad batch before anything is written.
   runs = changes.runs()
@@ -305,5 +329,4 @@ pub fn Cube.apply(take self, changes: Batch) {
   }
 
   @cells.sync()
-  journal.discard(@folder) catch cause { fail Unconfirmed { cause } }
 }
