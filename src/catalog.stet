@@ -1,8 +1,10 @@
 // The names of a cube's dimensions, the labels of their members, and the order in which they grew.
+// It also has the seal of the record of loads, so that one file says which changes took effect.
 import bytes { Bytes }
 import crc
 import system
 import ./layout { Layout }
+import ./record { Seal, empty_seal }
 
 part proofs/catalog
 
@@ -72,7 +74,11 @@ fn Dimension.add(edit self, labels: [Text]) {
   }
 }
 
-pub type Catalog { pub readonly dimensions: List<Dimension>, pub readonly layout: Layout }
+pub type Catalog {
+  pub readonly dimensions: List<Dimension>,
+  pub readonly layout: Layout,
+  pub seal: Seal = empty_seal,
+}
   claim @dimensions.all_distinct(dimension => dimension.name)
 
   // Each of the layout's members has a label.
@@ -321,9 +327,11 @@ fn Saved.replay(self) -> Catalog? {
   catalog
 }
 
-// The signature, a checksum of the rest, and the history.
+// The signature, a checksum of the rest, the history and the seal. An empty seal is left out, so
+// versions from before there were loads can open a cube just until it has a record to lose.
 pub fn Catalog.encode(self) -> List<u8> {
-  body = bytes.encode(Saved.of(self))
+  var body = bytes.encode(Saved.of(self))
+  if @seal != empty_seal { bytes.encode_to(@seal, edit body) }
   concat([signature, crc.crc32c(0, body).le_bytes(), body])
 }
 
@@ -334,11 +342,16 @@ pub fn decode(contents: [u8]) -> Catalog? {
   body = rest[4..]
   if crc.crc32c(0, body) != checksum { return none }
 
-  saved = try bytes.try_decode<Saved>(body)
-  saved.replay()
+  var at = 0
+  saved = try bytes.try_decode_at<Saved>(body, edit at)
+  var catalog = try saved.replay()
+  if at < body.size { catalog.seal = try bytes.try_decode<Seal>(body[at..]) }
+  catalog
 }
 
 // Saving and loading leaves every label with its member, and every cell at its address.
 pub proof fn reads_back(catalog: Catalog) {
-  claim decode(catalog.encode()) is some(loaded) and loaded.is_same_as(catalog)
+  claim decode(catalog.encode()) is some(loaded)
+    and loaded.is_same_as(catalog)
+    and loaded.seal == catalog.seal
 }

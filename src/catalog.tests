@@ -40,8 +40,12 @@ test "a cube has from 1 to 64 dimensions" {
 
 type SampleDimension = Int where 0 <= it <= 1
 
-test "a catalog reads back as it was saved" (growth: List<(SampleDimension, List<Text>)>) {
+test "a catalog reads back as it was saved" (
+  growth: List<(SampleDimension, List<Text>)>,
+  seal: Seal,
+) {
   var catalog = sample()
+  catalog.seal = seal
   for (dimension, labels) in growth {
     catalog.grow(dimension, labels) catch Refusal(_) {}  // Some generated labels aren't allowed.
   }
@@ -50,7 +54,9 @@ test "a catalog reads back as it was saved" (growth: List<(SampleDimension, List
 }
 
 test "a catalog that's cut short or has a changed byte is rejected" {
-  saved = sample().encode()
+  var catalog = sample()
+  catalog.seal = each(empty_seal, Seal { size: 60, checksum: 7 })
+  saved = catalog.encode()
   for at in 0..saved.size {
     expect decode(saved[..at]) is none
 

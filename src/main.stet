@@ -60,6 +60,7 @@ type Command =
   | info(cube: cli.File)  // show the sizes and the growth history
   | members(cube: cli.File, dimension: Text)  // list a dimension's labels
   | locate(cube: cli.File, labels: Words)  // show one cell's address and count
+  | loads(cube: cli.File)  // list the loads that have been applied, as CSV
 
 data Grouping {
   by: List<Text>,  // print a subtotal for each of this dimension's members
@@ -90,6 +91,7 @@ fn run(command: Command) {
     :info(folder) => print(ask(folder, cube => report.summary(cube.catalog)))
     :members(folder, name) => print(ask(folder, cube => report.members(cube.catalog, name)))
     :locate(folder, labels) => print(ask(folder, cube => report.location(cube, labels)))
+    :loads(folder) => print(ask_of_whole(folder, cube => report.loads(cube.read_record().loads)))
   }
 }
 

@@ -1,3 +1,4 @@
+import codec
 import file_details
 import server/scenarios {
   CommandResult, HostProcess, check_all_or_nothing, check_concurrent, main_host, read_file_bytes,
@@ -455,6 +456,7 @@ test "a total or a slice reports counts past the catalog's end just when a chang
     sums: List<Text> = [
       "total c",
       "slice c",
+      "loads c",
       "total c --where week=w1 --by region",
       "slice c --where week=w1 --from week=w2",
       "total c --where week=x0",
@@ -599,7 +601,9 @@ test "every kind of query waits behind every kind of change" with scenarios {
 
     running = running_query()
     change = launch(command)
-    asked = ["total c", "slice c", "plan c", "info c", "members c week", "locate c w1 north"]
+    asked = [
+      "total c", "slice c", "plan c", "info c", "members c week", "locate c w1 north", "loads c",
+    ]
     queries = asked.map(query => launch(query))
     expect queries.all(query => query.exit_code() is none)
 
@@ -799,6 +803,21 @@ test "a cube with no cells has a total of zero and no subtotals" with scenarios 
     run_all(["create d week region", "grow d week w1"])
     expect output_of("total d") == "0\n"
     expect output_of("total d --by week") == "week,count\n"
+  })
+}
+
+// The sample's catalog, as it was saved before there were loads.
+const older_catalog_hex = "6375626520310a9b3bf437824806da8262447765656b46726567696f6ea402e80d50a9"
+  + "00624277314277320162456e6f72746845736f757468006142773301614465617374"
+
+const no_loads = "id,rows,total\n"
+
+test "a cube from before there were loads has none" with scenarios {
+  with_sample(() => {
+    expect codec.hex(contents_of("c/catalog")) == older_catalog_hex
+    write_file("c/loads", "the user's own list")
+    expect output_of("loads c") == no_loads
+    expect output_of("total c") == "325\n"
   })
 }
 

@@ -5,6 +5,7 @@ import ./catalog { Catalog, Dimension, count_column, refuse }
 import ./cell_file { Count, Pages, Run }
 import ./layout { page_of, slot_of }
 import ./plan
+import ./record { Load }
 import ./scan { Scan, has_read_only_before, is_next_read }
 import ./selection { Filter, Members }
 import ./store { Cube }
@@ -61,6 +62,15 @@ fn csv_line(cells: [Text]) -> Text {
   var line = ""
   csv.add_exact_row(edit line, cells, ',', line_ending: :lf)
   line
+}
+
+pub fn loads(applied: [Load]) -> Text {
+  var text = "id,rows,total\n"
+  for load in applied {
+    text.add(csv_line([load.id, "{load.row_count}", "{load.total}"]))
+  }
+
+  text
 }
 
 // Each wanted member's label as CSV, with the comma that follows it.

@@ -8,6 +8,7 @@ import ./cell_file { Damage, Pages, Run, cells_name, page_size }
 import ./journal
 import ./layout { cells_per_page }
 import ./locks
+import ./record { Record }
 
 const catalog_name = "catalog"
 
@@ -174,6 +175,8 @@ pub fn Cube.check_leftover_pages(self) {
     fail Damage { message: "page {page} has counts that the catalog doesn't know" }
   }
 }
+
+pub fn Cube.read_record(self) -> Record { record.read(@folder, @catalog.seal) }
 
 // Refuses a slab that can't fit before it fills the disk. Not every disk says what it has free.
 fn check_room(cells: io.File, slab: Run) {

@@ -1,0 +1,60 @@
+// The record of loads, which says what each ID was used for.
+//
+// The file is the loads, one after another. The catalog has its size and checksum, so a record that
+// has been lost is told from an empty one, and an older copy of either file is noticed.
+import bytes { Bytes }
+import crc
+import io
+import ./cell_file { Damage, cells_name }
+
+// Not just "loads", which may be the name of a user's own file in an older cube's folder.
+const file_name = "load-record"
+
+// Its name until it's whole.
+pub const draft_name = ".load-record.draft"
+
+pub data Load { id: Text, row_count: Size, total: i128, fingerprint: [u8; 32] }
+
+Load is Bytes { is_saved = true }
+
+// What the catalog knows of the record.
+pub data Seal { size: Size, checksum: u32 }
+
+Seal is Bytes { is_saved = true }
+
+pub const empty_seal = Seal { size: 0, checksum: 0 }
+
+pub type Record { pub readonly loads: List<Load> = [], contents: List<u8> = [] }
+
+pub fn Record.seal(self) -> Seal {
+  Seal { size: @contents.size, checksum: crc.crc32c(0, @contents) }
+}
+
+pub fn Record.add(edit self, load: Load) {
+  bytes.encode_to(load, edit @contents)
+  @loads.push(load)
+}
+
+pub fn read(folder: io.Folder, seal: Seal) -> Record {
+  // A cube has no such file until its first load.
+  contents = folder.read(file_name) catch io.Error { reason: :missing, .. } { List<u8>() }
+  var record = Record { contents }
+  if record.seal() != seal {
+    fail Damage { message: "the record of loads is lost, or doesn't match the catalog" }
+  }
+
+  var at = 0
+  while at < record.contents.size {
+    load = bytes.try_decode_at<Load>(record.contents, edit at)
+      else fail Damage { message: "the record of loads can't be read" }
+    record.loads.push(load)
+  }
+
+  record
+}
+
+// Durably replaces the file. It tells of the counts, so it gets the cells' permissions.
+pub fn Record.save(self, folder: io.Folder) {
+  folder.stage(cells_name, @contents, at: draft_name)
+  folder.rename(draft_name, file_name)
+}

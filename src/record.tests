@@ -1,0 +1,43 @@
+import system { FakeDisk }
+
+with Fs, Disk, FileInfo, FileControl = FakeDisk.new()
+
+// Makes a folder whose record has these loads, and returns the record's seal with it.
+fn saved(loads: [Load]) -> (io.Folder, Seal) {
+  folder = io.Folder.open_or_create("c")
+  folder.save(cells_name, [])
+
+  var record = read(folder, empty_seal)
+  for load in loads { record.add(load) }
+  record.save(folder)
+  (folder, record.seal())
+}
+
+fn sample(id: Str) -> Load { Load { id, row_count: 3, total: -172, fingerprint: [7; 32] } }
+
+test "a record reads back as it was saved" (loads: List<Load>) {
+  (folder, seal) = saved(loads)
+  expect read(folder, seal).loads == loads
+}
+
+test "a record that's lost, cut short or has a changed byte is reported" {
+  (folder, seal) = saved([sample("jan"), sample("feb")])
+  contents = folder.read(file_name)
+  for at in 0..contents.size {
+    folder.save(file_name, contents[..at])
+    expect read(folder, seal) fails Damage { .. }
+
+    var changed = copy contents
+    changed[at] ^= 1
+    folder.save(file_name, changed)
+    expect read(folder, seal) fails Damage { .. }
+  }
+
+  folder.remove(file_name)
+  expect read(folder, seal) fails Damage { .. }
+}
+
+test "a record with a load that the catalog doesn't know is reported" {
+  (folder, _) = saved([sample("jan")])
+  expect read(folder, empty_seal) fails Damage { .. }
+}
