@@ -1,5 +1,6 @@
 // A batch of changes to counts, read from CSV.
 import csv
+import sha256 { Sha256 }
 import ./catalog { Catalog, Refusal, count_column, refuse }
 import ./cell_file { Address, Count, Pages, Run, are_orderly, is_in_runs, page_size, stored_count }
 import ./layout { cells_per_page, page_of }
@@ -158,6 +159,36 @@ pub fn parse(catalog: Catalog, mode: Mode, input: [u8]) -> Batch {
 
   rows.sort_by_int(row => row.address)
   Batch { mode, rows }
+}
+
+pub fn Batch.size(self) -> Size { @rows.size }
+
+pub fn Batch.total(self) -> i128 {
+  var total: i128 = 0
+  for row in @rows { total += row.amount }
+  total
+}
+
+// The SHA-256 of each row's address and number, in ascending order of both. Labels keep their
+// addresses for good, so the same rows have the same fingerprint however the cube has grown since.
+pub fn Batch.fingerprint(self) -> [u8; 32] {
+  var hash = Sha256.new(), amounts = List<Int>(), at = 0
+  while at < @rows.size {
+    address = @rows[at].address
+    amounts.clear()
+    while at < @rows.size and @rows[at].address == address {
+      amounts.push(@rows[at].amount)
+      at += 1
+    }
+
+    amounts.sort_by_int(amount => amount)
+    for amount in amounts {
+      hash.add(u64(address).le_bytes())
+      hash.add(u64.wrap(amount).le_bytes())
+    }
+  }
+
+  hash.digest()
 }
 
 // The pages that the batch changes, in order, in runs that fit the buffer.

@@ -1,3 +1,5 @@
+import codec
+
 // One page for each week.
 fn sample(week_count: Int = 2) -> Catalog {
   var catalog = Catalog.new(["week", "region"])
@@ -63,4 +65,42 @@ test "a cell can only be set once in a batch, and not below zero" {
   expect updated_count(:set, 9, rows_of([4, 4])) fails Refusal {
     message: "line 3: line 2 sets the same cell",
   }
+}
+
+type Bit = Int where 0 <= it <= 1
+type Amount = Int where -1 <= it <= 2
+type Lines = List<(Bit, Amount)> where it.size <= 4
+
+fn batch_of(lines: [(Int, Int)]) -> Batch {
+  rows = lines.map(((week, amount)) => "w{week},north,{amount}\n")
+  parse(sample(), :add, "week,region,count\n" + rows.join(""))
+}
+
+test "batches have the same fingerprint just if they have the same rows" (a: Lines, b: Lines) {
+  (first, second) = (a.map(((w, n)) => (Int(w), Int(n))), b.map(((w, n)) => (Int(w), Int(n))))
+  fingerprint = batch_of(first).fingerprint()
+  expect batch_of(first.reversed()).fingerprint() == fingerprint
+  expect (batch_of(second).fingerprint() == fingerprint) == (first.sorted() == second.sorted())
+}
+
+test "rows with the same effect aren't the same rows" {
+  other: List<(Int, Int)> = each(
+    [(0, 4), (1, 1)],
+    [(0, 1), (0, 3), (1, 1)],
+    [(0, 2), (0, 2), (1, 1), (1, 0)],
+    [(0, 2), (0, 2), (1, 1), (1, 5), (1, -5)],
+  )
+  expect batch_of(other).fingerprint() != batch_of([(0, 2), (0, 2), (1, 1)]).fingerprint()
+}
+
+// Records that are already on disk depend on these bytes.
+test "a fingerprint is the SHA-256 of little-endian addresses and numbers, in order" {
+  expect codec.hex(batch_of([(1, 7), (0, 5), (1, -2)]).fingerprint())
+    == "9db162d8302f474bb5237fe9273dae980306d2a1f11f841c0b8a9d4e5868d55c"
+}
+
+test "a batch's total is exact beyond 64 bits" {
+  (most, least) = (Int.max_value(), Int.min_value())
+  expect batch_of([(0, most), (1, most), (1, 2)]).total() == 18446744073709551616
+  expect batch_of([(0, least), (1, least)]).total() == -18446744073709551616
 }
