@@ -6,6 +6,9 @@
 // It has the number of runs, and then for each, its first page, its end and the pages themselves.
 // The numbers are 8 little-endian bytes. A page's own checksum shows that it belongs where it's
 // put.
+//
+// A load has to replace the catalog too, so that's the moment when it takes effect. Its journal
+// starts with `load_marker` and `RecordSizes`, which tell whether that moment came.
 import io
 import ./cell_file {
   Damage, Pages, Run, buffer_pages, cells_name, is_written, page_size, stored_count,
@@ -16,6 +19,12 @@ const file_name = "journal"
 
 // Its name until it's whole.
 pub const draft_name = ".journal.draft"
+
+// No journal has this many runs.
+const load_marker = Int.max_value()
+
+// The size of the record of loads, without a load and with it.
+pub data RecordSizes { without: Int, with_load: Int }
 
 pub fn exists(folder: io.Folder) -> Bool { folder.exists(file_name) }
 
@@ -65,6 +74,7 @@ pub fn save<E>(
   folder: io.Folder,
   cells: io.File,
   runs: [Run],
+  load: RecordSizes?,
   check: fn(edit Pages) fails E | io.Error | Damage,
 ) fails E | io.Error | Damage {
   claim if succeeds { has_old_runs(cells, runs) }
@@ -77,7 +87,14 @@ pub fn save<E>(
   }
 
   // It's a copy of some of the cells, so it gets their permissions.
-  folder.stage_with(cells_name, at: draft_name, fill: add => add_runs(cells, runs, check, add))
+  folder.stage_with(cells_name, at: draft_name, fill: add => {
+    if load is some(sizes) {
+      for number in [load_marker, sizes.without, sizes.with_load] { add(u64(number).le_bytes()) }
+    }
+
+    add_runs(cells, runs, check, add)
+  })
+
   folder.rename(draft_name, file_name)
 }
 
@@ -97,9 +114,16 @@ spec fn number_at(journal: [u8], at: Int) -> Int {
   if 0 <= at and at + 8 <= journal.size { little_endian(journal[at..at + 8]) } else { -1 }
 }
 
+// Where a journal has its number of runs.
+spec fn start_of_count(journal: [u8]) -> Int {
+  if number_at(journal, 0) == load_marker { 24 } else { 0 }
+}
+
+spec fn count_of_runs(journal: [u8]) -> Int { number_at(journal, start_of_count(journal)) }
+
 // Where a journal's nth run starts.
 spec fn start_of_run(journal: [u8], nth: Int) -> Int {
-  if nth <= 0 { return 8 }
+  if nth <= 0 { return start_of_count(journal) + 8 }
   at = start_of_run(journal, nth - 1)
   at + 16 + (number_at(journal, at + 8) - number_at(journal, at)) * page_size
 }
@@ -137,6 +161,31 @@ fn read_number(journal: io.File, edit at: Int) -> Int {
   Int.of(bytes.load_le64(0)) else fail damage()
 }
 
+// Leaves `at` on the number of runs. Returns none if the journal isn't a load's.
+fn read_header(journal: io.File, edit at: Int) -> RecordSizes? {
+  if read_number(journal, edit at) != load_marker {
+    at = 0
+    return none
+  }
+
+  without = read_number(journal, edit at)
+  with_load = read_number(journal, edit at)
+  if without >= with_load { fail damage() }
+  RecordSizes { without, with_load }
+}
+
+// What left a journal behind.
+pub type Origin = batch | unfinished_load | finished_load
+
+// `record_size` is the one that's in the catalog.
+pub fn origin(folder: io.Folder, record_size: Size) -> Origin {
+  var at = 0
+  sizes = read_header(folder.open(file_name), edit at) else return :batch
+  if record_size == sizes.without { return :unfinished_load }
+  if record_size == sizes.with_load { return :finished_load }
+  fail Damage { message: "the journal doesn't match the catalog" }
+}
+
 // Puts the old pages back. If it's interrupted, the journal stays and it can be run again.
 pub fn roll_back(folder: io.Folder, cells: io.File, page_count: PageNumber) {
   spec name = folder.name_of(file_name)
@@ -145,7 +194,7 @@ pub fn roll_back(folder: io.Folder, cells: io.File, page_count: PageNumber) {
   claim before io.File.write_at(_, at, data) {
     cell_file.are_sealed(data, at / page_size) and every contents: List<u8> {
       if io.holds(name, contents) {
-        any nth in 0..number_at(contents, 0) { restores_run(contents, nth, at, data) }
+        any nth in 0..count_of_runs(contents) { restores_run(contents, nth, at, data) }
       }
     }
   }
@@ -153,7 +202,7 @@ pub fn roll_back(folder: io.Folder, cells: io.File, page_count: PageNumber) {
   // It leaves none of them out.
   claim before discard(_) {
     every contents: List<u8> {
-      if io.holds(name, contents) { has_restored(contents, number_at(contents, 0), cells) }
+      if io.holds(name, contents) { has_restored(contents, count_of_runs(contents), cells) }
     }
   }
 
@@ -163,11 +212,12 @@ pub fn roll_back(folder: io.Folder, cells: io.File, page_count: PageNumber) {
 
   journal = folder.open(file_name)
   var at = 0, pages = Pages.new()
+  _ = read_header(journal, edit at)
   run_count = read_number(journal, edit at)
   for _done in 0..run_count {
     invariant every contents: List<u8> {
       if io.holds(name, contents) {
-        run_count == number_at(contents, 0)
+        run_count == count_of_runs(contents)
           and at == start_of_run(contents, _done)
           and has_restored(contents, _done, cells)
       }

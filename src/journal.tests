@@ -4,8 +4,10 @@ with Fs, Disk, FileInfo, FileControl = FakeDisk.new()
 
 const saved_runs: List<Run> = [Run { first: 0, end: 1 }, Run { first: 2, end: 4 }]
 
+const sample_sizes = RecordSizes { without: 64, with_load: 192 }
+
 // Makes four pages with a count on each, and saves all but the second in a journal.
-fn journaled_cells(folder: io.Folder) -> io.File {
+fn journaled_cells(folder: io.Folder, load: RecordSizes? = none) -> io.File {
   cells = folder.open_to_write("cells")
   cell_file.write_zeros(cells, Run { first: 0, end: 4 })
 
@@ -14,13 +16,13 @@ fn journaled_cells(folder: io.Folder) -> io.File {
   for page in 0..4 { pages.set_count(page * 511, page + 1) }
   pages.write(cells)
 
-  save(folder, cells, saved_runs, (edit copied) => copied.set_count(copied.first * 511, 99))
+  save(folder, cells, saved_runs, load, (edit copied) => copied.set_count(copied.first * 511, 99))
   cells
 }
 
 test "a rollback restores the saved pages, even torn ones" {
   folder = io.Folder.open_or_create("c")
-  cells = journaled_cells(folder)
+  cells = journaled_cells(folder, each(none, sample_sizes))
   before = cells.read_all()
   cells.write_at(100, "torn")
   cells.write_at(3 * 4096 - 2, "torn")
@@ -42,4 +44,36 @@ test "a damaged journal is reported and kept" {
 
   expect roll_back(folder, cells, 4) fails Damage { message: "the journal can't be read" }
   expect exists(folder)
+}
+
+test "the catalog's size for the record says whether a load took effect" {
+  folder = io.Folder.open_or_create("c")
+  _ = journaled_cells(folder)
+  expect origin(folder, 64) == :batch
+
+  _ = journaled_cells(folder, sample_sizes)
+  expect origin(folder, 64) == :unfinished_load
+  expect origin(folder, 192) == :finished_load
+  expect origin(folder, each(0, 128, 256)) fails Damage {
+    message: "the journal doesn't match the catalog",
+  }
+}
+
+test "no changed bit in a load's header has it kept or undone by mistake" {
+  folder = io.Folder.open_or_create("c")
+  cells = journaled_cells(folder, sample_sizes)
+  contents = folder.read("journal")
+  (record_size, truth) = each((64, Origin.unfinished_load), (192, Origin.finished_load))
+  for bit in 0..24 * 8 {
+    var changed = copy contents
+    changed[bit / 8] ^= u8(1 << (bit % 8))
+    folder.save("journal", changed)
+
+    found = origin(folder, record_size) catch Damage(_) { continue }
+    if found is :batch {
+      expect roll_back(folder, cells, 4) fails Damage { .. }
+    } else {
+      expect found == truth
+    }
+  }
 }

@@ -7,6 +7,7 @@ import ./catalog { Refusal }
 import ./cell_file { Damage }
 import ./journal
 import ./locks
+import ./record
 import ./report
 import ./scan
 import ./selection { Filter }
@@ -24,8 +25,8 @@ claim never uses files except [
 
 claim never uses io.File.add
 claim never uses io.File.write_at except [store.Cube.grow, store.Cube.apply, journal.roll_back]
-claim never uses io.File.resize except [store.open_to_write]
-claim never uses journal.discard except [store.Cube.apply, journal.roll_back]
+claim never uses io.File.resize except [store.open_to_write, record.cut_back]
+claim never uses journal.discard except [store.Cube.apply, store.Cube.undo_cut_off_batch]
 
 // No command has the cube open while it reads its input or prints. A query only has it in `ask`.
 claim never uses store.open_to_read except [ask]

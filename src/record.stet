@@ -58,3 +58,13 @@ pub fn Record.save(self, folder: io.Folder) {
   folder.stage(cells_name, @contents, at: draft_name)
   folder.rename(draft_name, file_name)
 }
+
+// Durably takes back a load that was saved here, and never reached the catalog.
+pub fn cut_back(folder: io.Folder, seal: Seal) {
+  if folder.stat(file_name) is some(stat) and stat.size > seal.size {
+    folder.open_to_write(file_name, create: false).resize(seal.size)
+  }
+
+  // An earlier try may have been killed before this.
+  folder.sync(file_name)
+}

@@ -41,3 +41,14 @@ test "a record with a load that the catalog doesn't know is reported" {
   (folder, _) = saved([sample("jan")])
   expect read(folder, empty_seal) fails Damage { .. }
 }
+
+test "cutting back leaves the loads that the seal has" {
+  earlier = each(List<Load>(), [sample("jan")])
+  (folder, seal) = saved(earlier)
+  var record = read(folder, seal)
+  record.add(sample("feb"))
+  record.save(folder)
+
+  cut_back(folder, seal)
+  expect read(folder, seal).loads == earlier
+}

@@ -62,6 +62,12 @@ fn read_cube(take folder: io.Folder, take lock: io.Lock, is_writable: Bool) -> C
   Cube { catalog: saved, cells, folder, lock }
 }
 
+spec fn is_nothing_left_to_undo() -> Bool {
+  last journal.exists returned false
+    or journal.roll_back returned _
+    or last journal.origin returned :finished_load
+}
+
 pub fn open_to_read(path: Path) -> Cube {
   // No query keeps another out of the cube.
   claim before io.Folder.lock(_, _, is_shared) { is_shared }
@@ -74,9 +80,7 @@ pub fn open_to_read(path: Path) -> Cube {
   }
 
   // No query sees a batch that was cut off.
-  claim if succeeds {
-    last journal.exists returned false or journal.roll_back returned _
-  }
+  claim if succeeds { is_nothing_left_to_undo() }
 
   folder = io.Folder.open_to_read(path) catch io.Error { reason: :missing, .. } {
     fail no_cube(path.display())
@@ -110,8 +114,17 @@ fn open_and_roll_back(path: Path) -> Cube {
 }
 
 fn Cube.undo_cut_off_batch(self) {
-  if journal.exists(@folder) {
-    journal.roll_back(@folder, @cells, @catalog.layout.page_count)
+  if not journal.exists(@folder) { return }
+
+  match journal.origin(@folder, @catalog.seal.size) {
+    :batch => journal.roll_back(@folder, @cells, @catalog.layout.page_count)
+    :unfinished_load => {
+      record.cut_back(@folder, @catalog.seal)
+
+      // Its new pages go back to zeros, which is how a killed extension leaves them.
+      journal.roll_back(@folder, @cells, @cells.size() / page_size)
+    }
+    :finished_load => journal.discard(@folder)
   }
 }
 
@@ -138,9 +151,7 @@ pub fn open_to_write(path: Path) -> Cube {
   claim before io.File.resize(_, _) { Cube.check_leftover_pages returned _ }
 
   // Nothing is built on a batch that was cut off.
-  claim if succeeds {
-    last journal.exists returned false or journal.roll_back returned _
-  }
+  claim if succeeds { is_nothing_left_to_undo() }
 
   folder = open_to_edit(path)
   lock = locks.for_change(folder)
@@ -256,18 +267,18 @@ pub fn Cube.apply(take self, changes: Batch) {
 
   // The journal stays until every write has succeeded and been synced.
   claim before journal.discard(_) {
-    any Cube.update_cells(_, written) returned _ { written == changes }
+    any Cube.update_cells(_, written, load) returned _ { written == changes and load is none }
   }
 
   claim if succeeds { journal.discard returned _ }
 
-  @update_cells(changes)
+  @update_cells(changes, load: none)
   journal.discard(@folder) catch cause { fail Unconfirmed { cause } }
 }
 
 // Updates the cells in place, and leaves a journal that can undo that. It reads the pages twice, so
 // that it needn't keep them in memory.
-fn Cube.update_cells(self, changes: Batch) {
+fn Cube.update_cells(self, changes: Batch, load: journal.RecordSizes?) {
   // No page is overwritten until the journal has been saved.
   claim before io.File.write_at(_, _, _) { journal.save returned _ }
   claim never uses journal.discard
@@ -310,7 +321,7 @@ fn Cube.update_cells(self, changes: Batch) {
 
   // Trying the changes on the journal's copies refuses a bad batch before anything is written.
   runs = changes.runs()
-  journal.save(@folder, @cells, runs, (edit copied) => changes.apply_to(edit copied))
+  journal.save(@folder, @cells, runs, load, (edit copied) => changes.apply_to(edit copied))
 
   var pages = Pages.new()
   for done, run in runs {
