@@ -21,7 +21,7 @@ pub fn refuse(message: Str) -> Refusal { Refusal { message } }
 
 // Names and labels are for good, so this keeps out accidents such as the CR from a Windows file, or
 // an argument that isn't UTF-8 and so could never match a batch.
-fn is_plain_text(text: Str) -> Bool {
+pub fn is_plain_text(text: Str) -> Bool {
   not text.is_empty()
     and text.bytes.all(byte => byte >= ' ')
     and system.raw_name_bytes(text) == text.bytes

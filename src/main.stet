@@ -11,7 +11,7 @@ import ./record
 import ./report
 import ./scan
 import ./selection { Filter }
-import ./store { Cube, Unconfirmed }
+import ./store { Cube, Receipt, Unconfirmed }
 
 // Only the store changes files, and only these of its functions write or cut off pages.
 claim never uses files except [
@@ -21,12 +21,24 @@ claim never uses files except [
   store.open_to_write,
   store.Cube.grow,
   store.Cube.apply,
+  store.Cube.load,
 ]
 
 claim never uses io.File.add
-claim never uses io.File.write_at except [store.Cube.grow, store.Cube.apply, journal.roll_back]
+
+claim never uses io.File.write_at except [
+  store.Cube.grow,
+  store.Cube.update_cells,
+  journal.roll_back,
+]
+
 claim never uses io.File.resize except [store.open_to_write, record.cut_back]
-claim never uses journal.discard except [store.Cube.apply, store.Cube.undo_cut_off_batch]
+
+claim never uses journal.discard except [
+  store.Cube.apply,
+  store.Cube.load,
+  store.Cube.undo_cut_off_batch,
+]
 
 // No command has the cube open while it reads its input or prints. A query only has it in `ask`.
 claim never uses store.open_to_read except [ask]
@@ -55,6 +67,7 @@ type Command =
   | grow(cube: cli.File, dimension: Text, labels: Words)  // add members to a dimension
   | add(cube: cli.File, batch: cli.File?)  // add a CSV file's counts to the cells
   | set(cube: cli.File, batch: cli.File?)  // replace counts with a CSV file's
+  | load(cube: cli.File, id: Text, batch: cli.File?)  // add a CSV file's counts once, under an ID
   | total(cube: cli.File, Filter, Grouping)  // add up the cells
   | slice(cube: cli.File, Filter)  // print the cells that aren't zero, as CSV
   | plan(cube: cli.File, Filter)  // list the pages that a query would read
@@ -71,8 +84,8 @@ Command is cli.Cli
 Grouping is cli.Cli { by as "--by DIMENSION" }
 
 fn run(command: Command) {
-  // The claims about input and output only name these two calls.
-  claim never uses Stdout except [io.with_stdout]
+  // The claims about input and output only name these calls.
+  claim never uses Stdout except [io.with_stdout, io.write_stdout]
   claim never uses Stdin except [io.reader_or_stdin, io.Reader.read_all]
 
   match command {
@@ -80,6 +93,7 @@ fn run(command: Command) {
     :grow(folder, dimension, labels) => store.open_to_write(folder.path()).grow(dimension, labels)
     :add(folder, file) => run_batch(folder.path(), :add, file?.path())
     :set(folder, file) => run_batch(folder.path(), :set, file?.path())
+    :load(folder, id, file) => print_receipt(run_load(folder.path(), id, file?.path()))
     :total(folder, filter, grouping) => {
       answer = ask_of_whole(folder, cube => report.total(cube, filter, grouping.by))
       io.with_stdout(add => answer.print(add))
@@ -121,6 +135,22 @@ fn run_batch(folder: Path, mode: batch.Mode, file: Path?) {
   cube.apply(changes)
 }
 
+fn run_load(folder: Path, id: Str, file: Path?) -> Receipt {
+  input = io.reader_or_stdin(file).read_all()
+  store.open_to_write(folder).load(id, input)
+}
+
+// A load took effect, and then couldn't say so.
+data Unreported { cause: io.Error }
+
+// With `print`, lost output would set the exit code, whatever main returned.
+fn print_receipt(receipt: Receipt) {
+  io.write_stdout(report.receipt(receipt)) catch cause {
+    if receipt.is_repeat { fail cause }
+    fail Unreported { cause }
+  }
+}
+
 fn print(text: Str) { io.with_stdout(add => add(text)) }
 
 fn report_error(exit_code: u8, message: Str) -> u8 {
@@ -136,6 +166,9 @@ fn main() -> u8 {
       Damage(damage) => report_error(4, "the cube is damaged: {damage.message}")
       Unconfirmed(failure) => {
         report_error(5, "the batch may or may not have been applied: {failure.cause.unquoted()}")
+      }
+      Unreported(failure) => {
+        report_error(5, "the load was applied, but its output was lost: {failure.cause.unquoted()}")
       }
     }
   }

@@ -821,6 +821,126 @@ test "a cube from before there were loads has none" with scenarios {
   })
 }
 
+const january = header + "w1,north,1\nw2,east,2\nw1,north,4\n"
+const only_january = no_loads + "jan,3,7\n"
+
+// The sample, after `january` has been loaded as "jan".
+fn with_loaded_sample(scene: fn()) {
+  with_sample(() => {
+    write_file("jan.csv", january)
+    expect output_of("load c jan jan.csv") == "loaded jan: 3 rows, total 7\n"
+    scene()
+  })
+}
+
+fn files_in_cube() -> List<(Text, List<u8>)> {
+  names_in_cube().map(name => (name, contents_of("c/{name}")))
+}
+
+test "loads add to the counts, and are listed in the order that they were applied" with scenarios {
+  with_loaded_sample(() => {
+    expect output_of(`load c 'a,"b"'`, header + "w2,east,-9\n")
+      == `loaded a,"b": 1 row, total -9` + "\n"
+    expect output_of("load c again", january) == "loaded again: 3 rows, total 7\n"
+    expect sample_counts() == "15 20 295"
+    expect output_of("loads c") == only_january + `"a,""b""",1,-9` + "\nagain,3,7\n"
+  })
+}
+
+test "a load's numbers are printed plainly, and its total is exact beyond 64 bits" with scenarios {
+  with_sample(() => {
+    rows = ["w1,south", "w2,south", "w3,east"].map(cell => "{cell},9223372036854775807\n")
+    expect output_of("load c big", header + rows.join("") + "w1,north,0\n".repeat(997))
+      == "loaded big: 1000 rows, total 27670116110564327421\n"
+    expect output_of("loads c") == no_loads + "big,1000,27670116110564327421\n"
+  })
+}
+
+test "a repeat changes nothing, whatever has happened to the cube since" with scenarios {
+  with_loaded_sample(() => {
+    run_all(["grow c week w4", "add c jan.csv"])
+    _ = output_of("set c", header + "w1,north,9223372036854775807\n")
+    expect output_of("loads c") == only_january
+
+    before = files_in_cube()
+    reworded = "\u{feff}count,region,week\r\n+04,north,w1\r\n\r\n1,\"north\",w1\n2,east,w2\n"
+    expect output_of("load c jan", each(january, reworded))
+      == "already loaded jan: 3 rows, total 7\n"
+    expect files_in_cube() == before
+  })
+}
+
+test "a refused load changes nothing, and leaves its ID free" with scenarios {
+  with_loaded_sample(() => {
+    before = files_in_cube()
+    other_rows = `"jan" was already loaded with other rows`
+    (id, rows, message) = each(
+      ("jan", "w1,north,2\nw2,east,2\nw1,north,3\n", other_rows),
+      ("jan", "w1,north,-99\n", other_rows),
+      ("jan", "", "the batch has no rows"),
+      ("feb", "\n", "the batch has no rows"),
+      ("''", "w1,north,1\n", `an ID can't be ""`),
+      ("feb", "w1,north,1\nw9,north,1\n", `line 3: week has no member "w9"`),
+      (
+        "feb",
+        "w1,north,1",
+        "the batch doesn't end with a line break, so it may have been cut short",
+      ),
+      (
+        "feb",
+        "w3,south,-21\n",
+        "line 2: the count would be -1, and has to be from 0 to {Int.max_value()}",
+      ),
+    )
+
+    expect run_command("load c {id}", input: header + rows) == failure(1, message)
+    expect files_in_cube() == before
+    expect output_of("load c feb", january) == "loaded feb: 3 rows, total 7\n"
+  })
+}
+
+test "a load that can't print exits with 5 just if it took effect" with scenarios {
+  with_sample(() => {
+    for exit_code in [5, 3] {
+      process = start_command("load c jan")
+      process.close_output()
+      process.type_text(january)
+      process.close_input()
+      expect process.wait_for_exit(1s) == exit_code
+      expect output_of("loads c") == only_january and sample_counts() == "10 20 302"
+    }
+  })
+}
+
+type Mishap = lost | emptied | changed | older_record | older_catalog | oldest_catalog
+
+test "a damaged or lost record stops loads, even after other changes" with scenarios {
+  with_loaded_sample(() => {
+    (older_record, older_catalog) = (contents_of("c/load-record"), contents_of("c/catalog"))
+    _ = output_of("load c feb jan.csv")
+    var changed = contents_of("c/load-record")
+    changed[changed.size - 1] ^= 1
+    match each(Mishap.all) {
+      :lost => remove_file("c/load-record")
+      :emptied => write_file("c/load-record", "")
+      :changed => write_file("c/load-record", changed)
+      :older_record => write_file("c/load-record", older_record)
+      :older_catalog => write_file("c/catalog", older_catalog)
+      :oldest_catalog => write_file("c/catalog", codec.from_hex(older_catalog_hex) else never)
+    }
+
+    run_all(["add c jan.csv", "grow c week w4"])
+    for command in ["loads c", "load c feb jan.csv", "load c mar jan.csv"] {
+      expect run_command(command) == failure(
+        4,
+        "the cube is damaged: the record of loads is lost, or doesn't match the catalog",
+      )
+    }
+
+    expect output_of("total c") == "346\n"
+  })
+}
+
 type Steps = List<model.Step> where it.size <= 12
 
 test "any history of growth, batches and queries matches the model" (

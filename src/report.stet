@@ -8,7 +8,7 @@ import ./plan
 import ./record { Load }
 import ./scan { Scan, has_read_only_before, is_next_read }
 import ./selection { Filter, Members }
-import ./store { Cube }
+import ./store { Cube, Receipt }
 import ./totals { Subtotals }
 
 // The size of each dimension, and then each extension with its pages.
@@ -62,6 +62,13 @@ fn csv_line(cells: [Text]) -> Text {
   var line = ""
   csv.add_exact_row(edit line, cells, ',', line_ending: :lf)
   line
+}
+
+pub fn receipt(done: Receipt) -> Text {
+  load = done.load
+  outcome = if done.is_repeat { "already loaded" } else { "loaded" }
+  noun = if load.row_count == 1 { "row" } else { "rows" }
+  "{outcome} {load.id}: {load.row_count} {noun}, total {load.total}\n"
 }
 
 pub fn loads(applied: [Load]) -> Text {

@@ -1,14 +1,15 @@
-// A cube on disk: a folder that holds its catalog, its cells and, during a batch, a journal.
+// A cube on disk: a folder that holds its catalog, its cells, any record of loads and, during a
+// batch, a journal.
 import file_trees
 import io
 import system { Disk }
 import ./batch { Batch }
-import ./catalog { Catalog, Refusal, refuse }
+import ./catalog { Catalog, Refusal, is_plain_text, refuse }
 import ./cell_file { Damage, Pages, Run, cells_name, page_size }
 import ./journal
 import ./layout { cells_per_page }
 import ./locks
-import ./record { Record }
+import ./record { Load, Record }
 
 const catalog_name = "catalog"
 
@@ -128,9 +129,9 @@ fn Cube.undo_cut_off_batch(self) {
   }
 }
 
-// Whether the file is a journal or a catalog that was still being saved.
+// Whether the file is a journal, a record or a catalog that was still being saved.
 fn is_unfinished(name: Str) -> Bool {
-  if name == journal.draft_name { return true }
+  if name == journal.draft_name or name == record.draft_name { return true }
 
   // These have the names that `save` gives them. Earlier versions saved the journal that way too.
   file_trees.is_unfinished(name)
@@ -256,7 +257,7 @@ pub fn Cube.grow(take self, dimension: Str, labels: [Text]) {
   @folder.save(catalog_name, grown.encode())
 }
 
-// The last step of a batch failed, so it may have been applied whole, or not at all.
+// The last step of a batch or a load failed, so it may have been applied whole, or not at all.
 pub data Unconfirmed { cause: io.Error }
 
 // A batch takes effect when its journal is removed.
@@ -274,6 +275,51 @@ pub fn Cube.apply(take self, changes: Batch) {
 
   @update_cells(changes, load: none)
   journal.discard(@folder) catch cause { fail Unconfirmed { cause } }
+}
+
+// What a load did. A repeat changed nothing.
+pub data Receipt { load: Load, is_repeat: Bool }
+
+// Adds a batch and records it, unless the ID has been used. That takes effect when the catalog is
+// replaced, and everything else is durable by then.
+pub fn Cube.load(take self, id: Str, input: [u8]) -> Receipt {
+  var record = @read_record()
+  if not is_plain_text(id) { fail refuse("an ID can't be \"{id}\"") }
+
+  var next = copy @catalog
+  changes = batch.parse(next, :add, input)
+  if changes.size() == 0 { fail refuse("the batch has no rows") }
+
+  load = Load {
+    id,
+    row_count: changes.size(),
+    total: changes.total(),
+    fingerprint: changes.fingerprint(),
+  }
+
+  if record.loads.first_where(earlier => earlier.id == id) is some(earlier) {
+    if earlier != load { fail refuse("\"{id}\" was already loaded with other rows") }
+    return Receipt { load, is_repeat: true }
+  }
+
+  record.add(load)
+  next.seal = record.seal()
+  @update_cells(changes, journal.RecordSizes {
+    without: @catalog.seal.size,
+    with_load: next.seal.size,
+  })
+
+  record.save(@folder)
+
+  // A save that fails may still have replaced the file.
+  {
+    @folder.save(catalog_name, next.encode())
+    journal.discard(@folder)
+  } catch cause {
+    fail Unconfirmed { cause }
+  }
+
+  Receipt { load, is_repeat: false }
 }
 
 // Updates the cells in place, and leaves a journal that can undo that. It reads the pages twice, so
