@@ -137,6 +137,15 @@ fn parse_rows(catalog: Catalog, text: Str) -> List<Row> {
   rows
 }
 
+fn whole_text(input: [u8]) -> Str {
+  // This comes first, since a cut can also cause any of the other refusals.
+  if not input.is_empty() and not input.ends_with("\n") {
+    fail refuse("the batch doesn't end with a line break, so it may have been cut short")
+  }
+
+  input.utf8() else fail refuse("the batch isn't UTF-8")
+}
+
 pub fn parse(catalog: Catalog, mode: Mode, input: [u8]) -> Batch {
   // Each line after the header becomes one row.
   claim if succeeds {
@@ -147,18 +156,42 @@ pub fn parse(catalog: Catalog, mode: Mode, input: [u8]) -> Batch {
     }
   }
 
-  // This comes first, since a cut can also cause any of the other refusals.
-  if not input.is_empty() and not input.ends_with("\n") {
-    fail refuse("the batch doesn't end with a line break, so it may have been cut short")
-  }
-
-  text = input.utf8() else fail refuse("the batch isn't UTF-8")
+  text = whole_text(input)
   var rows = parse_rows(catalog, text) catch csv.ParseError(e) {
     fail refuse_line(e.line, "{e.kind.message()}")
   }
 
   rows.sort_by_int(row => row.address)
   Batch { mode, rows }
+}
+
+// For each of these dimensions, the batch's labels that it lacks. It stops at a line that isn't
+// CSV, and leaves that to `parse`, which may have an earlier mistake to report.
+fn lacking_labels(catalog: Catalog, dimensions: [Size], text: Str) -> List<Set<Text>> {
+  var lacking = List.filled(dimensions.size, Set<Text>())
+  var reader = csv.named_reader(text, ',') catch _ { return lacking }
+  columns = find_columns(catalog, reader.names)
+  while (reader.next() catch _ { false }) {
+    for nth, dimension in dimensions {
+      label = reader.row[columns[dimension]]
+      if not catalog.dimensions[dimension].has(label) { lacking[nth].add(label) }
+    }
+  }
+
+  lacking
+}
+
+// The catalog once the named dimensions have gained the batch's labels, each as one extension.
+pub fn grown_for(catalog: Catalog, names: [Text], input: [u8]) -> Catalog {
+  var grown = copy catalog
+  if names.is_empty() { return grown }
+
+  dimensions = Set.of(names.map(name => catalog.dimension_named(name))).keys().sorted()
+  for nth, labels in lacking_labels(catalog, dimensions, whole_text(input)) {
+    grown.grow(dimensions[nth], labels.keys().sorted())
+  }
+
+  grown
 }
 
 pub fn Batch.size(self) -> Size { @rows.size }

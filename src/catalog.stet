@@ -48,6 +48,8 @@ pub fn Dimension.member_named(self, label: Str) -> Size {
   @members.get(label) else fail refuse("{@name} has no member \"{label}\"")
 }
 
+pub fn Dimension.has(self, label: Str) -> Bool { @members.has(label) }
+
 spec fn Dimension.can_add(self, labels: [Text]) -> Bool {
   labels.all_distinct(label => label) and every label in labels { not @labels.has(label) }
 }

@@ -27,12 +27,12 @@ claim never uses files except [
 claim never uses io.File.add
 
 claim never uses io.File.write_at except [
-  store.Cube.grow,
+  store.Cube.add_pages_for,
   store.Cube.update_cells,
   journal.roll_back,
 ]
 
-claim never uses io.File.resize except [store.open_to_write, record.cut_back]
+claim never uses io.File.resize except [store.Cube.clear_up, record.cut_back]
 
 claim never uses journal.discard except [
   store.Cube.apply,
@@ -67,7 +67,7 @@ type Command =
   | grow(cube: cli.File, dimension: Text, labels: Words)  // add members to a dimension
   | add(cube: cli.File, batch: cli.File?)  // add a CSV file's counts to the cells
   | set(cube: cli.File, batch: cli.File?)  // replace counts with a CSV file's
-  | load(cube: cli.File, id: Text, batch: cli.File?)  // add a CSV file's counts once, under an ID
+  | load(cube: cli.File, id: Text, batch: cli.File?, Growth)  // add a batch once, under an ID
   | total(cube: cli.File, Filter, Grouping)  // add up the cells
   | slice(cube: cli.File, Filter)  // print the cells that aren't zero, as CSV
   | plan(cube: cli.File, Filter)  // list the pages that a query would read
@@ -80,7 +80,12 @@ data Grouping {
   by: List<Text>,  // print a subtotal for each of this dimension's members
 }
 
+data Growth {
+  grow: List<Text>,  // add the batch's new labels to this dimension
+}
+
 Command is cli.Cli
+Growth is cli.Cli { grow as "--grow DIMENSION" }
 Grouping is cli.Cli { by as "--by DIMENSION" }
 
 fn run(command: Command) {
@@ -93,7 +98,9 @@ fn run(command: Command) {
     :grow(folder, dimension, labels) => store.open_to_write(folder.path()).grow(dimension, labels)
     :add(folder, file) => run_batch(folder.path(), :add, file?.path())
     :set(folder, file) => run_batch(folder.path(), :set, file?.path())
-    :load(folder, id, file) => print_receipt(run_load(folder.path(), id, file?.path()))
+    :load(folder, id, file, growth) => {
+      print_receipt(run_load(folder.path(), id, growth.grow, file?.path()))
+    }
     :total(folder, filter, grouping) => {
       answer = ask_of_whole(folder, cube => report.total(cube, filter, grouping.by))
       io.with_stdout(add => answer.print(add))
@@ -135,9 +142,9 @@ fn run_batch(folder: Path, mode: batch.Mode, file: Path?) {
   cube.apply(changes)
 }
 
-fn run_load(folder: Path, id: Str, file: Path?) -> Receipt {
+fn run_load(folder: Path, id: Str, growing: [Text], file: Path?) -> Receipt {
   input = io.reader_or_stdin(file).read_all()
-  store.open_to_write(folder).load(id, input)
+  store.open_to_write(folder).load(id, growing, input)
 }
 
 // A load took effect, and then couldn't say so.

@@ -899,6 +899,115 @@ test "a refused load changes nothing, and leaves its ID free" with scenarios {
   })
 }
 
+test "a week is loaded in one step, exactly once" with scenarios {
+  scenarios.run(main, autostart: false, () => {
+    run_all(["create u week region"])
+    write_file("jan.csv", header + "2027-W02,south,45\n2027-W01,north,120\n2027-W02,north,7\n")
+    expect output_of("load u jan jan.csv --grow region --grow week") == """
+      new week: 2027-W01
+      new week: 2027-W02
+      new region: north
+      new region: south
+      loaded jan: 3 rows, total 172
+
+      """
+
+    same =
+      "count,region,week\r\n7,north,2027-W02\r\n45,\"south\",2027-W02\r\n120,north,2027-W01\r\n"
+    expect output_of("load u jan", same) == "already loaded jan: 3 rows, total 172\n"
+
+    swapped = header + "2027-W02,south,7\n2027-W01,north,120\n2027-W02,north,45\n"
+    expect run_command("load u jan --grow week", input: swapped)
+      == failure(1, `"jan" was already loaded with other rows`)
+
+    too_low = header + "2027-W03,west,9\n2027-W01,north,-121\n"
+    expect run_command("load u 'jan, late' --grow week --grow region", input: too_low)
+      == failure(1, "line 3: the count would be -1, and has to be from 0 to 9223372036854775807")
+
+    late = header + "2027-W01,west,4\n2027-W03,east,9\n2027-W03,south,2\n2027-W01,north,-20\n"
+    expect output_of("load u 'jan, late' --grow region --grow week", late) == """
+      new week: 2027-W03
+      new region: east
+      new region: west
+      loaded jan, late: 4 rows, total -5
+
+      """
+
+    expect output_of("loads u") == "id,rows,total\njan,3,172\n\"jan, late\",4,-5\n"
+    expect output_of("slice u") == """
+      week,region,count
+      2027-W01,north,100
+      2027-W02,north,7
+      2027-W02,south,45
+      2027-W03,south,2
+      2027-W01,west,4
+      2027-W03,east,9
+
+      """
+  })
+}
+
+test "a load's new labels are sorted by their bytes, and placed as grow would place them"
+    with scenarios {
+  with_sample(() => {
+    // In UTF-16, the last two would be the other way around.
+    regions = ["West", "w10", "w9", "é", "\u{ff5e}", "\u{1f30d}"]
+    rows = regions.reversed().map(region => "w0,{region},0\nw1,{region},3\n")
+    expect output_of("load c jan --grow region --grow week --grow region", header + rows.join(""))
+      == "new week: w0\n"
+        + regions.map(region => "new region: {region}\n").join("")
+        + "loaded jan: 12 rows, total 18\n"
+
+    (cells, info) = (contents_of("c/cells"), output_of("info c"))
+    main_host().run_function(() => io.remove_tree("c"))
+    make_sample()
+    run_all(["grow c week w0", "grow c region {regions.join(" ")}"])
+    _ = output_of("add c", header + rows.join(""))
+    expect contents_of("c/cells") == cells and output_of("info c") == info
+  })
+}
+
+test "a load that's refused adds no members" with scenarios {
+  with_loaded_sample(() => {
+    before = files_in_cube()
+    (arguments, rows, message) = each(
+      ("jan", "w4,north,7\n", `"jan" was already loaded with other rows`),
+      ("feb --grow plan", "w4,north,1\n", `there's no dimension "plan"`),
+      ("feb", "w4,north,1\nw4,west,1\nw5,\"\n", `line 3: region has no member "west"`),
+      (
+        "feb",
+        "w4,north,1\nw5,north\n",
+        "line 3: a row has a different number of cells than the header",
+      ),
+      ("feb", "w4,north,1\n,north,1\n", `a label can't be ""`),
+      (
+        "feb",
+        ",north,1\nw4,no",
+        "the batch doesn't end with a line break, so it may have been cut short",
+      ),
+      (
+        "feb",
+        "w4,north,-1\n",
+        "line 2: the count would be -1, and has to be from 0 to {Int.max_value()}",
+      ),
+    )
+
+    expect run_command("load c {arguments} --grow week", input: header + rows)
+      == failure(1, message)
+    expect files_in_cube() == before
+  })
+}
+
+test "a load is refused if its extensions don't all fit on the disk" with scenarios {
+  with_sample(() => {
+    before = files_in_cube()
+    main_host().edit_disk((edit disk) => { disk.free_bytes = 8191 })
+    expect run_command("load c jan --grow week --grow region", input: header + "w4,west,1\n")
+      == failure(1, "the new cells need 8192 bytes, which is more than the disk has free")
+    expect files_in_cube() == before
+  })
+}
+
 test "a load that can't print exits with 5 just if it took effect" with scenarios {
   with_sample(() => {
     for exit_code in [5, 3] {

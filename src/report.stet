@@ -65,10 +65,19 @@ fn csv_line(cells: [Text]) -> Text {
 }
 
 pub fn receipt(done: Receipt) -> Text {
+  var text = ""
+  for slab in done.catalog.layout.slabs[done.first_new_slab..] {
+    dimension = done.catalog.dimensions[slab.dimension]
+    span = slab.spans[slab.dimension]
+    for label in dimension.labels[span.first..span.first + span.size] {
+      text.add("new {dimension.name}: {label}\n")
+    }
+  }
+
   load = done.load
   outcome = if done.is_repeat { "already loaded" } else { "loaded" }
   noun = if load.row_count == 1 { "row" } else { "rows" }
-  "{outcome} {load.id}: {load.row_count} {noun}, total {load.total}\n"
+  text + "{outcome} {load.id}: {load.row_count} {noun}, total {load.total}\n"
 }
 
 pub fn loads(applied: [Load]) -> Text {

@@ -277,16 +277,18 @@ pub fn Cube.apply(take self, changes: Batch) {
   journal.discard(@folder) catch cause { fail Unconfirmed { cause } }
 }
 
-// What a load did. A repeat changed nothing.
-pub data Receipt { load: Load, is_repeat: Bool }
+// What a load did. A repeat changed nothing. The catalog's slabs from `first_new_slab` on came with
+// the load.
+pub data Receipt { load: Load, is_repeat: Bool, catalog: Catalog, first_new_slab: Size }
 
-// Adds a batch and records it, unless the ID has been used. That takes effect when the catalog is
-// replaced, and everything else is durable by then.
-pub fn Cube.load(take self, id: Str, input: [u8]) -> Receipt {
+// Adds a batch, with its new labels in the `growing` dimensions, and records it, unless the ID has
+// been used. That takes effect when the catalog is replaced, and the rest is durable by then.
+pub fn Cube.load(take self, id: Str, growing: [Text], input: [u8]) -> Receipt {
   var record = @read_record()
   if not is_plain_text(id) { fail refuse("an ID can't be \"{id}\"") }
 
-  var next = copy @catalog
+  first_new_slab = @catalog.layout.slabs.size
+  var next = batch.grown_for(@catalog, growing, input)
   changes = batch.parse(next, :add, input)
   if changes.size() == 0 { fail refuse("the batch has no rows") }
 
@@ -299,15 +301,18 @@ pub fn Cube.load(take self, id: Str, input: [u8]) -> Receipt {
 
   if record.loads.first_where(earlier => earlier.id == id) is some(earlier) {
     if earlier != load { fail refuse("\"{id}\" was already loaded with other rows") }
-    return Receipt { load, is_repeat: true }
+    return Receipt { load, is_repeat: true, catalog: next, first_new_slab }
   }
 
   record.add(load)
   next.seal = record.seal()
-  @update_cells(changes, journal.RecordSizes {
-    without: @catalog.seal.size,
-    with_load: next.seal.size,
-  })
+  sizes = journal.RecordSizes { without: @catalog.seal.size, with_load: next.seal.size }
+
+  @add_pages_for(next)
+  @update_cells(changes, sizes) catch Refusal(refusal) {
+    @clear_up()  // This gives back the new pages.
+    fail refusal
+  }
 
   record.save(@folder)
 
@@ -319,7 +324,7 @@ pub fn Cube.load(take self, id: Str, input: [u8]) -> Receipt {
     fail Unconfirmed { cause }
   }
 
-  Receipt { load, is_repeat: false }
+  Receipt { load, is_repeat: false, catalog: next, first_new_slab }
 }
 
 // Updates the cells in place, and leaves a journal that can undo that. It reads the pages twice, so
