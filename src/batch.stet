@@ -205,7 +205,7 @@ pub fn Batch.total(self) -> i128 {
 // The SHA-256 of each row's address and number, in ascending order of both. Labels keep their
 // addresses for good, so the same rows have the same fingerprint however the cube has grown since.
 pub fn Batch.fingerprint(self) -> [u8; 32] {
-  var hash = Sha256.new(), amounts = List<Int>(), at = 0
+  var hash = Sha256.new(), amounts = List<Int>(), pending = List<u8>(), at = 0
   while at < @rows.size {
     address = @rows[at].address
     amounts.clear()
@@ -214,14 +214,20 @@ pub fn Batch.fingerprint(self) -> [u8; 32] {
       at += 1
     }
 
-    amounts.sort_by_int(amount => amount)
+    amounts.sort()
     for amount in amounts {
-      hash.add(u64(address).le_bytes())
-      hash.add(u64.wrap(amount).le_bytes())
+      pending.put_le64(u64(address))
+      pending.put_le64(u64.wrap(amount))
+
+      // It's slower to hash a row at a time.
+      if pending.size >= page_size {
+        hash.add(pending)
+        pending.clear()
+      }
     }
   }
 
-  hash.digest()
+  hash.digest_with(pending)
 }
 
 // The pages that the batch changes, in order, in runs that fit the buffer.

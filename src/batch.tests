@@ -104,3 +104,10 @@ test "a batch's total is exact beyond 64 bits" {
   expect batch_of([(0, most), (1, most), (1, 2)]).total() == 18446744073709551616
   expect batch_of([(0, least), (1, least)]).total() == -18446744073709551616
 }
+
+test "every row of a long batch counts toward its fingerprint" {
+  var lines = List.filled_by(600, n => (0, 2 * n))
+  fingerprint = batch_of(lines).fingerprint()
+  lines[each(0, 255, 256, 599)].1 += 1
+  expect batch_of(lines).fingerprint() != fingerprint
+}
