@@ -430,7 +430,7 @@ test "no change cuts off a count, wherever it is past the catalog's end" with sc
     write_file("c/cells", cells)
     write_file("c/catalog", older)
 
-    for command in ["grow c week x", "grow c week w0", "add c", "set c"] {
+    for command in ["grow c week x", "grow c week w0", "add c", "set c", "load c jan"] {
       expect run_command(command, input: "week,region,plan,count\nw0,r0,p0,1\n")
         == failure(4, "the cube is damaged: page {week} has counts that the catalog doesn't know")
       expect contents_of("c/cells") == cells
@@ -596,6 +596,7 @@ test "every kind of query waits behind every kind of change" with scenarios {
       ("add c batch.csv", 0),
       ("set c batch.csv", 0),
       ("grow c week w4", 0),
+      ("load c jan batch.csv", 0),
       ("create c week", 1),
     )
 
@@ -1047,6 +1048,190 @@ test "a damaged or lost record stops loads, even after other changes" with scena
     }
 
     expect output_of("total c") == "346\n"
+  })
+}
+
+// It changes an old page, and adds a slab in each dimension.
+const february = header + "w2,east,10\nw4,north,20\nw4,west,30\n"
+const load_february = "load c feb feb.csv --grow week --grow region"
+const load_reads: List<Text> = ["loads c", "info c", "slice c"]
+
+fn state() -> List<Text> { load_reads.map(query => output_of(query)) }
+
+fn no_room() -> CommandResult {
+  failure(1, "the new cells need 8192 bytes, which is more than the disk has free")
+}
+
+// The sample with february's file, both before its first load and after that.
+fn with_february(scene: fn()) {
+  with_sample(() => {
+    if each(false, true) { _ = output_of("load c jan", january) }
+    write_file("feb.csv", february)
+    scene()
+  })
+}
+
+// What `state` is after `command`, which is tried on a copy of the cube.
+fn state_after(command: Str) -> List<Text> {
+  files = files_in_cube()
+  for (name, contents) in files { write_file("d/{name}", contents) }
+  _ = output_of(command.replace(" c ", " d "))
+  load_reads.map(query => output_of(query.replace(" c", " d")))
+}
+
+test "whatever fails, a load's members, counts and record appear together or not at all"
+    with scenarios {
+  set_time_limit(120s)
+  with_february(() => check_all_or_nothing(load_february, reads: load_reads))
+}
+
+test "whatever fails, a load that's larger than the buffer is applied whole or not at all"
+    with scenarios {
+  set_time_limit(120s)
+  with_wide_cube(2, () => {
+    reads: List<Text> = ["total c --where region=r72 --by week", "loads c"]
+    check_all_or_nothing("load c jan --grow week", input: wide_batch(), reads: reads)
+  })
+}
+
+test "whatever fails, a load's exit code says if it was applied, and growth can follow"
+    with scenarios {
+  set_time_limit(120s)
+  with_february(() => {
+    (before, after) = (state(), state_after(load_february))
+    outcome = simulate(() => run_command(load_february))
+    if each(false, true) { run_all(["grow c week w1"]) }
+
+    seen = state()
+    match outcome.exit_code {
+      0 => expect seen == after
+      3 => expect seen == before
+      5 | 137 | 143 => expect seen == before or seen == after
+      else => panic("unexpected exit code")
+    }
+
+    scenarios.power_loss()
+    expect state() == seen
+
+    // If the load didn't take effect, these cells are where its counts were written.
+    run_all(["grow c week x", "grow c region y"])
+    expect output_of("total c --where week=x") == "0\n"
+    expect output_of("total c --where region=y") == "0\n"
+    expect names_in_cube().all(name => ["catalog", "cells", "load-record"].has(name))
+  })
+}
+
+test "whatever cuts off a load that's refused, it changes nothing" with scenarios {
+  set_time_limit(120s)
+  with_february(() => {
+    before = state()
+    write_file("feb.csv", february + "w4,west,-31\n")
+    outcome = simulate(() => run_command(load_february))
+    expect was_cut_off(outcome) or outcome.exit_code == 1
+    expect state() == before
+  })
+}
+
+test "however a load is repeated, killed or run at the same time, it's counted once"
+    with scenarios {
+  set_time_limit(120s)
+  with_february(() => {
+    (before, after) = (state(), state_after(load_february))
+    commands = [load_february, load_february, "loads c"]
+    outcomes = simulate(() => tasks.map(commands, command => run_command(command)))
+    scenarios.power_loss()
+
+    listed = outcomes[2]
+    expect was_cut_off(listed) or [before[0], after[0]].has(listed.stdout)
+    for load in outcomes[..2] {
+      expect was_cut_off(load) or load.exit_code is 0 | 5 or load == no_room()
+    }
+
+    expect outcomes.count(outcome => outcome.stdout.contains("\nloaded feb")) <= 1
+
+    is_confirmed = outcomes[..2].any(load => load.exit_code == 0) or listed.stdout == after[0]
+    expect state() == after or (state() == before and not is_confirmed)
+    _ = output_of(load_february)
+    expect state() == after
+  })
+}
+
+test "a load and another command at once act as if one ran after the other" with scenarios {
+  set_time_limit(120s)
+  with_sample(() => {
+    write_file("feb.csv", february)
+    write_file("jan.csv", january)
+    other = each(
+      load_february,
+      "load c feb jan.csv",
+      "load c jan jan.csv",
+      "add c jan.csv",
+      "grow c week w5",
+      "loads c",
+      "slice c",
+    )
+
+    (first, second) = each((load_february, other), (other, load_february))
+    check_concurrent(first, second, reads: load_reads)
+  })
+}
+
+// Leaves the files as a kill would just before february's load replaces the catalog, or just after.
+// Cubes that are already on disk depend on the journal having this format.
+fn cut_off_february(has_taken_effect: Bool) {
+  (old_catalog, old_cells) = (contents_of("c/catalog"), contents_of("c/cells"))
+  old_size = read_file_bytes("c/load-record")?.size else 0
+  _ = output_of(load_february)
+  loaded = files_in_cube()
+
+  // The new pages had zeros when they were copied.
+  write_file("c/catalog", old_catalog)
+  write_file("c/cells", old_cells)
+  run_all(["grow c week w4", "grow c region west"])
+  var journal = List<u8>()
+  for number in [Int.max_value(), old_size, contents_of("c/load-record").size, 1, 2, 5] {
+    journal.put_le64(u64(number))
+  }
+
+  journal.extend(contents_of("c/cells")[2 * 4096..])
+  for (name, contents) in loaded { write_file("c/{name}", contents) }
+  write_file("c/journal", journal)
+  if not has_taken_effect { write_file("c/catalog", old_catalog) }
+}
+
+test "whatever cuts off the commands that find a cut-off load, they see all of it or none"
+    with scenarios {
+  set_time_limit(120s)
+  with_february(() => {
+    has_taken_effect = each(false, true)
+    expected = if has_taken_effect { state_after(load_february) } else { state() }
+    cut_off_february(has_taken_effect)
+
+    outcomes = simulate(() => tasks.map(load_reads, query => run_command(query)))
+    for nth, outcome in outcomes {
+      expect was_cut_off(outcome) or outcome == CommandResult { stdout: expected[nth] }
+    }
+
+    expect state() == expected
+    scenarios.power_loss()
+    expect state() == expected and read_file_bytes("c/journal") is none
+  })
+}
+
+test "whatever cuts off a load, its record has the cells' permissions" with scenarios {
+  with_sample(() => {
+    mode = each(0o600, 0o660)
+    main_host().run_function(() => {
+      file_details.chmod("c/cells", mode)
+      io.sync("c/cells")
+    })
+
+    _ = simulate(() => run_command("load c jan", input: january))
+    for name in names_in_cube() {
+      // A power cut may leave the draft as it was created, which is private.
+      if name == record.draft_name and mode_of(name) == 0o600 { continue }
+      if not name.contains("catalog") { expect (name, mode_of(name)) == (name, mode) }
+    }
   })
 }
 
