@@ -1257,3 +1257,17 @@ test "any query of a full cube matches the model" (
     model.check_steps(dimension_count, [model.fill(dimension_count), earlier, query])
   })
 }
+
+test "any load that's tried again, before or after other steps, matches the model" (
+  dimension_count: model.DimensionCount,
+  rows: List<model.LoadRow>,
+  between: model.Step,
+  growing: [Bool; 4],
+) with scenarios {
+  set_time_limit(120s)
+  scenarios.run(main, autostart: false, () => {
+    first = model.Step.load(0, rows, [true; 4])
+    again = [0, 1].map(id => model.Step.load_again(0, id, growing))
+    model.check_steps(dimension_count, [first, between] + again)
+  })
+}

@@ -1,6 +1,6 @@
 // Compares the whole program with a map from cells to counts, which knows nothing of pages.
-import server/scenarios { run_command }
-import ./commands { output_of, run_all }
+import server/scenarios { CommandResult, run_command }
+import ./commands { failure, output_of, run_all }
 import ./cubes { combinations }
 
 const names: List<Text> = ["week", "region", "plan", "handset"]
@@ -26,13 +26,27 @@ pub type Bound = only | from | to
 pub data Condition { bound: Bound, dimension: Dimension, pick: Pick }
 pub type Conditions = List<Condition> where it.size <= 6
 
+// There are few, so that they're often used again.
+pub type LoadId = Int where 0 <= it <= 2
+
+// Each of a load's rows has one of the dimension's members, or else one of a few new labels.
+pub type Label = member(Pick) | new(MemberCount)
+pub data LoadRow { labels: [Label; 4], amount: Amount }
+
 pub type Step =
   | grow(Dimension, MemberCount)
   | add(List<Row>)
   | set(List<Row>)
+  | load(LoadId, List<LoadRow>, growing: [Bool; 4])
+  | load_again(earlier: Pick, LoadId, growing: [Bool; 4])
   | query(Conditions, by: List<Dimension>)
 
+// A row's labels and its number.
+type Line = (List<Text>, Int)
+
 type Model {
+  labels: List<List<Text>>,
+
   // For each member of each dimension, how many extensions came before its own.
   ages: List<List<Int>>,
   extension_count: Int = 0,
@@ -40,6 +54,10 @@ type Model {
 
   // Where `locate` first found some of the cells.
   places: Map<List<Int>, Text> = Map(),
+
+  // The rows of each load that was applied, and of each that was tried.
+  loads: Map<LoadId, List<Line>> = Map(),
+  tried: List<List<Line>> = [],
 }
 
 fn Amount.value(self) -> Int {
@@ -54,7 +72,9 @@ fn Amount.value(self) -> Int {
 // alike.
 fn label(dimension: Int, member: Int) -> Text { "m{member ^ (dimension + 1)}" }
 
-fn labels(cell: [Int]) -> List<Text> { List.filled_by(cell.size, d => label(d, cell[d])) }
+fn Model.labels_of(self, cell: [Int]) -> List<Text> {
+  List.filled_by(cell.size, d => @labels[d][cell[d]])
+}
 
 fn Model.picked(self, dimension: Int, pick: Pick) -> Int { Int(pick) % @ages[dimension].size }
 
@@ -62,9 +82,14 @@ fn Model.header(self) -> Text { "{names[..@ages.size].join(",")},count\n" }
 
 fn Model.grow(edit self, dimension: Int, count: Int) {
   // It also names the first member, which is passed over if it's there already.
-  members = [0] + List.filled_by(count, n => @ages[dimension].size + n)
-  run_all(["grow c {names[dimension]} {members.map(member => label(dimension, member)).join(" ")}"])
-  @ages[dimension].grow_by(count, @extension_count)
+  added = List.filled_by(count, n => label(dimension, @ages[dimension].size + n))
+  run_all(["grow c {names[dimension]} {label(dimension, 0)} {added.join(" ")}"])
+  @extend(dimension, added)
+}
+
+fn Model.extend(edit self, dimension: Int, added: [Text]) {
+  @labels[dimension].extend(added)
+  @ages[dimension].grow_by(added.size, @extension_count)
   @extension_count += 1
 }
 
@@ -72,7 +97,7 @@ fn Model.run_batch(edit self, command: Str, rows: [Row]) {
   var input = @header(), counts = @counts, named = Set<List<Int>>()
   for row in rows {
     cell = List.filled_by(@ages.size, dimension => @picked(dimension, row.picks[dimension]))
-    input.add("{labels(cell).join(",")},{row.amount.value()}\n")
+    input.add("{@labels_of(cell).join(",")},{row.amount.value()}\n")
     earlier: i128 = if command == "add" { counts.get(cell) else 0 } else { 0 }
     counts[cell] = earlier + row.amount.value()
     named.add(cell)
@@ -85,8 +110,62 @@ fn Model.run_batch(edit self, command: Str, rows: [Row]) {
   if named.keys().first() is some(cell) { @locate(cell) }
 }
 
+fn Model.lines_of(self, rows: [LoadRow]) -> List<Line> {
+  rows.map(row => {
+    labels = List.filled_by(@ages.size, d => match row.labels[d] {
+      :member(pick) => @labels[d][@picked(d, pick)]
+      :new(number) => "n{number * 3}"
+    })
+
+    (labels, row.amount.value())
+  })
+}
+
+fn total_of(lines: [Line]) -> i128 { lines.sum(((_, amount)) => i128(amount)) }
+
+fn Model.load(edit self, id: LoadId, lines: [Line], growing: [Bool]) {
+  var command = "load c id{id}"
+  for d in reverse 0..@ages.size {
+    if growing[d] { command.add(" --grow {names[d]}") }
+  }
+
+  rows = lines.map(((labels, amount)) => "{labels.join(",")},{amount}\n")
+  outcome = run_command(command, input: @header() + rows.join(""))
+  @tried.push(copy lines)
+
+  var after = copy self, output = "", is_valid = not lines.is_empty()
+  for d, known in @labels {
+    added = Set.of(lines.map(((labels, _)) => labels[d])).difference(Set.of(known)).keys().sorted()
+    if added.is_empty() { continue }
+    if not growing[d] { is_valid = false }
+    after.extend(d, added)
+    for label in added { output.add("new {names[d]}: {label}\n") }
+  }
+
+  for (labels, amount) in lines {
+    cell = List.filled_by(labels.size, d => after.labels[d].find(labels[d]) else never)
+    after.counts.get_or_insert(cell, 0) += amount
+  }
+
+  summary = "id{id}: {lines.size.with_noun("row")}, total {total_of(lines)}\n"
+  if is_valid and @loads.get(id) is some(earlier) {
+    expect outcome
+      == if earlier.sorted() == lines.sorted() {
+        CommandResult { stdout: "already loaded {summary}" }
+      } else {
+        failure(1, "\"id{id}\" was already loaded with other rows")
+      }
+  } else if is_valid and after.counts.all((_, count) => 0 <= count <= Int.max_value()) {
+    expect outcome == CommandResult { stdout: "{output}loaded {summary}" }
+    after.loads[id] = copy lines
+    self = after
+  } else {
+    expect outcome.exit_code == 1 and outcome.stdout == ""
+  }
+}
+
 fn Model.locate(edit self, cell: List<Int>) {
-  output = output_of("locate c {labels(cell).join(" ")}")
+  output = output_of("locate c {@labels_of(cell).join(" ")}")
   (place, count) = output.cut(':')
   expect count == " {@counts.get(cell) else 0}\n"
 
@@ -107,9 +186,9 @@ fn Model.query(self, conditions: [Condition], by: [Dimension]) {
     only = @named(conditions, :only, d)
     from = @named(conditions, :from, d)
     to = @named(conditions, :to, d)
-    for member in only { options.add(" --where {names[d]}={label(d, member)}") }
-    for member in from { options.add(" --from {names[d]}={label(d, member)}") }
-    for member in to { options.add(" --to {names[d]}={label(d, member)}") }
+    for member in only { options.add(" --where {names[d]}={@labels[d][member]}") }
+    for member in from { options.add(" --from {names[d]}={@labels[d][member]}") }
+    for member in to { options.add(" --to {names[d]}={@labels[d][member]}") }
 
     if from.any(first => to.any(last => last < first)) { is_backward = true }
     wanted.push(List.filled_by(ages.size, member => member).filter(member => {
@@ -136,7 +215,7 @@ fn Model.check_answers(self, options: Str, wanted: [List<Int>], by: [Int]) {
     .sorted()
     .sorted_by(cell => List.filled_by(cell.size, d => @ages[d][cell[d]]).max() else 0)
 
-  rows = cells.map(cell => "{labels(cell).join(",")},{@counts[cell]}\n")
+  rows = cells.map(cell => "{@labels_of(cell).join(",")},{@counts[cell]}\n")
   expect output_of("slice c{options}") == @header() + rows.join("")
   expect output_of("total c{options}") == "{cells.sum(cell => @counts[cell])}\n"
   if by.is_empty() { return }
@@ -145,7 +224,7 @@ fn Model.check_answers(self, options: Str, wanted: [List<Int>], by: [Int]) {
   if wanted.all(members => not members.is_empty()) {
     for group in combinations(by.map(d => wanted[d])) {
       sum = cells.filter(cell => by.map(d => cell[d]) == group).sum(cell => @counts[cell])
-      subtotals.add("{List.filled_by(by.size, n => label(by[n], group[n])).join(",")},{sum}\n")
+      subtotals.add("{List.filled_by(by.size, n => @labels[by[n]][group[n]]).join(",")},{sum}\n")
     }
   }
 
@@ -154,7 +233,11 @@ fn Model.check_answers(self, options: Str, wanted: [List<Int>], by: [Int]) {
 
 // Takes each step in both the program and the model.
 pub fn check_steps(dimension_count: DimensionCount, steps: [Step]) {
-  var model = Model { ages: List.filled(dimension_count, List<Int>()) }
+  var model = Model {
+    labels: List.filled(dimension_count, List<Text>()),
+    ages: List.filled(dimension_count, List<Int>()),
+  }
+
   run_all(["create c {names[..dimension_count].join(" ")}"])
   for dimension in 0..dimension_count { model.grow(dimension, first_sizes[dimension_count - 1]) }
 
@@ -163,11 +246,21 @@ pub fn check_steps(dimension_count: DimensionCount, steps: [Step]) {
       :grow(dimension, count) => model.grow(dimension % dimension_count, count)
       :add(rows) => model.run_batch("add", rows)
       :set(rows) => model.run_batch("set", rows)
+      :load(id, rows, growing) => model.load(id, model.lines_of(rows), growing)
+      :load_again(earlier, id, growing) => if not model.tried.is_empty() {
+        model.load(id, model.tried[Int(earlier) % model.tried.size].reversed(), growing)
+      }
       :query(conditions, by) => model.query(conditions, by)
     }
   }
 
   model.query([], [0])
+  loads = model.loads.map((id, lines) => "id{id},{lines.size},{total_of(lines)}\n")
+  expect output_of("loads c") == "id,rows,total\n" + loads.join("")
+  for d, labels in model.labels {
+    expect output_of("members c {names[d]}") == labels.join("\n") + "\n"
+  }
+
   for cell in model.places.keys() { model.locate(cell) }
 }
 
