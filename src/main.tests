@@ -1262,12 +1262,14 @@ test "any load that's tried again, before or after other steps, matches the mode
   dimension_count: model.DimensionCount,
   rows: List<model.LoadRow>,
   between: model.Step,
+  extra: model.LoadRow,
   growing: [Bool; 4],
 ) with scenarios {
   set_time_limit(120s)
   scenarios.run(main, autostart: false, () => {
     first = model.Step.load(0, rows, [true; 4])
     again = [0, 1].map(id => model.Step.load_again(0, id, growing))
-    model.check_steps(dimension_count, [first, between] + again)
+    other = model.Step.load(0, rows + [extra], [true; 4])
+    model.check_steps(dimension_count, [first, between, other] + again)
   })
 }
