@@ -183,11 +183,31 @@ fn lacking_labels(catalog: Catalog, dimensions: [Size], text: Str) -> List<Set<T
 
 // The catalog once the named dimensions have gained the batch's labels, each as one extension.
 pub fn grown_for(catalog: Catalog, names: [Text], input: [u8]) -> Catalog {
+  // No cell moves, and no other dimension grows.
+  claim if succeeds {
+    catalog.is_start_of(result) and result.keeps_cells_of(catalog)
+  }
+
+  claim if succeeds {
+    every d, dimension in catalog.dimensions {
+      names.has(dimension.name) or result.dimensions[d].labels == dimension.labels
+    }
+  }
+
   var grown = copy catalog
   if names.is_empty() { return grown }
 
   dimensions = Set.of(names.map(name => catalog.dimension_named(name))).keys().sorted()
+  prove every d in dimensions {
+    d < catalog.dimensions.size and names.has(catalog.dimensions[d].name)
+  }
+
   for nth, labels in lacking_labels(catalog, dimensions, whole_text(input)) {
+    invariant catalog.is_start_of(grown) and grown.keeps_cells_of(catalog)
+    invariant every d, dimension in catalog.dimensions {
+      names.has(dimension.name) or grown.dimensions[d].labels == dimension.labels
+    }
+
     grown.grow(dimensions[nth], labels.keys().sorted())
   }
 
@@ -197,6 +217,8 @@ pub fn grown_for(catalog: Catalog, names: [Text], input: [u8]) -> Catalog {
 pub fn Batch.size(self) -> Size { @rows.size }
 
 pub fn Batch.total(self) -> i128 {
+  claim result == @rows.sum(row => row.amount)
+
   var total: i128 = 0
   for row in @rows { total += row.amount }
   total

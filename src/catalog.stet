@@ -221,7 +221,7 @@ pub proof fn labels_share_no_address(catalog: Catalog, a: [Text], b: [Text]) {
 pub fn Catalog.grow(edit self, dimension: Size, labels: [Text]) {
   require dimension < @dimensions.size
   claim if fails { identical(self, old self) }
-  claim (old self).is_start_of(self) and @keeps_cells_of(old self)
+  claim (old self).is_start_of(self) and @keeps_cells_of(old self) and @seal == old @seal
 
   // The dimension gains these labels and no others, and no other dimension gains any.
   claim every d in 0..@dimensions.size {
@@ -230,6 +230,10 @@ pub fn Catalog.grow(edit self, dimension: Size, labels: [Text]) {
         == ((old @dimensions)[d].labels.has(label)
           or (succeeds and d == dimension and labels.has(label)))
     }
+  }
+
+  claim every d in 0..@dimensions.size {
+    d == dimension or @dimensions[d].labels == (old @dimensions)[d].labels
   }
 
   // Every new cell is on a new page.
@@ -329,11 +333,25 @@ fn Saved.replay(self) -> Catalog? {
   catalog
 }
 
-// The signature, a checksum of the rest, the history and the seal. An empty seal is left out, so
-// versions from before there were loads can open a cube just until it has a record to lose.
+// An empty seal is left out, so versions from before there were loads can open a cube just until it
+// has a record to lose.
+fn encode_body(saved: Saved, seal: Seal) -> List<u8> {
+  var body = List<u8>()
+  bytes.encode_to(saved, edit body)
+  if seal != empty_seal { bytes.encode_to(seal, edit body) }
+  body
+}
+
+fn decode_body(body: [u8]) -> (Saved, Seal)? {
+  var at = 0
+  saved = try bytes.try_decode_at<Saved>(body, edit at)
+  seal = if at == body.size { empty_seal } else { try bytes.try_decode_at<Seal>(body, edit at) }
+  if at == body.size { (saved, seal) } else { none }
+}
+
+// The signature, a checksum of the rest, the history and the seal.
 pub fn Catalog.encode(self) -> List<u8> {
-  var body = bytes.encode(Saved.of(self))
-  if @seal != empty_seal { bytes.encode_to(@seal, edit body) }
+  body = encode_body(Saved.of(self), @seal)
   concat([signature, crc.crc32c(0, body).le_bytes(), body])
 }
 
@@ -344,11 +362,16 @@ pub fn decode(contents: [u8]) -> Catalog? {
   body = rest[4..]
   if crc.crc32c(0, body) != checksum { return none }
 
-  var at = 0
-  saved = try bytes.try_decode_at<Saved>(body, edit at)
+  (saved, seal) = try decode_body(body)
   var catalog = try saved.replay()
-  if at < body.size { catalog.seal = try bytes.try_decode<Seal>(body[at..]) }
+  catalog.seal = seal
   catalog
+}
+
+proof fn body_reads_back(saved: Saved, seal: Seal) {
+  claim decode_body(encode_body(saved, seal)) is some((history, sealed))
+    and history == saved
+    and sealed == seal
 }
 
 // Saving and loading leaves every label with its member, and every cell at its address.
@@ -356,4 +379,6 @@ pub proof fn reads_back(catalog: Catalog) {
   claim decode(catalog.encode()) is some(loaded)
     and loaded.is_same_as(catalog)
     and loaded.seal == catalog.seal
+
+  body_reads_back(Saved.of(catalog), catalog.seal)
 }

@@ -179,6 +179,15 @@ pub type Origin = batch | unfinished_load | finished_load
 
 // `record_size` is the one that's in the catalog.
 pub fn origin(folder: io.Folder, record_size: Size) -> Origin {
+  // A journal is only given up unused if it's that of the load which the catalog has.
+  claim every contents: List<u8> {
+    if succeeds and io.holds(folder.name_of(file_name), contents) {
+      (result is :batch) == (number_at(contents, 0) != load_marker)
+        and (result is not :unfinished_load or number_at(contents, 8) == record_size)
+        and (result is not :finished_load or number_at(contents, 16) == record_size)
+    }
+  }
+
   var at = 0
   sizes = read_header(folder.open(file_name), edit at) else return :batch
   if record_size == sizes.without { return :unfinished_load }

@@ -32,7 +32,7 @@ claim never uses io.File.write_at except [
   journal.roll_back,
 ]
 
-claim never uses io.File.resize except [store.Cube.clear_up, record.cut_back]
+claim never uses io.File.resize except [store.Cube.cut_off_leftover_pages, record.cut_back]
 
 claim never uses journal.discard except [
   store.Cube.apply,
@@ -45,8 +45,13 @@ claim never uses store.open_to_read except [ask]
 claim before io.Reader.read_all(_) { store.open_to_write never called }
 claim before io.with_stdout(_) { store.open_to_write never called }
 
+// A load prints only once it has used up the cube that it opened.
+claim before io.write_stdout(_) {
+  store.open_to_write.calls.size <= 1 and store.Cube.load returned _
+}
+
 // A batch that's applied came from an input whose last line, if it has any, is finished.
-claim before store.Cube.apply(_, changes) {
+claim before store.Cube.update_cells(_, changes, _) {
   any io.Reader.read_all(_) returned input {
     (input.is_empty() or input.ends_with("\n"))
       and any batch.parse(_, _, text) returned parsed { text == input and parsed == changes }

@@ -55,12 +55,27 @@ pub fn read(folder: io.Folder, seal: Seal) -> Record {
 
 // Durably replaces the file. It tells of the counts, so it gets the cells' permissions.
 pub fn Record.save(self, folder: io.Folder) {
+  claim before io.Folder.rename(_, from, _, _, _) {
+    any io.Folder.stage(_, _, data, at) returned _ { data == @contents and at == from }
+  }
+
+  claim if succeeds {
+    any io.Folder.rename(_, _, to, is_durable, _) returned _ { to == file_name and is_durable }
+  }
+
   folder.stage(cells_name, @contents, at: draft_name)
   folder.rename(draft_name, file_name)
 }
 
 // Durably takes back a load that was saved here, and never reached the catalog.
 pub fn cut_back(folder: io.Folder, seal: Seal) {
+  // It cuts no other file, and none of what's sealed.
+  claim before io.File.resize(file, size) {
+    size == seal.size and any io.Folder.open_to_write(_, name) returned opened {
+      name == file_name and opened.name == file.name
+    }
+  }
+
   if folder.stat(file_name) is some(stat) and stat.size > seal.size {
     folder.open_to_write(file_name, create: false).resize(seal.size)
   }

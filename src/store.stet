@@ -115,6 +115,19 @@ fn open_and_roll_back(path: Path) -> Cube {
 }
 
 fn Cube.undo_cut_off_batch(self) {
+  // A load that's in the catalog is kept whole. One that isn't loses both its record and its
+  // counts.
+  claim before journal.origin(_, record_size) { record_size == @catalog.seal.size }
+  claim before record.cut_back(_, seal) {
+    seal == @catalog.seal and last journal.origin returned :unfinished_load
+  }
+
+  claim before journal.roll_back(_, _, _) {
+    last journal.origin returned :batch or record.cut_back returned _
+  }
+
+  claim if succeeds { is_nothing_left_to_undo() }
+
   if not journal.exists(@folder) { return }
 
   match journal.origin(@folder, @catalog.seal.size) {
@@ -143,13 +156,10 @@ pub fn open_to_write(path: Path) -> Cube {
   // It has the cube to itself before it reads the catalog.
   claim before read_cube(_, _, _) { io.Folder.lock(shared: false) returned _ }
 
-  // It never cuts off a page that the catalog names.
-  claim before io.File.resize(_, size) {
-    any read_cube returned cube { size == cube.catalog.layout.page_count * page_size }
+  // It goes by the catalog that's on the disk when it cuts off pages.
+  claim before Cube.cut_off_leftover_pages(cube) {
+    any read_cube returned opened { cube.catalog.layout == opened.catalog.layout }
   }
-
-  // Nor does it cut off others without looking for counts in them.
-  claim before io.File.resize(_, _) { Cube.check_leftover_pages returned _ }
 
   // Nothing is built on a batch that was cut off.
   claim if succeeds { is_nothing_left_to_undo() }
@@ -164,15 +174,23 @@ pub fn open_to_write(path: Path) -> Cube {
 // Removes all that's left of a change that didn't take effect.
 fn Cube.clear_up(self) {
   @undo_cut_off_batch()
+  @cut_off_leftover_pages()
+  for name in @folder.list_names() {
+    if is_unfinished(name) { @folder.remove(name) }
+  }
+}
+
+fn Cube.cut_off_leftover_pages(self) {
+  // It never cuts off a page that the catalog names.
+  claim before io.File.resize(_, end) { end == @catalog.layout.page_count * page_size }
+
+  // Nor does it cut off others without looking for counts in them.
+  claim before io.File.resize(_, _) { Cube.check_leftover_pages returned _ }
 
   size = @catalog.layout.page_count * page_size
   if @cells.size() > size {
     @check_leftover_pages()
     @cells.resize(size)
-  }
-
-  for name in @folder.list_names() {
-    if is_unfinished(name) { @folder.remove(name) }
   }
 }
 
@@ -188,7 +206,12 @@ pub fn Cube.check_leftover_pages(self) {
   }
 }
 
-pub fn Cube.read_record(self) -> Record { record.read(@folder, @catalog.seal) }
+pub fn Cube.read_record(self) -> Record {
+  // A record that's lost or changed isn't taken for the one that the catalog has sealed.
+  claim if succeeds { result.seal() == @catalog.seal }
+
+  record.read(@folder, @catalog.seal)
+}
 
 // Refuses a slab that can't fit before it fills the disk. Not every disk says what it has free.
 fn check_room(cells: io.File, slab: Run) {
@@ -200,6 +223,18 @@ fn check_room(cells: io.File, slab: Run) {
 
 // Durably writes zeros to the pages that `grown` has and the cube's catalog doesn't.
 fn Cube.add_pages_for(self, grown: Catalog) {
+  claim before io.File.write_at(_, at, data) {
+    at >= @catalog.layout.page_count * page_size and cell_file.are_zero_pages(at, data)
+  }
+
+  claim if succeeds {
+    every page in @catalog.layout.page_count..grown.layout.page_count {
+      cell_file.is_written(@cells, page) and io.File.sync returned _
+    }
+  }
+
+  claim after io.File.sync(_) returned _ { io.File.write_at never called }
+
   if grown.layout.page_count > @catalog.layout.page_count {
     slab = Run { first: @catalog.layout.page_count, end: grown.layout.page_count }
     check_room(@cells, slab)
@@ -218,7 +253,7 @@ pub fn Cube.grow(take self, dimension: Str, labels: [Text]) {
     at >= old_pages * page_size and cell_file.are_zero_pages(at, data)
   }
 
-  // The catalog that it saves has the labels, and moves no cell.
+  // The catalog that it saves has the labels, moves no cell, and keeps the record of loads.
   claim if succeeds {
     (old @catalog).has_labels(dimension, labels) or io.Folder.save returned _
   }
@@ -230,6 +265,7 @@ pub fn Cube.grow(take self, dimension: Str, labels: [Text]) {
         encoded == contents
           and saved.has_labels(dimension, labels)
           and saved.keeps_cells_of(old @catalog)
+          and saved.seal == old @catalog.seal
       }
   }
 
@@ -281,9 +317,93 @@ pub fn Cube.apply(take self, changes: Batch) {
 // the load.
 pub data Receipt { load: Load, is_repeat: Bool, catalog: Catalog, first_new_slab: Size }
 
+spec fn describes(load: Load, id: Str, changes: Batch) -> Bool {
+  load.id == id
+    and load.row_count == changes.size()
+    and load.total == changes.total()
+    and load.fingerprint == changes.fingerprint()
+}
+
+// Whether `next` is `earlier` as it was grown for a batch, whose counts and record have been saved.
+spec fn is_ready(next: Catalog, earlier: Catalog) -> Bool {
+  (any batch.parse(grown, _, _) returned _ {
+    grown.keeps_cells_of(earlier)
+      and next.layout == grown.layout
+      and identical(next.dimensions, grown.dimensions)
+  })
+    and (any Record.save(kept, _) returned _ { next.seal == kept.seal() })
+    and any Cube.update_cells(_, _, load) returned _ {
+      load is some(sizes) and sizes.with_load == next.seal.size
+    }
+}
+
 // Adds a batch, with its new labels in the `growing` dimensions, and records it, unless the ID has
 // been used. That takes effect when the catalog is replaced, and the rest is durable by then.
 pub fn Cube.load(take self, id: Str, growing: [Text], input: [u8]) -> Receipt {
+  // No rows are counted under an ID that the record has, and none are counted twice in one run.
+  claim Cube.update_cells.calls.size <= 1
+  claim before Cube.update_cells(_, _, _) {
+    any Cube.read_record returned found {
+      every earlier in found.loads { earlier.id != id }
+    }
+  }
+
+  // They're the input's rows, at the addresses that they have in a catalog whose pages are ready.
+  claim before Cube.update_cells(_, changes, _) {
+    any batch.parse(grown, mode, text) returned parsed {
+      parsed == changes
+        and mode is :add
+        and text == input
+        and any Cube.add_pages_for(_, ready) returned _ { ready.layout == grown.layout }
+    }
+  }
+
+  // The journal can tell this catalog from the one that replaces it.
+  claim before Cube.update_cells(_, _, load) {
+    load is some(sizes) and sizes.without == old @catalog.seal.size
+  }
+
+  // The record gains this load, and loses none.
+  claim before Record.save(kept, _) {
+    any Cube.read_record returned found {
+      any Cube.update_cells(_, changes, _) returned _ {
+        kept.loads.size == found.loads.size + 1
+          and found.loads.is_prefix_of(kept.loads)
+          and describes(kept.loads[found.loads.size], id, changes)
+      }
+    }
+  }
+
+  // One save brings in the members and the record's seal, once the counts and the record are
+  // durable. It moves no cell.
+  claim before io.Folder.save(_, name, contents, _, is_durable) {
+    name == catalog_name
+      and is_durable
+      and any Catalog.encode(saved) returned encoded {
+        encoded == contents and is_ready(saved, old @catalog)
+      }
+  }
+
+  // Until then, the journal stays.
+  claim before journal.discard(_) { io.Folder.save returned _ }
+
+  // No failure but `Unconfirmed` comes from a load that may have taken effect.
+  claim if fails { fails Unconfirmed or io.Folder.save never called }
+
+  // It succeeds by taking effect, or by finding the same load in the record and changing nothing.
+  claim if succeeds {
+    (any batch.parse returned changes { describes(result.load, id, changes) })
+      and if result.is_repeat {
+        (any Cube.read_record returned found { found.loads.has(result.load) })
+          and Cube.add_pages_for never called
+          and Cube.update_cells never called
+          and Record.save never called
+          and io.Folder.save never called
+      } else {
+        io.Folder.save returned _
+      }
+  }
+
   var record = @read_record()
   if not is_plain_text(id) { fail refuse("an ID can't be \"{id}\"") }
 
@@ -310,7 +430,8 @@ pub fn Cube.load(take self, id: Str, growing: [Text], input: [u8]) -> Receipt {
 
   @add_pages_for(next)
   @update_cells(changes, sizes) catch Refusal(refusal) {
-    @clear_up()  // This gives back the new pages.
+    // That comes before there's a journal, so only the zeros have been written.
+    @cut_off_leftover_pages()
     fail refusal
   }
 
