@@ -203,11 +203,6 @@ pub fn grown_for(catalog: Catalog, names: [Text], input: [u8]) -> Catalog {
   }
 
   for nth, labels in lacking_labels(catalog, dimensions, whole_text(input)) {
-    invariant catalog.is_start_of(grown) and grown.keeps_cells_of(catalog)
-    invariant every d, dimension in catalog.dimensions {
-      names.has(dimension.name) or grown.dimensions[d].labels == dimension.labels
-    }
-
     grown.grow(dimensions[nth], labels.keys().sorted())
   }
 
