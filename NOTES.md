@@ -52,8 +52,8 @@ None.
   other queries still answer for the members that the catalog has. What a killed extension or load
   leaves is no damage, but each total, slice and `loads` reads it until the next change clears it up.
 - The journal and the record of loads get the same permissions as `cells`.
-- A batch that's killed while it saves its journal leaves a hidden, unfinished copy in the folder.
-  That's never read, and takes up room until the next change.
+- A batch or a load that's killed while it saves its journal or record leaves a hidden, unfinished
+  copy in the folder. That's never read, and takes up room until the next change.
 - A query needs only permission to read. But after a batch or a load was cut off, it needs
   permission to write too, since it has to roll that back or remove its journal.
 - Changes that wait together go in no set order. One that's suspended while it waits, as by Ctrl-Z,

@@ -39,6 +39,22 @@ expect 'pages 0-1
 2 of 2 pages' cube plan usage --where week=2027-W02
 expect 'slab 4, page 1, slot 5: 7' cube locate usage 2027-W02 east prepaid smart
 
+# README.md's weekly load, on a copy.
+cp -R usage weekly
+cat > week3.csv <<END
+week,region,plan,handset,count
+2027-W03,west,prepaid,smart,30
+2027-W03,north,contract,basic,12
+END
+
+expect 'new week: 2027-W03
+new region: west
+loaded 2027-W03: 2 rows, total 42' cube load weekly 2027-W03 week3.csv --grow week --grow region
+expect 'already loaded 2027-W03: 2 rows, total 42' \
+  cube load weekly 2027-W03 week3.csv --grow week --grow region
+expect 'id,rows,total
+2027-W03,2,42' cube loads weekly
+
 # A query can be piped into a batch on the same cube.
 cube slice usage --where region=east | cube add usage
 expect 179 cube total usage
