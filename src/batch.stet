@@ -1,6 +1,7 @@
 // A batch of changes to counts, read from CSV.
 import csv
 import sha256 { Sha256 }
+import csv/split
 import ./catalog { Catalog, Refusal, count_column, refuse }
 import ./cell_file { Address, Count, Pages, Run, are_orderly, is_in_runs, page_size, stored_count }
 import ./layout { cells_per_page, page_of }
@@ -165,17 +166,56 @@ pub fn parse(catalog: Catalog, mode: Mode, input: [u8]) -> Batch {
   Batch { mode, rows }
 }
 
+// Some whole rows of a batch, and for each dimension that may grow, the labels in them that it
+// lacks.
+type Piece { start: Size, end: Size, lacking: List<Set<Text>>, is_valid: Bool = true }
+
+// A batch's labels are looked through in this many pieces at once. That keeps a load, which has to
+// read its batch twice, well under twice the time of an `add`.
+const piece_count = 4
+
+const line_breaks = ascii_set("\r\n")
+
+fn Piece.search(edit self, catalog: Catalog, dimensions: [Size], columns: [Int], text: Str) {
+  var reader = csv.reader(text.slice(@start, @end) else never, ',')
+  if @start == 0 { _ = reader.next() }  // This is the header.
+
+  while reader.next() {
+    if reader.row.size != columns.size {
+      fail csv.ParseError { line: reader.line, kind: :wrong_cell_count }
+    }
+
+    for nth, dimension in dimensions {
+      label = reader.row[columns[dimension]]
+      if not catalog.dimensions[dimension].has(label) { @lacking[nth].add(label) }
+    }
+  }
+}
+
 // For each of these dimensions, the batch's labels that it lacks. It stops at a line that isn't
 // CSV, and leaves that to `parse`, which may have an earlier mistake to report.
 fn lacking_labels(catalog: Catalog, dimensions: [Size], text: Str) -> List<Set<Text>> {
   var lacking = List.filled(dimensions.size, Set<Text>())
-  var reader = csv.named_reader(text, ',') catch _ { return lacking }
+  reader = csv.named_reader(text, ',') catch _ { return lacking }
   columns = find_columns(catalog, reader.names)
-  while (reader.next() catch _ { false }) {
-    for nth, dimension in dimensions {
-      label = reader.row[columns[dimension]]
-      if not catalog.dimensions[dimension].has(label) { lacking[nth].add(label) }
-    }
+
+  // With no blank lines before the header, that's in the first piece.
+  rows = text.trim_prefix("\u{feff}").trim_chars(line_breaks)
+
+  // A later piece starts with the line break before it, or a label could lose a byte-order mark.
+  var pieces = List<Piece>(), start = 0
+  for end in split.split_offsets(rows.bytes, rows.size / piece_count + 1) + [rows.size] {
+    pieces.push(Piece { start, end, lacking })
+    start = end - 1
+  }
+
+  pieces.parallel_each((_, edit piece) => {
+    piece.search(catalog, dimensions, columns, rows) catch _ { piece.is_valid = false }
+  })
+
+  for piece in pieces {
+    for nth, labels in piece.lacking { lacking[nth].add_all(labels) }
+    if not piece.is_valid { break }
   }
 
   lacking
