@@ -1,7 +1,10 @@
 # Notes
 
 ## Open questions about the spec
-None.
+- Should a forgotten load be counted again if it's repeated, with the same ID and the same rows? The
+  ticket for `forget` frees the ID, but forgetting leaves the counts, so a job that ran again would
+  count those rows twice and break rule 11. That rule is kept: such a repeat prints `already loaded`
+  and changes nothing. So an export that was subtracted by mistake needs `add`, or a new ID.
 
 ## Rules that must always hold
 1. Growing a dimension never changes an existing cell's address.
@@ -16,10 +19,13 @@ None.
 9. A slice or a total that fails on the cube's data prints nothing.
 10. Later queries never keep a waiting change out.
 11. However often a load is repeated, killed or run at the same time, its rows are counted at most
-    once, and exactly once if any run succeeded.
+    once, and exactly once if any run succeeded. That still holds after it's forgotten.
 12. A load's members, counts and record appear together or not at all.
 13. A damaged or lost record of loads gives an error, and is never taken for an empty one.
-14. A command that exits with 1 to 4 has applied no batch and no load.
+14. A command that exits with 1 to 4 has applied no batch and no load, and has forgotten no load.
+15. Forgetting a load changes no count and no member, and takes no other load off the list.
+16. After a `forget` that's cut off, the load is either on the list or off it, and no command reports
+    damage.
 
 ## Other rules that a user would notice
 - A count is a whole number from 0 to 2^63 - 1. Totals may be larger.
@@ -32,7 +38,13 @@ None.
   dimension after `--grow` is reported as such, even if the ID has been used.
 - Numbers are compared by value, so a repeat may have `+07` for `7`.
 - A repeat that can't print exits with 3, since it applied nothing.
-- Only `load` and `loads` read the record of loads, so the other commands still work if it's damaged.
+- `forget` takes a load off the list, and frees its ID for other rows, whose load goes at the end of
+  the list. It refuses an ID that isn't on the list, which includes one that no load could have.
+- A repeat of a forgotten load doesn't put it back on the list. If a later load with that ID is on
+  the list, the repeat is refused, like any other rows under that ID.
+- The record keeps forgotten loads, to know their repeats, so `forget` makes it a little larger.
+- Only `load`, `loads` and `forget` read the record of loads, so the other commands still work if
+  it's damaged.
 - Apart from writing new pages, a load of 5 million rows should take at most twice the time and
   memory of an `add`. The record doesn't grow with a batch's size, and 10,000 loads should add under
   10 ms to a total.
@@ -52,10 +64,10 @@ None.
   other queries still answer for the members that the catalog has. What a killed extension or load
   leaves is no damage, but each total, slice and `loads` reads it until the next change clears it up.
 - The journal and the record of loads get the same permissions as `cells`.
-- A batch or a load that's killed while it saves its journal or record leaves a hidden, unfinished
-  copy in the folder. That's never read, and takes up room until the next change.
-- A query needs only permission to read. But after a batch or a load was cut off, it needs
-  permission to write too, since it has to roll that back or remove its journal.
+- A batch, a load or a `forget` that's killed while it saves its journal or record leaves a hidden,
+  unfinished copy in the folder. That's never read, and takes up room until the next change.
+- A query needs only permission to read. But after a batch, a load or a `forget` was cut off, it
+  needs permission to write too, since it has to roll that back or remove its journal.
 - Changes that wait together go in no set order. One that's suspended while it waits, as by Ctrl-Z,
   holds up later queries until it's resumed or killed.
 - A change waits in silence. A query that has waited 10 s for a change that's running says so on
