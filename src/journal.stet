@@ -7,8 +7,9 @@
 // The numbers are 8 little-endian bytes. A page's own checksum shows that it belongs where it's
 // put.
 //
-// A load has to replace the catalog too, so that's the moment when it takes effect. Its journal
-// starts with `load_marker` and `RecordSizes`, which tell whether that moment came.
+// A change that adds an entry to the record of loads has to replace the catalog too, so that's the
+// moment when it takes effect. Its journal starts with `entry_marker` and `RecordSizes`, which tell
+// whether that moment came.
 import io
 import ./cell_file {
   Damage, Pages, Run, buffer_pages, cells_name, is_written, page_size, stored_count,
@@ -21,10 +22,10 @@ const file_name = "journal"
 pub const draft_name = ".journal.draft"
 
 // No journal has this many runs.
-const load_marker = Int.max_value()
+const entry_marker = Int.max_value()
 
-// The size of the record of loads, without a load and with it.
-pub data RecordSizes { without: Int, with_load: Int }
+// The size of the record of loads, without the change's entry and with it.
+pub data RecordSizes { without: Int, with_entry: Int }
 
 pub fn exists(folder: io.Folder) -> Bool { folder.exists(file_name) }
 
@@ -74,7 +75,7 @@ pub fn save<E>(
   folder: io.Folder,
   cells: io.File,
   runs: [Run],
-  load: RecordSizes?,
+  entry: RecordSizes?,
   check: fn(edit Pages) fails E | io.Error | Damage,
 ) fails E | io.Error | Damage {
   claim if succeeds { has_old_runs(cells, runs) }
@@ -88,8 +89,8 @@ pub fn save<E>(
 
   // It's a copy of some of the cells, so it gets their permissions.
   folder.stage_with(cells_name, at: draft_name, fill: add => {
-    if load is some(sizes) {
-      for number in [load_marker, sizes.without, sizes.with_load] { add(u64(number).le_bytes()) }
+    if entry is some(sizes) {
+      for number in [entry_marker, sizes.without, sizes.with_entry] { add(u64(number).le_bytes()) }
     }
 
     add_runs(cells, runs, check, add)
@@ -116,7 +117,7 @@ spec fn number_at(journal: [u8], at: Int) -> Int {
 
 // Where a journal has its number of runs.
 spec fn start_of_count(journal: [u8]) -> Int {
-  if number_at(journal, 0) == load_marker { 24 } else { 0 }
+  if number_at(journal, 0) == entry_marker { 24 } else { 0 }
 }
 
 spec fn count_of_runs(journal: [u8]) -> Int { number_at(journal, start_of_count(journal)) }
@@ -161,37 +162,37 @@ fn read_number(journal: io.File, edit at: Int) -> Int {
   Int.of(bytes.load_le64(0)) else fail damage()
 }
 
-// Leaves `at` on the number of runs. Returns none if the journal isn't a load's.
+// Leaves `at` on the number of runs. Returns none if the change has no entry in the record.
 fn read_header(journal: io.File, edit at: Int) -> RecordSizes? {
-  if read_number(journal, edit at) != load_marker {
+  if read_number(journal, edit at) != entry_marker {
     at = 0
     return none
   }
 
   without = read_number(journal, edit at)
-  with_load = read_number(journal, edit at)
-  if without >= with_load { fail damage() }
-  RecordSizes { without, with_load }
+  with_entry = read_number(journal, edit at)
+  if without >= with_entry { fail damage() }
+  RecordSizes { without, with_entry }
 }
 
 // What left a journal behind.
-pub type Origin = batch | unfinished_load | finished_load
+pub type Origin = batch | unfinished_entry | finished_entry
 
 // `record_size` is the one that's in the catalog.
 pub fn origin(folder: io.Folder, record_size: Size) -> Origin {
-  // A journal is only given up unused if it's that of the load which the catalog has.
+  // A journal is only given up unused if the catalog has its change's entry.
   claim every contents: List<u8> {
     if succeeds and io.holds(folder.name_of(file_name), contents) {
-      (result is :batch) == (number_at(contents, 0) != load_marker)
-        and (result is not :unfinished_load or number_at(contents, 8) == record_size)
-        and (result is not :finished_load or number_at(contents, 16) == record_size)
+      (result is :batch) == (number_at(contents, 0) != entry_marker)
+        and (result is not :unfinished_entry or number_at(contents, 8) == record_size)
+        and (result is not :finished_entry or number_at(contents, 16) == record_size)
     }
   }
 
   var at = 0
   sizes = read_header(folder.open(file_name), edit at) else return :batch
-  if record_size == sizes.without { return :unfinished_load }
-  if record_size == sizes.with_load { return :finished_load }
+  if record_size == sizes.without { return :unfinished_entry }
+  if record_size == sizes.with_entry { return :finished_entry }
   fail Damage { message: "the journal doesn't match the catalog" }
 }
 

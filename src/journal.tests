@@ -4,7 +4,7 @@ with Fs, Disk, FileInfo, FileControl = FakeDisk.new()
 
 const saved_runs: List<Run> = [Run { first: 0, end: 1 }, Run { first: 2, end: 4 }]
 
-const sample_sizes = RecordSizes { without: 64, with_load: 192 }
+const sample_sizes = RecordSizes { without: 64, with_entry: 192 }
 
 // Makes four pages with a count on each, and saves all but the second in a journal.
 fn journaled_cells(folder: io.Folder, load: RecordSizes? = none) -> io.File {
@@ -52,8 +52,8 @@ test "the catalog's size for the record says whether a load took effect" {
   expect origin(folder, 64) == :batch
 
   _ = journaled_cells(folder, sample_sizes)
-  expect origin(folder, 64) == :unfinished_load
-  expect origin(folder, 192) == :finished_load
+  expect origin(folder, 64) == :unfinished_entry
+  expect origin(folder, 192) == :finished_entry
   expect origin(folder, each(0, 128, 256)) fails Damage {
     message: "the journal doesn't match the catalog",
   }
@@ -63,7 +63,7 @@ test "no changed bit in a load's header has it kept or undone by mistake" {
   folder = io.Folder.open_or_create("c")
   cells = journaled_cells(folder, sample_sizes)
   contents = folder.read("journal")
-  (record_size, truth) = each((64, Origin.unfinished_load), (192, Origin.finished_load))
+  (record_size, truth) = each((64, Origin.unfinished_entry), (192, Origin.finished_entry))
   for bit in 0..24 * 8 {
     var changed = copy contents
     changed[bit / 8] ^= u8(1 << (bit % 8))

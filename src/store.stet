@@ -66,7 +66,7 @@ fn read_cube(take folder: io.Folder, take lock: io.Lock, is_writable: Bool) -> C
 spec fn is_nothing_left_to_undo() -> Bool {
   last journal.exists returned false
     or journal.roll_back returned _
-    or last journal.origin returned :finished_load
+    or last journal.origin returned :finished_entry
 }
 
 pub fn open_to_read(path: Path) -> Cube {
@@ -115,11 +115,11 @@ fn open_and_roll_back(path: Path) -> Cube {
 }
 
 fn Cube.undo_cut_off_batch(self) {
-  // A load that's in the catalog is kept whole. One that isn't loses both its record and its
-  // counts.
+  // A change whose entry is sealed in the catalog is kept whole. Otherwise it loses both its entry
+  // and its counts.
   claim before journal.origin(_, record_size) { record_size == @catalog.seal.size }
   claim before record.cut_back(_, seal) {
-    seal == @catalog.seal and last journal.origin returned :unfinished_load
+    seal == @catalog.seal and last journal.origin returned :unfinished_entry
   }
 
   claim before journal.roll_back(_, _, _) {
@@ -132,13 +132,13 @@ fn Cube.undo_cut_off_batch(self) {
 
   match journal.origin(@folder, @catalog.seal.size) {
     :batch => journal.roll_back(@folder, @cells, @catalog.layout.page_count)
-    :unfinished_load => {
+    :unfinished_entry => {
       record.cut_back(@folder, @catalog.seal)
 
-      // Its new pages go back to zeros, which is how a killed extension leaves them.
+      // Any new pages go back to zeros, which is how a killed extension leaves them.
       journal.roll_back(@folder, @cells, @cells.size() / page_size)
     }
-    :finished_load => journal.discard(@folder)
+    :finished_entry => journal.discard(@folder)
   }
 }
 
@@ -333,7 +333,7 @@ spec fn is_ready(next: Catalog, earlier: Catalog) -> Bool {
   })
     and (any Record.save(kept, _) returned _ { next.seal == kept.seal() })
     and any Cube.update_cells(_, _, load) returned _ {
-      load is some(sizes) and sizes.with_load == next.seal.size
+      load is some(sizes) and sizes.with_entry == next.seal.size
     }
 }
 
@@ -426,7 +426,7 @@ pub fn Cube.load(take self, id: Str, growing: [Text], input: [u8]) -> Receipt {
 
   record.add(load)
   next.seal = record.seal()
-  sizes = journal.RecordSizes { without: @catalog.seal.size, with_load: next.seal.size }
+  sizes = journal.RecordSizes { without: @catalog.seal.size, with_entry: next.seal.size }
 
   @add_pages_for(next)
   @update_cells(changes, sizes) catch Refusal(refusal) {
