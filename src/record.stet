@@ -1,7 +1,9 @@
 // The record of loads, which says what each ID was used for.
 //
-// The file is the loads, one after another. The catalog has its size and checksum, so a record that
-// has been lost is told from an empty one, and an older copy of either file is noticed.
+// The file has an entry for each load, and one for each time that a load was forgotten, in order.
+// So it only grows, and a change is undone by cutting it back. The catalog has its size and
+// checksum, so a record that has been lost is told from an empty one, and an older copy of either
+// file is noticed.
 import bytes { Bytes }
 import crc
 import io
@@ -17,6 +19,11 @@ pub data Load { id: Text, row_count: Size, total: i128, fingerprint: [u8; 32] }
 
 Load is Bytes { is_saved = true }
 
+// The entry that takes a load off the list. Its position counts every load, forgotten or not.
+data Forgetting { position: Size }
+
+Forgetting is Bytes { is_saved = true }
+
 // What the catalog knows of the record.
 pub data Seal { size: Size, checksum: u32 }
 
@@ -24,7 +31,13 @@ Seal is Bytes { is_saved = true }
 
 pub const empty_seal = Seal { size: 0, checksum: 0 }
 
-pub type Record { pub readonly loads: List<Load> = [], contents: List<u8> = [] }
+// `loads` has all that were ever applied, and `forgotten` the positions of those that are off the
+// list.
+pub type Record {
+  pub readonly loads: List<Load> = [],
+  pub readonly forgotten: Set<Size> = Set(),
+  contents: List<u8> = [],
+}
 
 pub fn Record.seal(self) -> Seal {
   Seal { size: @contents.size, checksum: crc.crc32c(0, @contents) }
@@ -34,6 +47,34 @@ pub fn Record.add(edit self, load: Load) {
   bytes.encode_to(load, edit @contents)
   @loads.push(load)
 }
+
+pub fn Record.forget(edit self, position: Size) {
+  require position < @loads.size
+
+  bytes.encode_to(Forgetting { position }, edit @contents)
+  @forgotten.add(position)
+}
+
+// The loads that haven't been forgotten, in order.
+pub fn Record.listed(self) -> List<Load> {
+  var listed = List<Load>()
+  for position, load in @loads {
+    if not @forgotten.has(position) { listed.push(load) }
+  }
+
+  listed
+}
+
+// The position of the load that's on the list under this ID.
+pub fn Record.find_listed(self, id: Str) -> Size? {
+  for position, load in @loads {
+    if load.id == id and not @forgotten.has(position) { return position }
+  }
+
+  none
+}
+
+fn unreadable() -> Damage { Damage { message: "the record of loads can't be read" } }
 
 pub fn read(folder: io.Folder, seal: Seal) -> Record {
   // A cube has no such file until its first load.
@@ -45,9 +86,17 @@ pub fn read(folder: io.Folder, seal: Seal) -> Record {
 
   var at = 0
   while at < record.contents.size {
-    load = bytes.try_decode_at<Load>(record.contents, edit at)
-      else fail Damage { message: "the record of loads can't be read" }
-    record.loads.push(load)
+    start = at
+    if bytes.try_decode_at<Load>(record.contents, edit at) is some(load) {
+      record.loads.push(load)
+      continue
+    }
+
+    // The two kinds of entry have different fields, so neither is read as the other.
+    at = start
+    entry = bytes.try_decode_at<Forgetting>(record.contents, edit at) else fail unreadable()
+    if entry.position >= record.loads.size { fail unreadable() }
+    record.forgotten.add(entry.position)
   }
 
   record
@@ -67,7 +116,7 @@ pub fn Record.save(self, folder: io.Folder) {
   folder.rename(draft_name, file_name)
 }
 
-// Durably takes back a load that was saved here, and never reached the catalog.
+// Durably takes back an entry that was saved here, and never reached the catalog.
 pub fn cut_back(folder: io.Folder, seal: Seal) {
   // It cuts no other file, and none of what's sealed.
   claim before io.File.resize(file, size) {

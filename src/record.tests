@@ -20,6 +20,40 @@ test "a record reads back as it was saved" (loads: List<Load>) {
   expect read(folder, seal).loads == loads
 }
 
+type Change = add(Load) | forget(pick: u8)
+
+test "whatever is added and forgotten, the list reads back with just the rest, in order" (
+  changes: List<Change>,
+) {
+  (folder, seal) = saved([])
+  var record = read(folder, seal), listed = List<Load>()
+  for change in changes {
+    match change {
+      :add(load) => if record.find_listed(load.id) is none {
+        record.add(load)
+        listed.push(load)
+      }
+      :forget(pick) => if not listed.is_empty() {
+        id = listed.remove(Int(pick) % listed.size).id
+        record.forget(record.find_listed(id) else panic("it's on the list"))
+        expect record.find_listed(id) is none
+      }
+    }
+  }
+
+  record.save(folder)
+  found = read(folder, record.seal())
+  expect found == record and found.listed() == listed
+}
+
+test "a sealed record that forgets a load before it's there, or has an unknown entry, is reported" {
+  (folder, _) = saved([])
+  entry = each(bytes.encode(Forgetting { position: 1 }), bytes.encode(empty_seal))
+  record = Record { contents: bytes.encode(sample("jan")) + entry + bytes.encode(sample("feb")) }
+  record.save(folder)
+  expect read(folder, record.seal()) fails Damage { message: "the record of loads can't be read" }
+}
+
 test "a record that's lost, cut short or has a changed byte is reported" {
   (folder, seal) = saved([sample("jan"), sample("feb")])
   contents = folder.read(file_name)
