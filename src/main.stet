@@ -11,7 +11,7 @@ import ./record
 import ./report
 import ./scan
 import ./selection { Filter }
-import ./store { Cube, Receipt, Unconfirmed }
+import ./store { Cube, MaybeForgotten, Receipt, Unconfirmed }
 
 // Only the store changes files, and only these of its functions write or cut off pages.
 claim never uses files except [
@@ -22,6 +22,7 @@ claim never uses files except [
   store.Cube.grow,
   store.Cube.apply,
   store.Cube.load,
+  store.Cube.forget,
 ]
 
 claim never uses io.File.add
@@ -37,6 +38,7 @@ claim never uses io.File.resize except [store.Cube.cut_off_leftover_pages, recor
 claim never uses journal.discard except [
   store.Cube.apply,
   store.Cube.load,
+  store.Cube.forget,
   store.Cube.undo_cut_off_batch,
 ]
 
@@ -73,13 +75,14 @@ type Command =
   | add(cube: cli.File, batch: cli.File?)  // add a CSV file's counts to the cells
   | set(cube: cli.File, batch: cli.File?)  // replace counts with a CSV file's
   | load(cube: cli.File, id: Text, batch: cli.File?, Growth)  // add a batch once, under an ID
+  | forget(cube: cli.File, id: Text)  // take a load off the list, and leave its counts
   | total(cube: cli.File, Filter, Grouping)  // add up the cells
   | slice(cube: cli.File, Filter)  // print the cells that aren't zero, as CSV
   | plan(cube: cli.File, Filter)  // list the pages that a query would read
   | info(cube: cli.File)  // show the sizes and the growth history
   | members(cube: cli.File, dimension: Text)  // list a dimension's labels
   | locate(cube: cli.File, labels: Words)  // show one cell's address and count
-  | loads(cube: cli.File)  // list the loads that have been applied, as CSV
+  | loads(cube: cli.File)  // list the loads that haven't been forgotten, as CSV
 
 data Grouping {
   by: List<Text>,  // print a subtotal for each of this dimension's members
@@ -106,6 +109,7 @@ fn run(command: Command) {
     :load(folder, id, file, growth) => {
       print_receipt(run_load(folder.path(), id, growth.grow, file?.path()))
     }
+    :forget(folder, id) => store.open_to_write(folder.path()).forget(id)
     :total(folder, filter, grouping) => {
       answer = ask_of_whole(folder, cube => report.total(cube, filter, grouping.by))
       io.with_stdout(add => answer.print(add))
@@ -178,6 +182,9 @@ fn main() -> u8 {
       Damage(damage) => report_error(4, "the cube is damaged: {damage.message}")
       Unconfirmed(failure) => {
         report_error(5, "the batch may or may not have been applied: {failure.cause.unquoted()}")
+      }
+      MaybeForgotten(failure) => {
+        report_error(5, "the load may or may not have been forgotten: {failure.cause.unquoted()}")
       }
       Unreported(failure) => {
         report_error(5, "the load was applied, but its output was lost: {failure.cause.unquoted()}")

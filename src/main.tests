@@ -430,7 +430,9 @@ test "no change cuts off a count, wherever it is past the catalog's end" with sc
     write_file("c/cells", cells)
     write_file("c/catalog", older)
 
-    for command in ["grow c week x", "grow c week w0", "add c", "set c", "load c jan"] {
+    for command in [
+      "grow c week x", "grow c week w0", "add c", "set c", "load c jan", "forget c jan",
+    ] {
       expect run_command(command, input: "week,region,plan,count\nw0,r0,p0,1\n")
         == failure(4, "the cube is damaged: page {week} has counts that the catalog doesn't know")
       expect contents_of("c/cells") == cells
@@ -592,11 +594,13 @@ test "a query that starts later doesn't overtake a change that's waiting" with s
 test "every kind of query waits behind every kind of change" with scenarios {
   with_sample(() => {
     write_file("batch.csv", header + "w1,north,1\n")
+    _ = output_of("load c old batch.csv")
     (command, exit_code) = each(
       ("add c batch.csv", 0),
       ("set c batch.csv", 0),
       ("grow c week w4", 0),
       ("load c jan batch.csv", 0),
+      ("forget c old", 0),
       ("create c week", 1),
     )
 
@@ -1027,7 +1031,8 @@ type Mishap = lost | emptied | changed | older_record | older_catalog | oldest_c
 test "a damaged or lost record stops loads, even after other changes" with scenarios {
   with_loaded_sample(() => {
     (older_record, older_catalog) = (contents_of("c/load-record"), contents_of("c/catalog"))
-    _ = output_of("load c feb jan.csv")
+    (last_change, total) = each(("load c feb jan.csv", "346\n"), ("forget c jan", "339\n"))
+    _ = output_of(last_change)
     var changed = contents_of("c/load-record")
     changed[changed.size - 1] ^= 1
     match each(Mishap.all) {
@@ -1040,14 +1045,16 @@ test "a damaged or lost record stops loads, even after other changes" with scena
     }
 
     run_all(["add c jan.csv", "grow c week w4"])
-    for command in ["loads c", "load c feb jan.csv", "load c mar jan.csv"] {
+    for command in [
+      "loads c", "load c feb jan.csv", "load c mar jan.csv", "forget c jan", "forget c mar",
+    ] {
       expect run_command(command) == failure(
         4,
         "the cube is damaged: the record of loads is lost, or doesn't match the catalog",
       )
     }
 
-    expect output_of("total c") == "346\n"
+    expect output_of("total c") == total
   })
 }
 
@@ -1232,6 +1239,116 @@ test "whatever cuts off a load, its record has the cells' permissions" with scen
       if name == record.draft_name and mode_of(name) == 0o600 { continue }
       if not name.contains("catalog") { expect (name, mode_of(name)) == (name, mode) }
     }
+  })
+}
+
+fn not_listed(id: Str) -> CommandResult { failure(1, "\"{id}\" isn't on the list of loads") }
+
+test "a wrong week is forgotten, and its correction is loaded under the same ID" with scenarios {
+  scenarios.run(main, autostart: false, () => {
+    run_all(["create usage week region"])
+    first_week = "load usage 2027-W01 --grow week --grow region"
+    expect output_of(first_week, header + "2027-W01,south,45\n2027-W01,north,120\n") == """
+      new week: 2027-W01
+      new region: north
+      new region: south
+      loaded 2027-W01: 2 rows, total 165
+
+      """
+
+    second_week = "load usage 2027-W02 --grow week --grow region"
+    expect output_of(second_week, header + "2027-W02,north,30\n")
+      == "new week: 2027-W02\nloaded 2027-W02: 1 row, total 30\n"
+
+    run_all(["forget usage 2027-W01"])
+    expect run_command("forget usage 2027-W01") == not_listed("2027-W01")
+
+    corrected = header + "2027-W01,east,7\n2027-W01,south,-5\n2027-W01,north,2\n"
+    expect output_of(first_week, corrected)
+      == "new region: east\nloaded 2027-W01: 3 rows, total 4\n"
+    expect output_of("loads usage") == "id,rows,total\n2027-W02,1,30\n2027-W01,3,4\n"
+    expect output_of("total usage --by week --by region") == """
+      week,region,count
+      2027-W01,north,122
+      2027-W01,south,40
+      2027-W01,east,7
+      2027-W02,north,30
+      2027-W02,south,0
+      2027-W02,east,0
+
+      """
+  })
+}
+
+test "forgetting takes just that load off the list, and leaves the counts and members"
+    with scenarios {
+  with_loaded_sample(() => {
+    // One has the same rows as another, and one brings members.
+    _ = output_of("load c jan2 jan.csv")
+    _ = output_of("load c feb --grow week --grow region", february)
+    (cells, info) = (contents_of("c/cells"), output_of("info c"))
+
+    var lines: List<Text> = ["jan,3,7\n", "jan2,3,7\n", "feb,3,60\n"]
+    while not lines.is_empty() {
+      line = lines.remove(each(0..lines.size))
+      run_all(["forget c {line.cut(',').0}"])
+      expect names_in_cube() == ["catalog", "cells", "load-record"]
+      expect output_of("loads c") == no_loads + lines.join("")
+      expect contents_of("c/cells") == cells and output_of("info c") == info
+    }
+  })
+}
+
+test "an ID that isn't on the list can't be forgotten" with scenarios {
+  with_sample(() => {
+    if each(false, true) { _ = output_of("load c jan", january) }
+    before = files_in_cube()
+    for id in ["feb", "Jan", "ja", "jan ", ""] {
+      expect run_command("forget c '{id}'") == not_listed(id)
+    }
+
+    expect run_command("forget d jan") == failure(1, "d isn't a cube")
+    expect run_command("forget c").exit_code == 2
+    expect files_in_cube() == before
+  })
+}
+
+test "a forgotten load isn't counted again, whatever its ID has been used for since"
+    with scenarios {
+  with_loaded_sample(() => {
+    repeat = CommandResult { stdout: "already loaded jan: 3 rows, total 7\n" }
+    run_all(["forget c jan"])
+    before = files_in_cube()
+    expect run_command("load c jan jan.csv") == repeat and files_in_cube() == before
+
+    corrected = header + "w3,south,1\n"
+    expect output_of("load c jan", corrected) == "loaded jan: 1 row, total 1\n"
+    expect output_of("load c jan", corrected) == "already loaded jan: 1 row, total 1\n"
+    expect run_command("load c jan jan.csv")
+      == failure(1, `"jan" was already loaded with other rows`)
+
+    run_all(["forget c jan"])
+    expect run_command("load c jan jan.csv") == repeat
+    expect output_of("load c jan", corrected) == "already loaded jan: 1 row, total 1\n"
+    expect output_of("loads c") == no_loads and sample_counts() == "10 21 302"
+
+    expect output_of("load c again jan.csv") == "loaded again: 3 rows, total 7\n"
+  })
+}
+
+// The loaded sample's record and catalog, as they were saved before there was `forget`.
+const older_record_hex = "845352d85d2d96f7fe03436a616e075820b13a2426355f4200682453ff167d4c"
+  + "8fd95e8bbb5bc683c5962c4b3a786ad965"
+
+const older_loaded_catalog_hex = "6375626520310aaf62a107824806da8262447765656b46726567696f6ea402e8"
+  + "0d50a900624277314277320162456e6f72746845736f7574680061427733016144656173748287abfcfa1b99b26d1b1831"
+
+test "a load from before there was forgetting can be forgotten" with scenarios {
+  with_loaded_sample(() => {
+    expect codec.hex(contents_of("c/load-record")) == older_record_hex
+    expect codec.hex(contents_of("c/catalog")) == older_loaded_catalog_hex
+    run_all(["forget c jan"])
+    expect output_of("loads c") == no_loads
   })
 }
 

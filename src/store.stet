@@ -337,8 +337,9 @@ spec fn is_ready(next: Catalog, earlier: Catalog) -> Bool {
     }
 }
 
-// Adds a batch, with its new labels in the `growing` dimensions, and records it, unless the ID has
-// been used. That takes effect when the catalog is replaced, and the rest is durable by then.
+// Adds a batch, with its new labels in the `growing` dimensions, and records it, unless it's a
+// repeat or its ID is on the list. That takes effect when the catalog is replaced, and the rest is
+// durable by then.
 pub fn Cube.load(take self, id: Str, growing: [Text], input: [u8]) -> Receipt {
   // No rows are counted under an ID that the record has, and none are counted twice in one run.
   claim Cube.update_cells.calls.size <= 1
@@ -419,8 +420,12 @@ pub fn Cube.load(take self, id: Str, growing: [Text], input: [u8]) -> Receipt {
     fingerprint: changes.fingerprint(),
   }
 
-  if record.loads.first_where(earlier => earlier.id == id) is some(earlier) {
-    if earlier != load { fail refuse("\"{id}\" was already loaded with other rows") }
+  if record.find_listed(id) is some(position) and record.loads[position] != load {
+    fail refuse("\"{id}\" was already loaded with other rows")
+  }
+
+  // A load that's been forgotten was still counted, so this goes for its repeats too.
+  if record.loads.has(load) {
     return Receipt { load, is_repeat: true, catalog: next, first_new_slab }
   }
 
@@ -446,6 +451,32 @@ pub fn Cube.load(take self, id: Str, growing: [Text], input: [u8]) -> Receipt {
   }
 
   Receipt { load, is_repeat: false, catalog: next, first_new_slab }
+}
+
+// The last step of a `forget` failed, so the load may be on the list or off it.
+pub data MaybeForgotten { cause: io.Error }
+
+// Takes a load off the list. That takes effect when the catalog is replaced, as a load does.
+pub fn Cube.forget(take self, id: Str) {
+  var record = @read_record()
+  position = record.find_listed(id) else fail refuse("\"{id}\" isn't on the list of loads")
+  record.forget(position)
+
+  var next = copy @catalog
+  next.seal = record.seal()
+
+  // The journal has no pages. It has the record cut back if the catalog isn't replaced.
+  sizes = journal.RecordSizes { without: @catalog.seal.size, with_entry: next.seal.size }
+  journal.save(@folder, @cells, [], sizes, (edit _) => {})
+  record.save(@folder)
+
+  // A save that fails may still have replaced the file.
+  {
+    @folder.save(catalog_name, next.encode())
+    journal.discard(@folder)
+  } catch cause {
+    fail MaybeForgotten { cause }
+  }
 }
 
 // Updates the cells in place, and leaves a journal that can undo that. It reads the pages twice, so
