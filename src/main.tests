@@ -1352,6 +1352,99 @@ test "a load from before there was forgetting can be forgotten" with scenarios {
   })
 }
 
+// The sample, with "jan" and then "feb" on its list.
+fn with_two_loads(scene: fn()) {
+  with_loaded_sample(() => {
+    write_file("feb.csv", february)
+    _ = output_of(load_february)
+    scene()
+  })
+}
+
+test "whatever fails, a load is either on the list or off it" with scenarios {
+  set_time_limit(120s)
+  with_two_loads(() => {
+    if each(false, true) { run_all(["forget c feb"]) }
+    check_all_or_nothing("forget c jan", reads: load_reads)
+  })
+}
+
+test "whatever fails, a forget's exit code says if it took effect, and a correction can follow"
+    with scenarios {
+  set_time_limit(120s)
+  with_two_loads(() => {
+    (before, after) = (state(), state_after("forget c jan"))
+    cells = contents_of("c/cells")
+    outcome = simulate(() => run_command("forget c jan"))
+    if each(false, true) { run_all(["grow c week w1"]) }
+
+    seen = state()
+    match outcome.exit_code {
+      0 => expect seen == after
+      3 => expect seen == before
+      5 | 137 | 143 => expect seen == before or seen == after
+      else => panic("unexpected exit code")
+    }
+
+    if outcome.exit_code == 5 {
+      expect outcome.stderr.starts_with("cube: the load may or may not have been forgotten: ")
+    }
+
+    scenarios.power_loss()
+    expect state() == seen and contents_of("c/cells") == cells
+    expect output_of("load c jan jan.csv") == "already loaded jan: 3 rows, total 7\n"
+    expect run_command("forget c jan")
+      == if seen == after { not_listed("jan") } else { CommandResult {} }
+
+    _ = output_of("load c jan", header + "w1,north,1\n")
+    expect output_of("loads c") == no_loads + "feb,3,60\njan,1,1\n"
+    expect names_in_cube() == ["catalog", "cells", "load-record"]
+  })
+}
+
+test "whatever cuts off a load under a forgotten ID, it's applied whole or not at all"
+    with scenarios {
+  set_time_limit(120s)
+  with_loaded_sample(() => {
+    run_all(["forget c jan"])
+    check_all_or_nothing("load c jan --grow week --grow region", input: february, reads: load_reads)
+  })
+}
+
+test "a forget and another command at once act as if one ran after the other" with scenarios {
+  set_time_limit(120s)
+  with_two_loads(() => {
+    other = each(
+      "forget c jan",
+      "forget c feb",
+      "load c jan jan.csv",
+      "load c jan feb.csv",
+      "load c mar jan.csv",
+      "add c jan.csv",
+      "grow c week w5",
+      "loads c",
+    )
+
+    (first, second) = each(("forget c jan", other), (other, "forget c jan"))
+    check_concurrent(first, second, reads: load_reads)
+  })
+}
+
+test "a forget that finds a cut-off load sees all of it or none" with scenarios {
+  with_february(() => {
+    has_taken_effect = each(false, true)
+    (before, after) = (state(), state_after(load_february))
+    cut_off_february(has_taken_effect)
+
+    if has_taken_effect {
+      run_all(["forget c feb"])
+      expect state() == before[..1] + after[1..]
+    } else {
+      expect run_command("forget c feb") == not_listed("feb") and state() == before
+    }
+  })
+}
+
 type Steps = List<model.Step> where it.size <= 12
 
 test "any history of growth, batches and queries matches the model" (
