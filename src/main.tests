@@ -1483,3 +1483,21 @@ test "any load that's tried again, before or after other steps, matches the mode
     model.check_steps(dimension_count, [first, between, other] + again)
   })
 }
+
+// There are few batches, and each is valid, so that most steps load or forget one.
+type BatchNumber = Int where 0 <= it <= 2
+type ListStep = load(model.LoadId, BatchNumber) | forget(model.LoadId)
+type ListSteps = List<ListStep> where it.size <= 20
+
+test "any history of loading and forgetting matches the model" (steps: ListSteps) with scenarios {
+  set_time_limit(120s)
+  scenarios.run(main, autostart: false, () => {
+    model.check_steps(2, steps.map(step => match step {
+      :load(id, number) => {
+        row = model.LoadRow { labels: [:new(number + 1); 4], amount: :small(number + 1) }
+        model.Step.load(id, [row], [true; 4])
+      }
+      :forget(id) => model.Step.forget(id)
+    }))
+  })
+}

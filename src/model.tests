@@ -39,6 +39,7 @@ pub type Step =
   | set(List<Row>)
   | load(LoadId, List<LoadRow>, growing: [Bool; 4])
   | load_again(earlier: Pick, LoadId, growing: [Bool; 4])
+  | forget(LoadId)
   | query(Conditions, by: List<Dimension>)
 
 // A row's labels and its number.
@@ -55,8 +56,10 @@ type Model {
   // Where `locate` first found some of the cells.
   places: Map<List<Int>, Text> = Map(),
 
-  // The rows of each load that was applied, and of each that was tried.
+  // The rows of each load that's on the list, of each that was forgotten, and of each that was
+  // tried.
   loads: Map<LoadId, List<Line>> = Map(),
+  forgotten: List<(LoadId, List<Line>)> = [],
   tried: List<List<Line>> = [],
 }
 
@@ -155,12 +158,25 @@ fn Model.load(edit self, id: LoadId, lines: [Line], growing: [Bool]) {
       } else {
         failure(1, "\"id{id}\" was already loaded with other rows")
       }
+  } else if @forgotten.has((id, lines.sorted())) {
+    expect outcome == CommandResult { stdout: "already loaded {summary}" }
   } else if is_valid and after.counts.all((_, count) => 0 <= count <= Int.max_value()) {
     expect outcome == CommandResult { stdout: "{output}loaded {summary}" }
     after.loads[id] = copy lines
     self = after
   } else {
     expect outcome.exit_code == 1 and outcome.stdout == ""
+  }
+}
+
+fn Model.forget(edit self, id: LoadId) {
+  outcome = run_command("forget c id{id}")
+  if @loads.get(id) is some(lines) {
+    expect outcome == CommandResult {}
+    @forgotten.push((id, lines.sorted()))
+    @loads.retain((other, _) => other != id)
+  } else {
+    expect outcome == failure(1, "\"id{id}\" isn't on the list of loads")
   }
 }
 
@@ -250,6 +266,7 @@ pub fn check_steps(dimension_count: DimensionCount, steps: [Step]) {
       :load_again(earlier, id, growing) => if not model.tried.is_empty() {
         model.load(id, model.tried[Int(earlier) % model.tried.size].reversed(), growing)
       }
+      :forget(id) => model.forget(id)
       :query(conditions, by) => model.query(conditions, by)
     }
   }
