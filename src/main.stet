@@ -122,7 +122,7 @@ fn run(command: Command) {
     :info(folder) => print(ask(folder, cube => report.summary(cube.catalog)))
     :members(folder, name) => print(ask(folder, cube => report.members(cube.catalog, name)))
     :locate(folder, labels) => print(ask(folder, cube => report.location(cube, labels)))
-    :loads(folder) => print(ask_of_whole(folder, cube => report.loads(cube.read_record().listed())))
+    :loads(folder) => print(ask_of_whole(folder, cube => report.loads(cube.read_record())))
   }
 }
 

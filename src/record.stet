@@ -55,16 +55,6 @@ pub fn Record.forget(edit self, position: Size) {
   @forgotten.add(position)
 }
 
-// The loads that haven't been forgotten, in order.
-pub fn Record.listed(self) -> List<Load> {
-  var listed = List<Load>()
-  for position, load in @loads {
-    if not @forgotten.has(position) { listed.push(load) }
-  }
-
-  listed
-}
-
 // The position of the load that's on the list under this ID.
 pub fn Record.find_listed(self, id: Str) -> Size? {
   for position, load in @loads {

@@ -5,7 +5,7 @@ import ./catalog { Catalog, Dimension, count_column, refuse }
 import ./cell_file { Count, Pages, Run }
 import ./layout { page_of, slot_of }
 import ./plan
-import ./record { Load }
+import ./record { Record }
 import ./scan { Scan, has_read_only_before, is_next_read }
 import ./selection { Filter, Members }
 import ./store { Cube, Receipt }
@@ -80,9 +80,10 @@ pub fn receipt(done: Receipt) -> Text {
   text + "{outcome} {load.id}: {load.row_count} {noun}, total {load.total}\n"
 }
 
-pub fn loads(applied: [Load]) -> Text {
+pub fn loads(record: Record) -> Text {
   var text = "id,rows,total\n"
-  for load in applied {
+  for position, load in record.loads {
+    if record.forgotten.has(position) { continue }
     text.add(csv_line([load.id, "{load.row_count}", "{load.total}"]))
   }
 
