@@ -38,6 +38,21 @@ pub type Record {
   pub readonly forgotten: Set<Size> = Set(),
   contents: List<u8> = [],
 }
+  // So a load that's added is on the list.
+  claim every position in @forgotten { position < @loads.size }
+
+pub spec fn Record.lists(self, position: Int, id: Str) -> Bool {
+  0 <= position < @loads.size and @loads[position].id == id and not @forgotten.has(position)
+}
+
+// Whether this is `earlier` with one load taken off the list, which had this ID.
+pub spec fn Record.forgets_just(self, id: Str, earlier: Record) -> Bool {
+  @loads == earlier.loads and any position in 0..@loads.size {
+    earlier.lists(position, id) and every other: Size {
+      @forgotten.has(other) == (earlier.forgotten.has(other) or other == position)
+    }
+  }
+}
 
 pub fn Record.seal(self) -> Seal {
   Seal { size: @contents.size, checksum: crc.crc32c(0, @contents) }
@@ -57,6 +72,11 @@ pub fn Record.forget(edit self, position: Size) {
 
 // The position of the load that's on the list under this ID.
 pub fn Record.find_listed(self, id: Str) -> Size? {
+  claim if result is some(position) { @lists(position, id) }
+  claim if result is none {
+    every position in 0..@loads.size { not @lists(position, id) }
+  }
+
   for position, load in @loads {
     if load.id == id and not @forgotten.has(position) { return position }
   }

@@ -341,11 +341,18 @@ spec fn is_ready(next: Catalog, earlier: Catalog) -> Bool {
 // repeat or its ID is on the list. That takes effect when the catalog is replaced, and the rest is
 // durable by then.
 pub fn Cube.load(take self, id: Str, growing: [Text], input: [u8]) -> Receipt {
-  // No rows are counted under an ID that the record has, and none are counted twice in one run.
+  // No rows are counted under an ID that's on the list, and none are counted twice in one run.
   claim Cube.update_cells.calls.size <= 1
   claim before Cube.update_cells(_, _, _) {
     any Cube.read_record returned found {
-      every earlier in found.loads { earlier.id != id }
+      every position in 0..found.loads.size { not found.lists(position, id) }
+    }
+  }
+
+  // No load is counted a second time, even if it's been forgotten.
+  claim before Cube.update_cells(_, changes, _) {
+    any Cube.read_record returned found {
+      every earlier in found.loads { not describes(earlier, id, changes) }
     }
   }
 
@@ -364,13 +371,15 @@ pub fn Cube.load(take self, id: Str, growing: [Text], input: [u8]) -> Receipt {
     load is some(sizes) and sizes.without == old @catalog.seal.size
   }
 
-  // The record gains this load, and loses none.
+  // The list gains this load, and loses none.
   claim before Record.save(kept, _) {
     any Cube.read_record returned found {
       any Cube.update_cells(_, changes, _) returned _ {
         kept.loads.size == found.loads.size + 1
           and found.loads.is_prefix_of(kept.loads)
           and describes(kept.loads[found.loads.size], id, changes)
+          and kept.forgotten == found.forgotten
+          and kept.lists(found.loads.size, id)
       }
     }
   }
@@ -458,6 +467,60 @@ pub data MaybeForgotten { cause: io.Error }
 
 // Takes a load off the list. That takes effect when the catalog is replaced, as a load does.
 pub fn Cube.forget(take self, id: Str) {
+  // It changes no count, and no file but the journal, the record and the catalog.
+  claim never uses files except [
+    Cube.read_record,
+    journal.save,
+    Record.save,
+    io.Folder.save,
+    journal.discard,
+  ]
+
+  claim never uses io.File.write_at
+  claim never uses io.File.resize
+  claim before journal.save(_, _, runs, _, _) { runs.is_empty() }
+
+  // The list loses a load with this ID, and no other.
+  claim before Record.save(kept, _) {
+    any Cube.read_record returned found { kept.forgets_just(id, found) }
+  }
+
+  // By then there's a journal that can tell this catalog from the one that replaces it.
+  claim before Record.save(kept, _) {
+    any journal.save(_, _, _, entry, _) returned _ {
+      entry is some(sizes)
+        and sizes.without == old @catalog.seal.size
+        and sizes.with_entry == kept.seal().size
+    }
+  }
+
+  // Once the record is durable, one save brings in its seal. That changes no member, and moves no
+  // cell.
+  claim before io.Folder.save(_, name, contents, _, is_durable) {
+    name == catalog_name
+      and is_durable
+      and any Catalog.encode(saved) returned encoded {
+        encoded == contents
+          and saved.layout == old @catalog.layout
+          and identical(saved.dimensions, old @catalog.dimensions)
+          and any Record.save(kept, _) returned _ { saved.seal == kept.seal() }
+      }
+  }
+
+  // Until then, the journal stays.
+  claim before journal.discard(_) { io.Folder.save returned _ }
+
+  // It succeeds by taking effect, and no failure but `MaybeForgotten` comes from one that may have.
+  claim if succeeds { io.Folder.save returned _ }
+  claim if fails { fails MaybeForgotten or io.Folder.save never called }
+
+  // It only refuses an ID that isn't on the list.
+  claim if fails Refusal(_) {
+    any Cube.read_record returned found {
+      every position in 0..found.loads.size { not found.lists(position, id) }
+    }
+  }
+
   var record = @read_record()
   position = record.find_listed(id) else fail refuse("\"{id}\" isn't on the list of loads")
   record.forget(position)
