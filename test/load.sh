@@ -1,5 +1,6 @@
 #!/bin/sh
 # Has the built program, $PROGRAM, load 5 million rows, while it's killed, repeated and run twice.
+# It also kills a forget.
 set -eu
 
 cube() { "$PROGRAM" "$@"; }
@@ -49,6 +50,24 @@ for delay in 0 0.01 0.03 0.1; do
   week=$((week + 10))
 done
 [ "$(cube total c)" = "$(sum ./*.csv)" ] || fail "a load wasn't counted exactly once"
+
+# After a forget that's killed, the load is on the list or off it, and nothing else has changed.
+for id in from-20 large from-40 from-10; do
+  state > before
+  grep -v "^$id," before > after
+  "$PROGRAM" forget c "$id" &
+  while [ ! -e c/journal ] && kill -0 $! 2> /dev/null; do :; done
+  kill -KILL $! 2> /dev/null || true
+  wait $! 2> /dev/null || true
+
+  state > killed
+  if cmp -s killed before; then
+    cube forget c "$id"
+    state > killed
+  fi
+  cmp -s killed after || fail "forgetting $id did more or less than take it off the list"
+done
+[ "$(cube load c large large.csv)" = "already loaded $summary" ] || fail "it was counted again"
 
 # A load lets go of the cube before it prints, so its output can drive a change. The labels take
 # more than a pipe holds.
