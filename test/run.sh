@@ -55,6 +55,28 @@ expect 'already loaded 2027-W03: 2 rows, total 42' \
 expect 'id,rows,total
 2027-W03,2,42' cube loads weekly
 
+# README.md's correction of that week.
+cat > undo.csv <<END
+week,region,plan,handset,count
+2027-W03,west,prepaid,smart,-30
+2027-W03,north,contract,basic,-12
+END
+cube add weekly undo.csv
+cube forget weekly 2027-W03
+expect 'id,rows,total' cube loads weekly
+
+cat > week3.csv <<END
+week,region,plan,handset,count
+2027-W03,west,prepaid,smart,33
+2027-W03,north,contract,basic,12
+END
+
+expect 'loaded 2027-W03: 2 rows, total 45' \
+  cube load weekly 2027-W03 week3.csv --grow week --grow region
+expect 'id,rows,total
+2027-W03,2,45' cube loads weekly
+expect 45 cube total weekly --where week=2027-W03
+
 # A query can be piped into a batch on the same cube.
 cube slice usage --where region=east | cube add usage
 expect 179 cube total usage
