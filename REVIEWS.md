@@ -73,3 +73,71 @@ README.md or NOTES.md names the first three gaps. Each of these was tried, and c
 - 100 million cells with 5 million rows, 3 million labels, 64 dimensions, and growth too large to fit.
 
 Not tried: a real power cut or full disk, a second user, a Mac, NFS, or older builds.
+
+## 2027-01-07, second review, at "Say more plainly in the README what's proved, and how to restore a backup"
+
+This looked where the first review didn't. The code is the same, so that one's two bugs still stand.
+
+### Bugs
+One small one, which changes no count.
+
+**1. A load that fails can leave the record of loads closed to the cube's group.** The cube is shared
+with a group of readers, and the job's account owns it but isn't in that group. Run this as root.
+`setpriv` takes away root's privileges, so that it's an ordinary owner.
+
+```sh
+cube create c week
+printf 'week,count\nW1,10\n' | cube load c one --grow week
+chgrp -R 1234 c; chmod 750 c; chmod 640 c/*
+printf 'week,count\nW1,5\n' | setpriv --bounding-set=-all cube load c two
+setpriv --bounding-set=-all cube loads c         # rolls that load back
+ls -ln c
+```
+
+- Right: `load-record` still has mode 640 and group 1234, whether the load works or is refused.
+  NOTES.md says that the journal and the record get the same permissions as `cells`.
+- Seen: the load warns that a saved file has fewer permissions, and exits with 5, as does a retry. It
+  isn't applied, but `load-record` now has mode 600 and group 0, and keeps them after the rollback.
+  So the group can no longer read the file that `loads` needs. The journal had mode 600 too.
+
+### For the owner to decide
+README.md or NOTES.md names all of these gaps but the last two. Each was tried, and could hurt a user.
+
+- **A week that's loaded late gives wrong-looking ranges, with exit code 0.** Ranges go by the order of
+  growth, and a retry or a parallel backfill changes that for good. After loads of W01, W03, W04 and
+  then W02, with 10 each, W01 to W03 was 20, W01 to W02 was 40, and `--from` W02 was 10. A single load
+  of `W1` to `W12` sorts them by bytes, so W1 to W4 was 70. This one needs no fault or misuse.
+- **A slow copy that overlaps a batch is a wrong backup that passes every check.** The batch ran when
+  30 of 77 MB had been copied. The copy had about 60% of it, and `total` exited with 0. README.md says
+  not to do that, but gives no way to keep an unattended job out. `flock -s c cp -r c backup` worked.
+- **After a batch fails, users who can only read have no answers until a writer runs a command.** An
+  `add` met a full disk and exited with 3. With no permission to write, `total` and `info` then said
+  just `cells: access is denied`. If the only writer is the weekly job, that could last a week.
+- **One bad export can enlarge the cube for good.** With the region and plan headings swapped, a load
+  with `--grow` for both succeeded, and took the cube from 77 MB to 439 MB. Each later week is then
+  over five times as large, and `forget` doesn't take members back.
+- **A killed extension slows every total until the next change.** With 7.7 GB left over, one week's
+  total took 3 s each time, in place of 7 ms.
+- **A change that's suspended while it waits blocks later queries in silence.** A `total` had printed
+  nothing after 25 s, not even the notice that it gives for a running change.
+- **A load that's waiting during a restore goes into the old cube.** After `mv c c.old` and
+  `cp -r backup c`, it printed `loaded` and exited with 0, but only `c.old` had its rows.
+- **NOTES.md's target for a slice, ten million rows in 1 s and 400 MB, depends on the cube's shape.** It
+  was met with four dimensions. With one dimension of ten million labels it took 6.3 s and 1.8 GB, and
+  one cell's total took 5.3 s. With 23 dimensions, 8.4 million rows took 2.6 s.
+
+### Tried, with nothing found
+- 10,000 changes with one or two faults each, some lasting, followed by 14,795 commands with a fault
+  during the recovery. The faults were kills, SIGHUP and seven kinds of error, injected by `strace`.
+- 3,585 flipped bits, cuts, wiped ranges and added bytes, in each of the four files, with and without a
+  journal. Each gave the right answer or exit code 4.
+- Four older builds: 400 runs in which one version was killed in a change and another took over.
+- 7,200 loads on 5 to 12 dimensions, each followed by a slice and subtotals, against a separate model.
+  Every slice's reads, as `strace` saw them, were just the pages that `plan` listed, in order.
+- Labels that look like options, odd numbers and broken CSV. Input from a FIFO, a terminal that hangs
+  up, a socket that's reset, a file that's partly read, and non-blocking pipes. Signals during input.
+- A sync and a sender that each took 75 s, a limit on file size, and locks that aren't supported.
+- Read-only files and folders, other owners and groups, a link that's switched or a cube that's removed
+  while a command waits, and three `create`s at once.
+
+Not tried: a real power cut or full disk, a real second account, a Mac, or NFS.
