@@ -952,6 +952,33 @@ test "a week is loaded in one step, exactly once" with scenarios {
   })
 }
 
+test "a range has a week that was loaded late" with scenarios {
+  scenarios.run(main, autostart: false, () => {
+    run_all(["create c week"])
+    for week in ["W01", "W03", "W04", "W02"] {
+      _ = output_of("load c {week} --grow week", "week,count\n{week},10\n")
+    }
+
+    expect output_of("total c --from week=W01 --to week=W03") == "30\n"
+    expect output_of("total c --from week=W01 --to week=W02") == "20\n"
+  })
+}
+
+test "a range goes by its labels' numbers, and its output by the order of growth" with scenarios {
+  scenarios.run(main, autostart: false, () => {
+    run_all(["create c week", "grow c week 2027-W1 unknown 2027-W3 2026-W52 2027-W10 2027-W2"])
+    rows = "2026-W52,1\n2027-W1,10\n2027-W2,100\n2027-W3,1000\n2027-W10,10000\nunknown,100000\n"
+    expect output_of("load c all", "week,count\n{rows}") == "loaded all: 6 rows, total 111111\n"
+
+    expect output_of("total c --from week=2027-W2 --to week=2027-W10 --by week")
+      == "week,count\n2027-W3,1000\n2027-W10,10000\n2027-W2,100\n"
+    expect output_of("slice c --to week=2027-W3")
+      == "week,count\n2027-W1,10\nunknown,100000\n2027-W3,1000\n2026-W52,1\n2027-W2,100\n"
+    expect run_command("total c --from week=2027-W1 --to week=2026-W52")
+      == failure(1, "the range of week ends before it starts")
+  })
+}
+
 test "a load's new labels are sorted by their bytes, and placed as grow would place them"
     with scenarios {
   with_sample(() => {
