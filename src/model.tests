@@ -196,6 +196,13 @@ fn Model.named(self, conditions: [Condition], bound: Bound, dimension: Int) -> L
     .map(condition => @picked(dimension, condition.pick))
 }
 
+// Each of the model's labels is a letter and a number, and no two are tied.
+fn Model.is_before(self, dimension: Int, a: Int, b: Int) -> Bool {
+  (left, right) = (@labels[dimension][a], @labels[dimension][b])
+  if left[0] != right[0] { return a < b }
+  (left.bytes[1..].to_int() else never) < (right.bytes[1..].to_int() else never)
+}
+
 fn Model.query(self, conditions: [Condition], by: [Dimension]) {
   var options = "", wanted = List<List<Int>>(), is_backward = false
   for d, ages in @ages {
@@ -206,11 +213,11 @@ fn Model.query(self, conditions: [Condition], by: [Dimension]) {
     for member in from { options.add(" --from {names[d]}={@labels[d][member]}") }
     for member in to { options.add(" --to {names[d]}={@labels[d][member]}") }
 
-    if from.any(first => to.any(last => last < first)) { is_backward = true }
+    if from.any(first => to.any(last => @is_before(d, last, first))) { is_backward = true }
     wanted.push(List.filled_by(ages.size, member => member).filter(member => {
       (only.is_empty() or only.has(member))
-        and from.all(first => first <= member)
-        and to.all(last => member <= last)
+        and from.all(first => not @is_before(d, member, first))
+        and to.all(last => not @is_before(d, last, member))
     }))
   }
 
