@@ -26,6 +26,7 @@
 15. Forgetting a load changes no count and no member, and takes no other load off the list.
 16. After a `forget` that's cut off, the load is either on the list or off it, and no command reports
     damage.
+17. Ties aside, which numbered weeks are in a range never depends on when they were loaded.
 
 ## Other rules that a user would notice
 - A count is a whole number from 0 to 2^63 - 1. Totals may be larger.
@@ -54,6 +55,8 @@
   space, such as a tab or a line break. A dimension's name can't be `count` or contain `=`.
 - Members can't be removed or renamed.
 - A query that names an unknown dimension or label, or a range that ends before it starts, is refused.
+- With several `--from` or `--to` for one dimension, a member has to be within each. The query is
+  refused if any `--to` is before any `--from`.
 - Subtotals include zeros, and are in the order of `--by` and then of growth. A selection with no
   cells has a total of 0 and no subtotals. A slice is in the order of addresses.
 - A slice keeps its rows nowhere that another user can read or that outlasts a kill. Ten million

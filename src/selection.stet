@@ -1,6 +1,7 @@
 // Which cells a query is about.
 import cli
 import ./catalog { Catalog, Dimension, refuse }
+import ./numbering
 
 // Some of one dimension's members.
 pub type Members { pub readonly numbers: List<Size> }
@@ -59,14 +60,20 @@ pub spec fn Selection.is_in_row(self, cell: [Size], ranks: [Size], along: Int, n
 // that `only` gives for its dimension, if any, and within all of that dimension's limits.
 pub data Filter {
   only: List<(Text, Text)> = [],  // keep this member; repeat it to keep several
-  from: List<(Text, Text)> = [],  // keep this member and those added after it
-  to: List<(Text, Text)> = [],    // keep this member and those added before it
+  from: List<(Text, Text)> = [],  // keep this member and later ones, by number or else by age
+  to: List<(Text, Text)> = [],    // keep this member and earlier ones, by number or else by age
 }
 
 pub Filter is cli.Cli {
   only as "--where DIMENSION=LABEL"
   from as "--from DIMENSION=LABEL"
   to as "--to DIMENSION=LABEL"
+}
+
+// How a range compares two members: by their labels' numbers, or else by the order of growth. That
+// isn't transitive, so no end of a range can stand in for another.
+fn is_before(dimension: Dimension, a: Size, b: Size) -> Bool {
+  numbering.is_lower(dimension.labels[a], dimension.labels[b]) else (a < b)
 }
 
 spec fn names_member(conditions: [(Text, Text)], dimension: Dimension, member: Int) -> Bool {
@@ -89,14 +96,18 @@ pub spec fn Filter.is_known(self, catalog: Catalog, dimension: Dimension) -> Boo
     and are_known(@to, catalog, dimension)
 }
 
+spec fn Filter.spans(self, dimension: Dimension, member: Int) -> Bool {
+  0 <= member < dimension.labels.size and every limit in 0..dimension.labels.size {
+    not (names_member(@from, dimension, limit) and is_before(dimension, member, limit))
+      and not (names_member(@to, dimension, limit) and is_before(dimension, limit, member))
+  }
+}
+
 pub spec fn Filter.keeps(self, dimension: Dimension, member: Int) -> Bool {
   0 <= member < dimension.labels.size
     and (names_member(@only, dimension, member)
       or every (name, _) in @only { name != dimension.name })
-    and every limit in 0..dimension.labels.size {
-      (limit <= member or not names_member(@from, dimension, limit))
-        and (member <= limit or not names_member(@to, dimension, limit))
-    }
+    and @spans(dimension, member)
 }
 
 // The members that the conditions name in one dimension.
@@ -124,6 +135,16 @@ fn named_members(catalog: Catalog, dimension: Size, conditions: [(Text, Text)]) 
   members
 }
 
+fn is_within(dimension: Dimension, member: Size, starts: [Size], ends: [Size]) -> Bool {
+  require member < dimension.labels.size
+  require starts.all(first => first < dimension.labels.size)
+  require ends.all(last => last < dimension.labels.size)
+  claim never panics
+
+  starts.all(first => not is_before(dimension, member, first))
+    and ends.all(last => not is_before(dimension, last, member))
+}
+
 pub fn select(catalog: Catalog, filter: Filter) -> Selection {
   // A member is wanted just if the filter keeps it.
   claim if succeeds {
@@ -148,14 +169,18 @@ pub fn select(catalog: Catalog, filter: Filter) -> Selection {
     }
 
     only = Set.of(named_members(catalog, at, filter.only))
-    first = named_members(catalog, at, filter.from).max() else 0
-    last = named_members(catalog, at, filter.to).min() else dimension.labels.size
-    if first > last {
+    starts = named_members(catalog, at, filter.from)
+    ends = named_members(catalog, at, filter.to)
+    if starts.any(first => ends.any(last => is_before(dimension, last, first))) {
       fail refuse("the range of {dimension.name} ends before it starts")
     }
 
+    prove every member in 0..dimension.labels.size {
+      is_within(dimension, member, starts, ends) == filter.spans(dimension, member)
+    }
+
     wanted.push(Members.matching(dimension.labels.size, member => {
-      first <= member <= last and (only.is_empty() or only.has(member))
+      (only.is_empty() or only.has(member)) and is_within(dimension, member, starts, ends)
     }))
   }
 

@@ -21,7 +21,7 @@ test "several labels of one dimension are alternatives, and each counts once" {
   expect selected(Filter { only }) == [[0, 3], [1]]
 }
 
-test "a range includes both ends, and goes by the order of growth" {
+test "a range includes both ends, and without numbers goes by the order of growth" {
   expect selected(Filter { from: [("month", "feb")], to: [("month", "mar")] }) == [[1, 2], [0, 1]]
   expect selected(Filter { from: [("month", "feb")], only: [("month", "jan")] }) == [[], [0, 1]]
   expect selected(Filter { from: [("month", "apr")], to: [("month", "feb")] }) fails Refusal {
