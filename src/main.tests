@@ -1472,6 +1472,24 @@ test "a forget that finds a cut-off load sees all of it or none" with scenarios 
   })
 }
 
+// Copies a backup's files over those in a folder, and leaves any others.
+fn restore(backup: [(Text, List<u8>)], folder: Str) {
+  for (name, contents) in backup { write_file("{folder}/{name}", contents) }
+}
+
+test "a backup that's put back after a killed batch gives no wrong total" with scenarios {
+  with_sample(() => {
+    backup = files_in_cube()
+    write_file("two.csv", header + "w1,north,100\nw3,south,100\n")
+    _ = output_of("load c two two.csv")
+    _ = simulate(only: [:crash], () => run_command("add c", input: header + "w1,north,1\n"))
+    restore(backup, "c")
+
+    slice = run_command("slice c")
+    expect slice.exit_code == 4 or slice.stdout == header + "w1,north,5\nw3,south,20\nw2,east,300\n"
+  })
+}
+
 type Steps = List<model.Step> where it.size <= 12
 
 test "any history of growth, batches and queries matches the model" (
