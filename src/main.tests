@@ -1490,6 +1490,56 @@ test "a backup that's put back after a killed batch gives no wrong total" with s
   })
 }
 
+// Each of the cells is on a page of its own.
+table Change   | arguments: Str          | cells: Str {
+  add_one      | "add c"                 | "w1,north"
+  add_all      | "add c"                 | "w1,north w3,south w2,east"
+  set_two      | "set c"                 | "w1,north w2,east"
+  load_one     | "load c one"            | "w3,south"
+  load_all     | "load c all"            | "w1,north w3,south w2,east"
+  load_growing | "load c w4 --grow week" | "w1,north w4,north"
+  forget       | "forget c one"          | ""
+  grow         | "grow c week w4"        | ""
+}
+
+// Each change has an amount of its own, so none writes just what an earlier backup has.
+fn Change.run(self, amount: Int) -> CommandResult {
+  rows = @cells.words().map(cell => "{cell},{amount}\n")
+  run_command(@arguments, input: header + rows.join(""))
+}
+
+// Leaves out the hidden, unfinished copies, which are never read.
+fn finished_files() -> List<(Text, List<u8>)> {
+  files_in_cube().filter(((name, _)) => not name.starts_with("."))
+}
+
+test "whatever change was killed, a command goes by a restored backup alone, or changes nothing"
+    with scenarios {
+  set_time_limit(120s)
+  with_sample(() => {
+    if each(false, true) { _ = Change.load_one.run(1000) }
+    backup = files_in_cube()
+    if each(none, Change.add_all, Change.load_all) is some(lost) { _ = lost.run(2000) }
+
+    killed = each(Change.add_one, Change.set_two, Change.load_growing, Change.forget, Change.grow)
+    _ = simulate(only: [:crash], () => killed.run(4000))
+    restore(backup, "c")
+    restore(backup, "d")
+
+    write_file("jan.csv", january)
+    changes: List<Text> = ["load c jan jan.csv", "add c jan.csv", "forget c one", "grow c week y"]
+    for command in each(changes + load_reads, load_reads + changes) {
+      before = finished_files()
+      outcome = run_command(command)
+      if outcome.exit_code == 4 {
+        expect outcome.stdout == "" and finished_files() == before
+      } else {
+        expect (command, outcome) == (command, run_command(command.replace(" c", " d")))
+      }
+    }
+  })
+}
+
 type Steps = List<model.Step> where it.size <= 12
 
 test "any history of growth, batches and queries matches the model" (
