@@ -157,6 +157,11 @@ pub fn Pages.set_count(edit self, address: Address, count: Count) {
   @bytes.store_le64(@position_of(address), u64(count))
 }
 
+// The checksum that one of these pages would be written with.
+pub fn Pages.checksum_of(self, number: PageNumber) -> u64 {
+  checksum(number, @bytes[(number - @first) * page_size..][..checksum_at])
+}
+
 // Makes room for the run's pages, and leaves the buffer's old bytes in them.
 fn Pages.move_to(edit self, run: Run) {
   size = (run.end - run.first) * page_size

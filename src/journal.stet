@@ -10,6 +10,10 @@
 // A change that adds an entry to the record of loads has to replace the catalog too, so that's the
 // moment when it takes effect. Its journal starts with `entry_marker` and `RecordSizes`, which tell
 // whether that moment came.
+//
+// A backup that's copied over the cube leaves the journal there, so it has to say which files it's
+// for. `tie_marker` and a `Tie` come before the number of runs, and after the last run is the
+// checksum that the change gives each page. Earlier versions wrote none of those.
 import io
 import ./cell_file {
   Damage, Pages, Run, buffer_pages, cells_name, is_written, page_size, stored_count,
@@ -23,6 +27,10 @@ pub const draft_name = ".journal.draft"
 
 // No journal has this many runs.
 const entry_marker = Int.max_value()
+const tie_marker = 1 << 62
+
+// The checksum of the catalog that the change began with, and the number of pages in the journal.
+data Tie { catalog_checksum: Int, page_total: Int }
 
 // The size of the record of loads, without the change's entry and with it.
 pub data RecordSizes { without: Int, with_entry: Int }
@@ -55,28 +63,32 @@ spec fn has_old_runs(cells: io.File, runs: [Run]) -> Bool {
 fn add_runs<E>(
   cells: io.File,
   runs: [Run],
-  check: fn(edit Pages) fails E | io.Error | Damage,
+  change: fn(edit Pages) fails E | io.Error | Damage,
   add: fn([u8]) fails io.Error,
 ) fails E | io.Error | Damage {
   add(u64(runs.size).le_bytes())
-  var pages = Pages.new()
+  var pages = Pages.new(), new_checksums = List<u8>()
   for done, run in runs {
     invariant has_old_runs(cells, runs[..done])
 
     pages.read(cells, run)
     add_run(pages, add)
-    check(edit pages)
+    change(edit pages)
+    for number in run.first..run.end { new_checksums.put_le64(pages.checksum_of(number)) }
   }
+
+  add(new_checksums)
 }
 
-// Durably saves the runs as they are in `cells`. `check` gets each of them once it has been copied,
-// and if that fails, no journal is left.
+// Durably saves the runs as they are in `cells`. `change` gets each of them once it has been
+// copied, and has to make it what will be written. If that fails, no journal is left.
 pub fn save<E>(
   folder: io.Folder,
   cells: io.File,
   runs: [Run],
   entry: RecordSizes?,
-  check: fn(edit Pages) fails E | io.Error | Damage,
+  catalog_checksum: u32,
+  change: fn(edit Pages) fails E | io.Error | Damage,
 ) fails E | io.Error | Damage {
   claim if succeeds { has_old_runs(cells, runs) }
 
@@ -93,7 +105,9 @@ pub fn save<E>(
       for number in [entry_marker, sizes.without, sizes.with_entry] { add(u64(number).le_bytes()) }
     }
 
-    add_runs(cells, runs, check, add)
+    page_total = runs.sum(run => run.end - run.first)
+    for number in [tie_marker, Int(catalog_checksum), page_total] { add(u64(number).le_bytes()) }
+    add_runs(cells, runs, change, add)
   })
 
   folder.rename(draft_name, file_name)
@@ -117,7 +131,8 @@ spec fn number_at(journal: [u8], at: Int) -> Int {
 
 // Where a journal has its number of runs.
 spec fn start_of_count(journal: [u8]) -> Int {
-  if number_at(journal, 0) == entry_marker { 24 } else { 0 }
+  at = if number_at(journal, 0) == entry_marker { 24 } else { 0 }
+  if number_at(journal, at) == tie_marker { at + 24 } else { at }
 }
 
 spec fn count_of_runs(journal: [u8]) -> Int { number_at(journal, start_of_count(journal)) }
@@ -162,7 +177,7 @@ fn read_number(journal: io.File, edit at: Int) -> Int {
   Int.of(bytes.load_le64(0)) else fail damage()
 }
 
-// Leaves `at` on the number of runs. Returns none if the change has no entry in the record.
+// Leaves `at` on what comes next. Returns none if the change has no entry in the record.
 fn read_header(journal: io.File, edit at: Int) -> RecordSizes? {
   if read_number(journal, edit at) != entry_marker {
     at = 0
@@ -173,6 +188,31 @@ fn read_header(journal: io.File, edit at: Int) -> RecordSizes? {
   with_entry = read_number(journal, edit at)
   if without >= with_entry { fail damage() }
   RecordSizes { without, with_entry }
+}
+
+// Leaves `at` on the number of runs. Returns none if an earlier version wrote the journal.
+fn read_tie(journal: io.File, edit at: Int) -> Tie? {
+  if read_number(journal, edit at) != tie_marker {
+    at -= 8
+    return none
+  }
+
+  Tie { catalog_checksum: read_number(journal, edit at), page_total: read_number(journal, edit at) }
+}
+
+fn read_run(journal: io.File, edit at: Int, page_count: PageNumber, edit pages: Pages) {
+  first = read_number(journal, edit at)
+  end = read_number(journal, edit at)
+  if not (first < end <= page_count and end - first <= buffer_pages) { fail damage() }
+
+  pages.read_copy(journal, at, Run { first, end }) catch Damage(_) { fail damage() }
+  at += pages.bytes.size
+}
+
+fn end_of_runs(journal: io.File, tie: Tie?) -> Int {
+  page_total = tie?.page_total else 0
+  if page_total > journal.size() / page_size { fail damage() }
+  journal.size() - page_total * 8
 }
 
 // What left a journal behind.
@@ -194,6 +234,41 @@ pub fn origin(folder: io.Folder, record_size: Size) -> Origin {
   if record_size == sizes.without { return :unfinished_entry }
   if record_size == sizes.with_entry { return :finished_entry }
   fail Damage { message: "the journal doesn't match the catalog" }
+}
+
+fn stranger() -> Damage {
+  Damage { message: "the journal isn't for these files; restore a backup into an empty folder" }
+}
+
+// Fails unless the journal is whole, and its change could have left the cube as it is: with the
+// same catalog, and with each of its pages old, new or torn.
+pub fn check(folder: io.Folder, cells: io.File, page_count: PageNumber, catalog_checksum: u32) {
+  claim never uses files except [files.read]
+
+  journal = folder.open(file_name)
+  var at = 0, saved = Pages.new(), found = Pages.new()
+  _ = read_header(journal, edit at)
+  tie = read_tie(journal, edit at)
+  if tie is some(its) and its.catalog_checksum != catalog_checksum { fail stranger() }
+
+  end = end_of_runs(journal, tie)
+  var checksums_at = end
+  for _ in 0..read_number(journal, edit at) {
+    read_run(journal, edit at, page_count, edit saved)
+    if tie is none { continue }
+
+    new_checksums =
+      journal.read_exact(checksums_at, (saved.end() - saved.first) * 8) else fail damage()
+    checksums_at += new_checksums.size
+    for number in saved.first..saved.end() {
+      found.read(cells, Run { first: number, end: number + 1 }) catch Damage(_) { continue }
+      checksum = found.checksum_of(number)
+      is_new = checksum == new_checksums.load_le64((number - saved.first) * 8)
+      if not is_new and checksum != saved.checksum_of(number) { fail stranger() }
+    }
+  }
+
+  if at != end { fail damage() }
 }
 
 // Puts the old pages back. If it's interrupted, the journal stays and it can be run again.
@@ -223,6 +298,7 @@ pub fn roll_back(folder: io.Folder, cells: io.File, page_count: PageNumber) {
   journal = folder.open(file_name)
   var at = 0, pages = Pages.new()
   _ = read_header(journal, edit at)
+  tie = read_tie(journal, edit at)
   run_count = read_number(journal, edit at)
   for _done in 0..run_count {
     invariant every contents: List<u8> {
@@ -233,16 +309,11 @@ pub fn roll_back(folder: io.Folder, cells: io.File, page_count: PageNumber) {
       }
     }
 
-    first = read_number(journal, edit at)
-    end = read_number(journal, edit at)
-    if not (first < end <= page_count and end - first <= buffer_pages) { fail damage() }
-
-    pages.read_copy(journal, at, Run { first, end }) catch Damage(_) { fail damage() }
-    at += pages.bytes.size
+    read_run(journal, edit at, page_count, edit pages)
     pages.write(cells)
   }
 
-  if at != journal.size() { fail damage() }
+  if at != end_of_runs(journal, tie) { fail damage() }
   cells.sync()
   discard(folder)
 }

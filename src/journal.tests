@@ -6,6 +6,8 @@ const saved_runs: List<Run> = [Run { first: 0, end: 1 }, Run { first: 2, end: 4 
 
 const sample_sizes = RecordSizes { without: 64, with_entry: 192 }
 
+const catalog_checksum: u32 = 7
+
 // Makes four pages with a count on each, and saves all but the second in a journal.
 fn journaled_cells(folder: io.Folder, load: RecordSizes? = none) -> io.File {
   cells = folder.open_to_write("cells")
@@ -16,7 +18,10 @@ fn journaled_cells(folder: io.Folder, load: RecordSizes? = none) -> io.File {
   for page in 0..4 { pages.set_count(page * 511, page + 1) }
   pages.write(cells)
 
-  save(folder, cells, saved_runs, load, (edit copied) => copied.set_count(copied.first * 511, 99))
+  save(folder, cells, saved_runs, load, catalog_checksum, (edit copied) => {
+    copied.set_count(copied.first * 511, 99)
+  })
+
   cells
 }
 
@@ -37,13 +42,45 @@ test "a damaged journal is reported and kept" {
   cells = journaled_cells(folder)
   journal = folder.open_to_write("journal")
   if each(true, false) {
-    journal.resize(each(0, 8, 24 + 4096, journal.size() - 1))
+    journal.resize(each(0, 8, 24, 32, 48 + 4096, journal.size() - 24, journal.size() - 1))
   } else {
-    journal.write_at(each(0, 7, 8, 17, 30, 24 + 4096), [1])
+    journal.write_at(each(0, 7, 16, 23, 24, 31, 32, 41, 54, 48 + 4096), [1])
+  }
+
+  expect check(folder, cells, 4, catalog_checksum) fails Damage {
+    message: "the journal can't be read",
   }
 
   expect roll_back(folder, cells, 4) fails Damage { message: "the journal can't be read" }
   expect exists(folder)
+}
+
+type PageState = as_it_was | as_changed | torn | other
+
+test "a journal is for the same catalog, with each of its pages old, new or torn" {
+  folder = io.Folder.open_or_create("c")
+  cells = journaled_cells(folder, each(none, sample_sizes))
+  states = List.filled_by(3, _ => each(PageState.all))
+
+  var pages = Pages.new()
+  for number, state in states {
+    pages.read(cells, Run { first: number, end: number + 1 })
+    if state is not :as_it_was {
+      pages.set_count(number * 511, if state is :as_changed { 99 } else { 98 })
+    }
+
+    pages.write(cells)
+    if state is :torn { cells.write_at(number * 4096 + 100, "torn") }
+  }
+
+  expect check(folder, cells, 4, catalog_checksum + 1) fails Damage { .. }
+
+  // The journal doesn't have page 1.
+  if states[0] is :other or states[2] is :other {
+    expect check(folder, cells, 4, catalog_checksum) fails Damage { .. }
+  } else {
+    check(folder, cells, 4, catalog_checksum)
+  }
 }
 
 test "the catalog's size for the record says whether a load took effect" {

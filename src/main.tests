@@ -1,4 +1,5 @@
 import codec
+import crc
 import file_details
 import server/scenarios {
   CommandResult, HostProcess, check_all_or_nothing, check_concurrent, main_host, read_file_bytes,
@@ -278,8 +279,9 @@ test "whatever fails, a batch that's larger than the buffer is applied whole or 
 fn contents_of(path: Str) -> List<u8> { read_file_bytes(path) else panic("the file is there") }
 
 // Leaves the files as a power cut would while `wide_batch` is written: every page is new but for
-// one that's torn. Cubes that are already on disk depend on the journal having this format.
-fn cut_off_wide_batch() {
+// one that's torn. Cubes that are already on disk depend on the journal having this format, which
+// in earlier versions wasn't tied to the other files.
+fn cut_off_wide_batch(is_tied: Bool = false) {
   old_cells = contents_of("c/cells")
   _ = output_of("add c", wide_batch())
 
@@ -291,6 +293,14 @@ fn cut_off_wide_batch() {
   }
 
   var cells = contents_of("c/cells")
+  if is_tied {
+    tie = [1 << 62, Int(crc.crc32c(0, contents_of("c/catalog"))), buffer_pages + 2]
+    journal = tie.flat_map(number => concat([u64(number).le_bytes()])) + journal
+    for (first, end) in wide_runs {
+      for page in first..end { journal.extend(cells[page * 4096 + 4088..][..8]) }
+    }
+  }
+
   cells[buffer_pages * 4096] ^= 1
   write_file("c/cells", cells)
   write_file("c/journal", journal)
@@ -303,7 +313,7 @@ test "whatever cuts off a rollback, nobody sees any of the batch" with scenarios
   set_time_limit(120s)
   with_wide_cube(buffer_pages + 3, () => {
     old_cells = contents_of("c/cells")
-    cut_off_wide_batch()
+    cut_off_wide_batch(is_tied: each(false, true))
 
     (command, output) = each(("total c", "25\n"), ("grow c week w0", ""))
     outcome = simulate(() => run_command(command))
@@ -1487,6 +1497,24 @@ test "a backup that's put back after a killed batch gives no wrong total" with s
 
     slice = run_command("slice c")
     expect slice.exit_code == 4 or slice.stdout == header + "w1,north,5\nw3,south,20\nw2,east,300\n"
+  })
+}
+
+test "a backup with just what a killed batch was writing is told by its catalog" with scenarios {
+  with_sample(() => {
+    backup = files_in_cube()
+    _ = output_of("load c two", header + "w1,north,100\nw3,south,100\n")
+    _ = simulate(only: [:crash], () => run_command("set c", input: header + "w1,north,5\n"))
+    restore(backup, "c")
+
+    expected = if names_in_cube().has("journal") {
+      advice = "restore a backup into an empty folder"
+      failure(4, "the cube is damaged: the journal isn't for these files; {advice}")
+    } else {
+      CommandResult { stdout: "325\n" }
+    }
+
+    expect run_command("total c") == expected
   })
 }
 

@@ -1,5 +1,6 @@
 // A cube on disk: a folder that holds its catalog, its cells, any record of loads and, during a
 // batch, a journal.
+import crc
 import file_trees
 import io
 import system { Disk }
@@ -18,6 +19,7 @@ const catalog_name = "catalog"
 pub type Cube {
   pub readonly catalog: Catalog,
   pub readonly cells: io.File,
+  catalog_checksum: u32,
   folder: io.Folder,
   lock: io.Lock,
 }
@@ -60,7 +62,7 @@ fn read_cube(take folder: io.Folder, take lock: io.Lock, is_writable: Bool) -> C
     fail Damage { message: "the cells file is cut short" }
   }
 
-  Cube { catalog: saved, cells, folder, lock }
+  Cube { catalog: saved, cells, catalog_checksum: crc.crc32c(0, contents), folder, lock }
 }
 
 spec fn is_nothing_left_to_undo() -> Bool {
@@ -126,17 +128,25 @@ fn Cube.undo_cut_off_batch(self) {
     last journal.origin returned :batch or record.cut_back returned _
   }
 
+  // Nothing is undone until the journal is known to be for these files.
+  claim before record.cut_back(_, _) { journal.check returned _ }
+  claim before journal.roll_back(_, _, _) { journal.check returned _ }
+
   claim if succeeds { is_nothing_left_to_undo() }
 
   if not journal.exists(@folder) { return }
 
   match journal.origin(@folder, @catalog.seal.size) {
-    :batch => journal.roll_back(@folder, @cells, @catalog.layout.page_count)
+    :batch => {
+      journal.check(@folder, @cells, @catalog.layout.page_count, @catalog_checksum)
+      journal.roll_back(@folder, @cells, @catalog.layout.page_count)
+    }
     :unfinished_entry => {
-      record.cut_back(@folder, @catalog.seal)
-
       // Any new pages go back to zeros, which is how a killed extension leaves them.
-      journal.roll_back(@folder, @cells, @cells.size() / page_size)
+      page_count = @cells.size() / page_size
+      journal.check(@folder, @cells, page_count, @catalog_checksum)
+      record.cut_back(@folder, @catalog.seal)
+      journal.roll_back(@folder, @cells, page_count)
     }
     :finished_entry => journal.discard(@folder)
   }
@@ -478,7 +488,7 @@ pub fn Cube.forget(take self, id: Str) {
 
   claim never uses io.File.write_at
   claim never uses io.File.resize
-  claim before journal.save(_, _, runs, _, _) { runs.is_empty() }
+  claim before journal.save(_, _, runs, _, _, _) { runs.is_empty() }
 
   // The list loses a load with this ID, and no other.
   claim before Record.save(kept, _) {
@@ -487,7 +497,7 @@ pub fn Cube.forget(take self, id: Str) {
 
   // By then there's a journal that can tell this catalog from the one that replaces it.
   claim before Record.save(kept, _) {
-    any journal.save(_, _, _, entry, _) returned _ {
+    any journal.save(_, _, _, entry, _, _) returned _ {
       entry is some(sizes)
         and sizes.without == old @catalog.seal.size
         and sizes.with_entry == kept.seal().size
@@ -530,7 +540,7 @@ pub fn Cube.forget(take self, id: Str) {
 
   // The journal has no pages. It has the record cut back if the catalog isn't replaced.
   sizes = journal.RecordSizes { without: @catalog.seal.size, with_entry: next.seal.size }
-  journal.save(@folder, @cells, [], sizes, (edit _) => {})
+  journal.save(@folder, @cells, [], sizes, @catalog_checksum, (edit _) => {})
   record.save(@folder)
 
   // A save that fails may still have replaced the file.
@@ -587,7 +597,9 @@ fn Cube.update_cells(self, changes: Batch, load: journal.RecordSizes?) {
 
   // Trying the changes on the journal's copies refuses a bad batch before anything is written.
   runs = changes.runs()
-  journal.save(@folder, @cells, runs, load, (edit copied) => changes.apply_to(edit copied))
+  journal.save(@folder, @cells, runs, load, @catalog_checksum, (edit copied) => {
+    changes.apply_to(edit copied)
+  })
 
   var pages = Pages.new()
   for done, run in runs {
