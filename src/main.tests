@@ -1350,6 +1350,25 @@ test "an ID that isn't on the list can't be forgotten" with scenarios {
   })
 }
 
+fn was_forgotten(id: Str) -> CommandResult {
+  failure(
+    1,
+    "\"{id}\" was loaded with these rows and then forgotten; use a new ID to add them again",
+  )
+}
+
+test "going back to a forgotten export is refused, and doesn't pass for a success" with scenarios {
+  scenarios.run(main, autostart: false, () => {
+    run_all(["create c week"])
+    _ = output_of("load c W1 --grow week", "week,count\nW1,10\nunknown,1\n")
+    _ = output_of("add c", "week,count\nW1,-10\nunknown,-1\n")
+    run_all(["forget c W1"])
+
+    expect run_command("load c W1", input: "count,week\n1,unknown\n10,W1\n") == was_forgotten("W1")
+    expect output_of("total c") == "0\n" and output_of("loads c") == no_loads
+  })
+}
+
 test "a forgotten load isn't counted again, whatever its ID has been used for since"
     with scenarios {
   with_loaded_sample(() => {
