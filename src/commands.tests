@@ -17,6 +17,13 @@ pub fn failure(exit_code: Int, message: Str) -> CommandResult {
   CommandResult { exit_code, stderr: "cube: {message}\n" }
 }
 
+pub fn was_forgotten(id: Str) -> CommandResult {
+  failure(
+    1,
+    "\"{id}\" was loaded with these rows and then forgotten; use a new ID to add them again",
+  )
+}
+
 pub const header = "week,region,count\n"
 
 // Makes the cube `c`, which has three slabs of one page each, and a count in each slab.

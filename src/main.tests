@@ -7,7 +7,7 @@ import server/scenarios {
 }
 import tasks
 import ./cell_file { buffer_pages }
-import ./commands { failure, header, make_sample, output_of, run_all }
+import ./commands { failure, header, make_sample, output_of, run_all, was_forgotten }
 import ./model
 
 fn with_sample(scene: fn()) {
@@ -1348,13 +1348,6 @@ test "an ID that isn't on the list can't be forgotten" with scenarios {
     expect run_command("forget c").exit_code == 2
     expect files_in_cube() == before
   })
-}
-
-fn was_forgotten(id: Str) -> CommandResult {
-  failure(
-    1,
-    "\"{id}\" was loaded with these rows and then forgotten; use a new ID to add them again",
-  )
 }
 
 test "going back to a forgotten export is refused, and doesn't pass for a success" with scenarios {

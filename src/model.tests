@@ -1,6 +1,6 @@
 // Compares the whole program with a map from cells to counts, which knows nothing of pages.
 import server/scenarios { CommandResult, run_command }
-import ./commands { failure, output_of, run_all }
+import ./commands { failure, output_of, run_all, was_forgotten }
 import ./cubes { combinations }
 
 const names: List<Text> = ["week", "region", "plan", "handset"]
@@ -159,7 +159,7 @@ fn Model.load(edit self, id: LoadId, lines: [Line], growing: [Bool]) {
         failure(1, "\"id{id}\" was already loaded with other rows")
       }
   } else if @forgotten.has((id, lines.sorted())) {
-    expect outcome == CommandResult { stdout: "already loaded {summary}" }
+    expect outcome == was_forgotten("id{id}")
   } else if is_valid and after.counts.all((_, count) => 0 <= count <= Int.max_value()) {
     expect outcome == CommandResult { stdout: "{output}loaded {summary}" }
     after.loads[id] = copy lines

@@ -410,11 +410,15 @@ pub fn Cube.load(take self, id: Str, growing: [Text], input: [u8]) -> Receipt {
   // No failure but `Unconfirmed` comes from a load that may have taken effect.
   claim if fails { fails Unconfirmed or io.Folder.save never called }
 
-  // It succeeds by taking effect, or by finding the same load in the record and changing nothing.
+  // It succeeds by taking effect, or by finding the same load on the list and changing nothing.
   claim if succeeds {
     (any batch.parse returned changes { describes(result.load, id, changes) })
       and if result.is_repeat {
-        (any Cube.read_record returned found { found.loads.has(result.load) })
+        (any Cube.read_record returned found {
+          any position, listed in found.loads {
+            listed == result.load and found.lists(position, id)
+          }
+        })
           and Cube.add_pages_for never called
           and Cube.update_cells never called
           and Record.save never called
