@@ -1,10 +1,7 @@
 # Notes
 
 ## Open questions about the spec
-- Should a forgotten load be counted again if it's repeated, with the same ID and the same rows? The
-  ticket for `forget` frees the ID, but forgetting leaves the counts, so a job that ran again would
-  count those rows twice and break rule 11. That rule is kept: such a repeat prints `already loaded`
-  and changes nothing. So an export that was subtracted by mistake needs `add`, or a new ID.
+None.
 
 ## Rules that must always hold
 1. Growing a dimension never changes an existing cell's address.
@@ -43,8 +40,8 @@
 - A repeat that can't print exits with 3, since it applied nothing.
 - `forget` takes a load off the list, and frees its ID for other rows, whose load goes at the end of
   the list. It refuses an ID that isn't on the list, which includes one that no load could have.
-- A repeat of a forgotten load doesn't put it back on the list. If a later load with that ID is on
-  the list, the repeat is refused, like any other rows under that ID.
+- A repeat of a forgotten load is refused, and told to use a new ID. If a later load with that ID is
+  on the list, it's refused like any other rows under that ID.
 - The record keeps forgotten loads, to know their repeats, so `forget` makes it a little larger.
 - Only `load`, `loads` and `forget` read the record of loads, so the other commands still work if
   it's damaged.

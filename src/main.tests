@@ -986,6 +986,10 @@ test "a range goes by its labels' numbers, and its output by the order of growth
       == "week,count\n2027-W1,10\nunknown,100000\n2027-W3,1000\n2026-W52,1\n2027-W2,100\n"
     expect run_command("total c --from week=2027-W1 --to week=2026-W52")
       == failure(1, "the range of week ends before it starts")
+
+    run_all(["forget c all"])
+    reworded = "count,week\n100000,unknown\n10000,2027-W10\n1000,2027-W3\n100,2027-W2\n10,2027-W1\n"
+    expect run_command("load c all", input: reworded + "1,2026-W52\n") == was_forgotten("all")
   })
 }
 
@@ -1365,10 +1369,9 @@ test "going back to a forgotten export is refused, and doesn't pass for a succes
 test "a forgotten load isn't counted again, whatever its ID has been used for since"
     with scenarios {
   with_loaded_sample(() => {
-    repeat = CommandResult { stdout: "already loaded jan: 3 rows, total 7\n" }
     run_all(["forget c jan"])
     before = files_in_cube()
-    expect run_command("load c jan jan.csv") == repeat and files_in_cube() == before
+    expect run_command("load c jan jan.csv") == was_forgotten("jan") and files_in_cube() == before
 
     corrected = header + "w3,south,1\n"
     expect output_of("load c jan", corrected) == "loaded jan: 1 row, total 1\n"
@@ -1377,8 +1380,8 @@ test "a forgotten load isn't counted again, whatever its ID has been used for si
       == failure(1, `"jan" was already loaded with other rows`)
 
     run_all(["forget c jan"])
-    expect run_command("load c jan jan.csv") == repeat
-    expect output_of("load c jan", corrected) == "already loaded jan: 1 row, total 1\n"
+    expect run_command("load c jan jan.csv") == was_forgotten("jan")
+    expect run_command("load c jan", input: corrected) == was_forgotten("jan")
     expect output_of("loads c") == no_loads and sample_counts() == "10 21 302"
 
     expect output_of("load c again jan.csv") == "loaded again: 3 rows, total 7\n"
@@ -1441,7 +1444,10 @@ test "whatever fails, a forget's exit code says if it took effect, and a correct
 
     scenarios.power_loss()
     expect state() == seen and contents_of("c/cells") == cells
-    expect output_of("load c jan jan.csv") == "already loaded jan: 3 rows, total 7\n"
+    repeat = CommandResult { stdout: "already loaded jan: 3 rows, total 7\n" }
+    expect run_command("load c jan jan.csv")
+      == if seen == after { was_forgotten("jan") } else { repeat }
+
     expect run_command("forget c jan")
       == if seen == after { not_listed("jan") } else { CommandResult {} }
 

@@ -443,13 +443,16 @@ pub fn Cube.load(take self, id: Str, growing: [Text], input: [u8]) -> Receipt {
     fingerprint: changes.fingerprint(),
   }
 
-  if record.find_listed(id) is some(position) and record.loads[position] != load {
-    fail refuse("\"{id}\" was already loaded with other rows")
+  if record.find_listed(id) is some(position) {
+    if record.loads[position] != load { fail refuse("\"{id}\" was already loaded with other rows") }
+    return Receipt { load, is_repeat: true, catalog: next, first_new_slab }
   }
 
-  // A load that's been forgotten was still counted, so this goes for its repeats too.
+  // Forgetting left its counts, and nothing says whether they've been subtracted since.
   if record.loads.has(load) {
-    return Receipt { load, is_repeat: true, catalog: next, first_new_slab }
+    fail refuse(
+      "\"{id}\" was loaded with these rows and then forgotten; use a new ID to add them again"
+    )
   }
 
   record.add(load)

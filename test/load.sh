@@ -67,7 +67,10 @@ for id in from-20 large from-40 from-10; do
   fi
   cmp -s killed after || fail "forgetting $id did more or less than take it off the list"
 done
-[ "$(cube load c large large.csv)" = "already loaded $summary" ] || fail "it was counted again"
+cube load c large large.csv 2> refusal || echo $? > code
+[ "$(cat code)" = 1 ] && grep -q 'and then forgotten' refusal || fail "a forgotten load wasn't refused"
+state | cmp -s - after || fail "it was counted again"
+rm code
 
 # A load lets go of the cube before it prints, so its output can drive a change. The labels take
 # more than a pipe holds.
