@@ -581,6 +581,9 @@ test "two commands at once act as if one ran after the other" with scenarios {
 // Stands for a query that's still reading, until it's dropped.
 fn running_query() -> Cube { main_host().run_function(() => store.open_to_read("c")) }
 
+// The same, for a change that's still writing.
+fn running_change() -> Cube { main_host().run_function(() => store.open_to_write("c")) }
+
 // Starts a command, and gives it time to end or to start waiting.
 fn launch(command: Str) -> HostProcess {
   process = start_command(command)
@@ -644,6 +647,37 @@ test "a query doesn't wait in line for a change that came after it" with scenari
 
     later.signal(:cont)
     expect later.wait_for_exit(1s) == 0
+  })
+}
+
+test "a change that starts later doesn't overtake a query that's waiting" with scenarios {
+  with_sample(() => {
+    write_file("batch.csv", header + "w1,north,1\n")
+    running = running_change()
+    query = launch("total c")
+    scenarios.wait(5s)
+    changes = List.filled_by(3, _ => launch("add c batch.csv"))
+
+    _ = take running
+    expect query.wait_for_exit(1s) == 0 and query.stdout() == "325\n"
+    for change in changes { expect change.wait_for_exit(1s) == 0 }
+  })
+}
+
+test "a query that has waited 10 s says once that it's waiting for a change" with scenarios {
+  with_sample(() => {
+    is_change_running = each(true, false)
+    running = if is_change_running { running_change() } else { running_query() }
+    if not is_change_running { _ = launch("grow c week w4") }
+
+    query = launch("total c")
+    scenarios.wait(9s)
+    expect query.stderr() == ""
+    scenarios.wait(15s)
+
+    _ = take running
+    expect query.wait_for_exit(1s) == 0 and query.stdout() == "325\n"
+    expect query.stderr() == "cube: waiting for a change to finish\n"
   })
 }
 
