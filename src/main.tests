@@ -718,21 +718,21 @@ test "a query needs no permission to write, even to wait for a change" with scen
   })
 }
 
-type Event = query | change | change_still_reading | kill_change(u8)
+type Event = query | change | change_still_reading | kill_change(u8) | kill_query(u8)
 type Events = List<Event> where it.size <= 10
 
-test "whatever starts or is killed, queries wait behind waiting changes, and only then" (
-  events: Events,
-) with scenarios {
-  set_time_limit(120s)
+fn check_turns(events: [Event], is_change_running: Bool) {
   with_sample(() => {
-    running = running_query()
+    running = if is_change_running { running_change() } else { running_query() }
 
     // Each change adds a bit of its own to a cell, so a query's answer shows which came before it.
     var changes = List<(Int, HostProcess)>(), queries = List<(Int, HostProcess)>()
     for time, event in events {
       match event {
-        :query => queries.push((time, launch("total c --where week=w1 --where region=south")))
+        :query => {
+          queries.push((time, launch("total c --where week=w1 --where region=south")))
+          scenarios.wait(2s)  // By then it looks for its turn less often than a newcomer does.
+        }
         :change => {
           write_file("{time}.csv", header + "w1,south,{1 << time}\n")
           changes.push((time, launch("add c {time}.csv")))
@@ -742,9 +742,16 @@ test "whatever starts or is killed, queries wait behind waiting changes, and onl
           changes.remove(Int(pick) % changes.size).1.signal(:kill)
           scenarios.wait(200ms)
         }
+        :kill_query(pick) => if not queries.is_empty() {
+          queries.remove(Int(pick) % queries.size).1.signal(:kill)
+          scenarios.wait(200ms)
+        }
       }
 
-      if changes.is_empty() { expect queries.all(((_, query)) => query.exit_code() == 0) }
+      for (started, query) in queries {
+        is_held_up = is_change_running or changes.any(((earlier, _)) => earlier < started)
+        expect query.exit_code() == if is_held_up { none } else { 0 }
+      }
     }
 
     _ = take running
@@ -752,9 +759,24 @@ test "whatever starts or is killed, queries wait behind waiting changes, and onl
     for (started, query) in queries {
       expect query.wait_for_exit(5s) == 0
       seen = query.stdout().trim().to_int() else panic("a total is a number")
-      expect changes.all(((time, _)) => time > started or (seen & (1 << time)) != 0)
+      expect seen == changes.sum(((time, _)) => if time < started { 1 << time } else { 0 })
     }
   })
+}
+
+test "whatever starts or is killed, queries and changes wait just for those before them" (
+  events: Events,
+  is_change_running: Bool,
+) with scenarios {
+  set_time_limit(120s)
+  check_turns(events, is_change_running)
+}
+
+test "in every short history, queries and changes wait just for those before them" with scenarios {
+  set_time_limit(120s)
+  starts = List.filled_by(3, _ => each(Event.query, Event.change))
+  last = each(Event.query, Event.change, Event.kill_change(0), Event.kill_query(0))
+  check_turns(starts + [last], is_change_running: each(false, true))
 }
 
 test "a plan lists the pages that a slice needs" with scenarios {
