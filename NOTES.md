@@ -14,7 +14,7 @@ None.
 7. A batch whose last line is unfinished changes no count.
 8. No command holds the cube while it waits for its input or for its output to be read.
 9. A slice or a total that fails on the cube's data prints nothing.
-10. Later queries never keep a waiting change out.
+10. Later changes never keep a waiting query out, nor later queries a waiting change.
 11. However often a load is repeated, killed or run at the same time, its rows are counted at most
     once, and exactly once if any run succeeded. That still holds after it's forgotten.
 12. A load's members, counts and record appear together or not at all.
@@ -73,6 +73,8 @@ None.
 - A query needs only permission to read. But after a batch, a load or a `forget` was cut off, it
   needs permission to write too, since it has to roll that back or remove its journal.
 - Changes that wait together go in no set order. One that's suspended while it waits, as by Ctrl-Z,
-  holds up later queries until it's resumed or killed.
-- A change waits in silence. A query that has waited 10 s for a change that's running says so on
-  standard error.
+  holds up later queries until it's resumed or killed. A query that's suspended while it waits holds
+  up later changes in the same way.
+- A change waits in silence. A query that has waited 10 s, for changes that are running or waiting,
+  says `cube: waiting for a change to finish` once. To keep rule 8, it's out of the line while it
+  writes that, so a later change can go first if the cube is free just then.

@@ -60,7 +60,7 @@ claim before store.Cube.update_cells(_, changes, _) {
   }
 }
 
-// No command takes the cube without regard to the changes that are waiting for it.
+// No command takes the cube without regard to the others that are waiting for it.
 claim never uses io.Folder.lock except [locks.for_query, locks.for_change, store.open_and_roll_back]
 
 // No cells are listed or added up without a look for counts that the catalog doesn't know.

@@ -38,3 +38,37 @@ flock -u 3
 wait $change
 wait $!
 [ "$(cat total)" = 1 ] || fail "a later query went first"
+
+# This lock stands for a change that's still writing.
+flock -x 3
+
+# A query goes before the changes that start later, even once it has said that it's waiting. One
+# that's killed holds up nobody, and nor does one whose notice isn't being read.
+mkfifo full
+exec 4<> full
+dd if=/dev/zero of=full bs=4096 oflag=nonblock 2> /dev/null || true
+"$PROGRAM" total c 2>&4 3<&- &
+blocked=$!
+"$PROGRAM" total c 3<&- &
+killed=$!
+cube total c > total 2> notice &
+query=$!
+sleep 2
+
+changes=
+for _ in 1 2 3 4; do
+  cube add c batch.csv &
+  changes="$changes $!"
+done
+
+kill -KILL $killed
+until [ -s notice ] || ! kill -0 $query; do sleep 0.1; done
+sleep 2
+flock -u 3
+for command in $query $changes; do wait "$command" || fail "a command was held up"; done
+kill -KILL $blocked || fail "the query didn't wait to print its notice"
+wait $blocked $killed 2> /dev/null || true
+
+[ "$(cat total)" = 1 ] || fail "a later change went first"
+[ "$(cat notice)" = "cube: waiting for a change to finish" ] || fail "the query said: $(cat notice)"
+[ "$(cube total c)" = 5 ] || fail "a change was lost"
