@@ -1339,6 +1339,45 @@ test "whatever cuts off a load, its record has the cells' permissions" with scen
   })
 }
 
+const owner = 1000
+const readers = 1234
+
+// Gives the cube to an ordinary user, who runs all later commands. `access` has each file's mode
+// and group. That user is only in the group whose number is `owner`.
+fn hand_over(access: [(Text, Int, Int)]) {
+  main_host().run_function(() => {
+    file_details.chown("c", owner, readers)
+    for (name, mode, group) in access {
+      file_details.chown("c/{name}", owner, group)
+      file_details.chmod("c/{name}", mode)
+    }
+
+    io.sync_tree("c")
+  })
+
+  main_host().edit_disk((edit disk) => { (disk.user, disk.group) = (owner, owner) })
+}
+
+// Each file's name, mode and group.
+fn access_to_cube() -> List<(Text, Int, Int)> {
+  names_in_cube().map(name => {
+    found = main_host().run_function(() => file_details.metadata("c/{name}", follow: false))
+      else panic("the file is there")
+    (name, found.mode, found.group)
+  })
+}
+
+test "a load that can't keep the files' group leaves them open to it" with scenarios {
+  with_loaded_sample(() => {
+    hand_over(names_in_cube().map(name => (name, 0o640, readers)))
+    (files, access) = (files_in_cube(), access_to_cube())
+
+    outcome = run_command("load c feb jan.csv")
+    expect access_to_cube() == access
+    expect outcome.exit_code == 3 and files_in_cube() == files
+  })
+}
+
 fn not_listed(id: Str) -> CommandResult { failure(1, "\"{id}\" isn't on the list of loads") }
 
 test "a wrong week is forgotten, and its correction is loaded under the same ID" with scenarios {
