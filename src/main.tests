@@ -1378,6 +1378,68 @@ test "a load that can't keep the files' group leaves them open to it" with scena
   })
 }
 
+// A file's mode and group. Its owner can only write the first four, and only give the first two.
+const kinds_of_access: List<(Int, Int)> = [
+  (0o640, owner),
+  (0o664, owner),
+  (0o640, readers),
+  (0o644, readers),
+  (0o440, owner),
+]
+
+// Runs a first load, a later one or a forget.
+fn with_change_to_record(scene: fn(Str)) {
+  with_sample(() => {
+    write_file("feb.csv", february)
+    (has_loads, command) =
+      each((false, load_february), (true, load_february), (true, "forget c jan"))
+    if has_loads { _ = output_of("load c jan", january) }
+    scene(command)
+  })
+}
+
+// A first load's record is like the cells.
+fn with_record(access: [(Text, Int, Int)]) -> List<(Text, Int, Int)> {
+  if access.size == 3 { copy access } else { access + [("load-record", access[1].1, access[1].2)] }
+}
+
+test "whatever its mode and group, each file keeps them, or else nothing changes" with scenarios {
+  set_time_limit(120s)
+  with_change_to_record(command => {
+    access = names_in_cube().map(name => {
+      (mode, group) = each(kinds_of_access)
+      (name, mode, group)
+    })
+
+    hand_over(access)
+    files = files_in_cube()
+    outcome = run_command(command)
+
+    can_keep = with_record(access)
+      .all(((name, mode, group)) => { mode != 0o440 and (group == owner or name == "cells") })
+
+    if can_keep {
+      expect outcome.exit_code == 0 and access_to_cube() == with_record(access)
+    } else {
+      expect outcome.exit_code == 3 and access_to_cube() == access and files_in_cube() == files
+    }
+  })
+}
+
+test "whatever cuts off a load or a forget, each file keeps its mode and group" with scenarios {
+  set_time_limit(120s)
+  with_change_to_record(command => {
+    group = each(owner, readers)
+    modes = Map.of_pairs([("catalog", 0o644), ("cells", 0o660), ("load-record", 0o640)])
+    access = names_in_cube().map(name => (name, modes[name], group))
+    hand_over(access)
+
+    _ = simulate(() => run_command(command))
+    run_all(["grow c week w1"])
+    expect access_to_cube() == access or access_to_cube() == with_record(access)
+  })
+}
+
 fn not_listed(id: Str) -> CommandResult { failure(1, "\"{id}\" isn't on the list of loads") }
 
 test "a wrong week is forgotten, and its correction is loaded under the same ID" with scenarios {
