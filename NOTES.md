@@ -26,6 +26,8 @@ None.
 17. Ties aside, which numbered weeks are in a range never depends on when they were loaded.
 18. Recovery never mixes a killed change's leftovers into a restored backup, within the limits that
     README.md gives. A cube that was only cut off still recovers, whichever version left it.
+19. Whether a load or a `forget` works or fails, the files keep their mode and group. If they can't, it
+    exits with 3 and changes nothing.
 
 ## Other rules that a user would notice
 - A count is a whole number from 0 to 2^63 - 1. Totals may be larger.
@@ -65,8 +67,11 @@ None.
   every change, total, slice and `loads` reports damage, even before a mistake in its filter. The
   other queries still answer for the members that the catalog has. What a killed extension or load
   leaves is no damage, but each total, slice and `loads` reads it until the next change clears it up.
-- The journal and the record of loads get the same permissions as `cells`.
-- A batch, a load or a `forget` that's killed while it saves its journal or record leaves a hidden,
+- The journal gets the same permissions as `cells`, and so does the record of loads when it's made.
+  After that the record keeps its own. A file that's replaced loses any set-ID or sticky bit.
+- A load or a `forget` needs permission to write the catalog and the record. That's checked, along
+  with their groups, once it's known not to be a repeat, and before its counts' range is.
+- A batch, a load or a `forget` that's killed while it saves a file leaves a hidden,
   unfinished copy in the folder. That's never read, and takes up room until the next change.
 - A backup from before the first load has no record of loads. If it's copied over a cube that has
   one, `load`, `loads` and `forget` report damage, though a change may first remove unfinished copies.

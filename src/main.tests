@@ -1440,6 +1440,15 @@ test "whatever cuts off a load or a forget, each file keeps its mode and group" 
   })
 }
 
+test "a load or a forget works on a disk where every file has the same mode" with scenarios {
+  scenarios.run(main, autostart: false, () => {
+    main_host().edit_disk((edit disk) => { disk.fixed_mode = 0o755 })
+    make_sample()
+    expect output_of("load c jan", january) == "loaded jan: 3 rows, total 7\n"
+    run_all(["forget c jan"])
+  })
+}
+
 fn not_listed(id: Str) -> CommandResult { failure(1, "\"{id}\" isn't on the list of loads") }
 
 test "a wrong week is forgotten, and its correction is loaded under the same ID" with scenarios {

@@ -8,6 +8,7 @@ import bytes { Bytes }
 import crc
 import io
 import ./cell_file { Damage, cells_name }
+import ./permissions
 
 // Not just "loads", which may be the name of a user's own file in an older cube's folder.
 const file_name = "load-record"
@@ -112,7 +113,17 @@ pub fn read(folder: io.Folder, seal: Seal) -> Record {
   record
 }
 
-// Durably replaces the file. It tells of the counts, so it gets the cells' permissions.
+// The file whose permissions a saved record gets. It tells of the counts, so the first is like
+// them.
+fn model_name(folder: io.Folder) -> Str {
+  if folder.exists(file_name) { file_name } else { cells_name }
+}
+
+pub fn check_permissions(folder: io.Folder) {
+  permissions.check_kept(folder, model_name(folder), draft_name)
+}
+
+// Durably replaces the file.
 pub fn Record.save(self, folder: io.Folder) {
   claim before io.Folder.rename(_, from, _, _, _) {
     any io.Folder.stage(_, _, data, at) returned _ { data == @contents and at == from }
@@ -122,7 +133,7 @@ pub fn Record.save(self, folder: io.Folder) {
     any io.Folder.rename(_, _, to, is_durable, _) returned _ { to == file_name and is_durable }
   }
 
-  folder.stage(cells_name, @contents, at: draft_name)
+  folder.stage(model_name(folder), @contents, at: draft_name)
   folder.rename(draft_name, file_name)
 }
 

@@ -10,9 +10,11 @@ import ./cell_file { Damage, Pages, Run, cells_name, page_size }
 import ./journal
 import ./layout { cells_per_page }
 import ./locks
+import ./permissions
 import ./record { Load, Record }
 
 const catalog_name = "catalog"
+const catalog_draft_name = ".catalog.draft"
 
 // An open cube. It holds the folder's lock until it's dropped, so readers may run together, and a
 // writer runs alone. A change uses it up, since one that fails leaves work for the next opening.
@@ -154,7 +156,7 @@ fn Cube.undo_cut_off_batch(self) {
 
 // Whether the file is a journal, a record or a catalog that was still being saved.
 fn is_unfinished(name: Str) -> Bool {
-  if name == journal.draft_name or name == record.draft_name { return true }
+  if [journal.draft_name, record.draft_name, catalog_draft_name].has(name) { return true }
 
   // These have the names that `save` gives them. Earlier versions saved the journal that way too.
   file_trees.is_unfinished(name)
@@ -221,6 +223,13 @@ pub fn Cube.read_record(self) -> Record {
   claim if succeeds { result.seal() == @catalog.seal }
 
   record.read(@folder, @catalog.seal)
+}
+
+// A load or a `forget` replaces the catalog and the record, and mustn't begin unless both can keep
+// their mode and group.
+fn Cube.check_permissions(self) {
+  permissions.check_kept(@folder, catalog_name, catalog_draft_name)
+  record.check_permissions(@folder)
 }
 
 // Refuses a slab that can't fit before it fills the disk. Not every disk says what it has free.
@@ -376,6 +385,9 @@ pub fn Cube.load(take self, id: Str, growing: [Text], input: [u8]) -> Receipt {
     }
   }
 
+  // It writes nothing until it knows that the files can keep their permissions.
+  claim before Cube.add_pages_for(_, _) { Cube.check_permissions returned _ }
+
   // The journal can tell this catalog from the one that replaces it.
   claim before Cube.update_cells(_, _, load) {
     load is some(sizes) and sizes.without == old @catalog.seal.size
@@ -459,6 +471,7 @@ pub fn Cube.load(take self, id: Str, growing: [Text], input: [u8]) -> Receipt {
   next.seal = record.seal()
   sizes = journal.RecordSizes { without: @catalog.seal.size, with_entry: next.seal.size }
 
+  @check_permissions()
   @add_pages_for(next)
   @update_cells(changes, sizes) catch Refusal(refusal) {
     // That comes before there's a journal, so only the zeros have been written.
@@ -487,6 +500,7 @@ pub fn Cube.forget(take self, id: Str) {
   // It changes no count, and no file but the journal, the record and the catalog.
   claim never uses files except [
     Cube.read_record,
+    Cube.check_permissions,
     journal.save,
     Record.save,
     io.Folder.save,
@@ -496,6 +510,9 @@ pub fn Cube.forget(take self, id: Str) {
   claim never uses io.File.write_at
   claim never uses io.File.resize
   claim before journal.save(_, _, runs, _, _, _) { runs.is_empty() }
+
+  // It writes nothing until it knows that the files can keep their permissions.
+  claim before journal.save(_, _, _, _, _, _) { Cube.check_permissions returned _ }
 
   // The list loses a load with this ID, and no other.
   claim before Record.save(kept, _) {
@@ -544,6 +561,7 @@ pub fn Cube.forget(take self, id: Str) {
 
   var next = copy @catalog
   next.seal = record.seal()
+  @check_permissions()
 
   // The journal has no pages. It has the record cut back if the catalog isn't replaced.
   sizes = journal.RecordSizes { without: @catalog.seal.size, with_entry: next.seal.size }
