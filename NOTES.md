@@ -26,8 +26,8 @@ None.
 17. Ties aside, which numbered weeks are in a range never depends on when they were loaded.
 18. Recovery never mixes a killed change's leftovers into a restored backup, within the limits that
     README.md gives. A cube that was only cut off still recovers, whichever version left it.
-19. Whether a load or a `forget` works or fails, the files keep their mode and group. If they can't, it
-    exits with 3 and changes nothing.
+19. Whether a load or a `forget` works or fails, the files keep their mode and group. If they can't,
+    it exits with 3 and changes nothing.
 
 ## Other rules that a user would notice
 - A count is a whole number from 0 to 2^63 - 1. Totals may be larger.
@@ -74,7 +74,8 @@ None.
 - A batch, a load or a `forget` that's killed while it saves a file leaves a hidden,
   unfinished copy in the folder. That's never read, and takes up room until the next change.
 - A backup from before the first load has no record of loads. If it's copied over a cube that has
-  one, `load`, `loads` and `forget` report damage, though a change may first remove unfinished copies.
+  one, `load`, `loads` and `forget` report damage, though a change may first remove unfinished
+  copies.
 - A query needs only permission to read. But after a batch, a load or a `forget` was cut off, it
   needs permission to write too, since it has to roll that back or remove its journal.
 - Changes that wait together go in no set order. One that's suspended while it waits, as by Ctrl-Z,

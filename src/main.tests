@@ -1378,7 +1378,7 @@ test "a load that can't keep the files' group leaves them open to it" with scena
   })
 }
 
-// A file's mode and group. Its owner can only write the first four, and only give the first two.
+// A file's mode and group. Its owner can't write the last, or give a file the readers' group.
 const kinds_of_access: List<(Int, Int)> = [
   (0o640, owner),
   (0o664, owner),

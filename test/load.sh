@@ -68,7 +68,7 @@ for id in from-20 large from-40 from-10; do
   cmp -s killed after || fail "forgetting $id did more or less than take it off the list"
 done
 cube load c large large.csv 2> refusal || echo $? > code
-[ "$(cat code)" = 1 ] && grep -q 'and then forgotten' refusal || fail "a forgotten load wasn't refused"
+[ "$(cat code)" = 1 ] && grep -q 'then forgotten' refusal || fail "its repeat wasn't refused"
 state | cmp -s - after || fail "it was counted again"
 rm code
 
