@@ -17,6 +17,39 @@ fn with_sample(scene: fn()) {
   })
 }
 
+test "a cube is loaded, grown and set, and then each kind of query answers" with scenarios {
+  scenarios.run(main, autostart: false, () => {
+    run_all(["create c week region"])
+    rows = "W2,north,9223372036854775807\nW10,south,9223372036854775807\nW1,north,5\n"
+    expect output_of("load c first --grow week --grow region", header + rows) == """
+      new week: W1
+      new week: W10
+      new week: W2
+      new region: north
+      new region: south
+      loaded first: 3 rows, total 18446744073709551619
+
+      """
+
+    run_all(["grow c week W3 W1 W3"])
+    expect output_of("set c", "count,region,week\n7,south,W3\n0,north,W1\n") == ""
+    expect output_of("info c") == """
+      week: 4 members
+      region: 2 members
+      slab 0: week +3, no pages
+      slab 1: region +2, page 0
+      slab 2: week +1, page 1
+
+      """
+
+    expect output_of("plan c --from week=W3 --from week=W2 --to week=W10 --to week=W3")
+      == "page 1\n1 of 2 pages\n"
+    expect output_of("locate c W10 south") == "slab 1, page 0, slot 3: 9223372036854775807\n"
+    expect output_of("total c --where region=south --where region=north")
+      == "18446744073709551621\n"
+  })
+}
+
 test "each extension appends a slab" with scenarios {
   with_sample(() => {
     expect output_of("members c region") == "north\nsouth\neast\n"
