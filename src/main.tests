@@ -7,8 +7,11 @@ import server/scenarios {
 }
 import tasks
 import ./cell_file { buffer_pages }
-import ./commands { failure, header, make_sample, output_of, run_all, was_forgotten }
-import ./model
+import ./tests/helpers/commands { failure, header, make_sample, output_of, run_all, was_forgotten }
+import ./tests/helpers/cube_files {
+  append_junk, contents_of, copy_into, damage_page, files_in_cube, names_in_cube,
+}
+import ./tests/helpers/model
 
 fn with_sample(scene: fn()) {
   scenarios.run(main, autostart: false, () => {
@@ -77,11 +80,10 @@ test "a cell keeps its address as the cube grows, and a new one reads as zero" w
 
 test "what an unfinished extension left in the file doesn't reach new cells" with scenarios {
   with_sample(() => {
-    cells = read_file_bytes("c/cells") else panic("the sample has cells")
-    write_file("c/cells", cells + List.filled(10_000, u8(7)))
+    append_junk(10_000)
     run_all(["grow c week w4"])
     expect output_of("locate c w4 north") == "slab 4, page 3, slot 0: 0\n"
-    expect read_file_bytes("c/cells")?.size == 4 * 4096
+    expect contents_of("c/cells").size == 4 * 4096
   })
 }
 
@@ -110,7 +112,7 @@ test "create never replaces a cube or anyone's files" with scenarios {
     write_file("notes/cells", "mine")
     expect run_command("create notes plan") == failure(1, "notes isn't empty")
     expect run_command("grow notes plan basic") == failure(1, "notes isn't a cube")
-    expect read_file_bytes("notes/cells") == "mine".bytes
+    expect contents_of("notes/cells") == "mine".bytes
   })
 }
 
@@ -162,10 +164,10 @@ test "batches add to counts or replace them, and growth keeps them" with scenari
 
 test "a batch with one bad row changes nothing" with scenarios {
   with_sample(() => {
-    before = read_file_bytes("c/cells")
+    before = contents_of("c/cells")
     expect run_command("add c", input: header + "w1,north,1\nw2,east,-301\n")
       == failure(1, "line 3: the count would be -1, and has to be from 0 to 9223372036854775807")
-    expect read_file_bytes("c/cells") == before and read_file_bytes("c/journal") is none
+    expect contents_of("c/cells") == before and read_file_bytes("c/journal") is none
   })
 }
 
@@ -192,7 +194,7 @@ test "wherever in a line a batch is cut, that's what's reported, and no count ch
     with scenarios {
   with_sample(() => {
     run_all(["grow c region Zürich"])
-    before = read_file_bytes("c/cells")
+    before = contents_of("c/cells")
 
     // A cut can fall in a character, a quote, a number or a CRLF, and after a row that's refused.
     command = each("add c", "set c")
@@ -200,7 +202,7 @@ test "wherever in a line a batch is cut, that's what's reported, and no count ch
     for size in 1..input.size {
       if input[size - 1] == '\n' { continue }
       expect run_command(command, input: input[..size]) == cut_short()
-      expect read_file_bytes("c/cells") == before
+      expect contents_of("c/cells") == before
     }
 
     // A line break inside quotes doesn't finish a line, and an empty batch has no line to finish.
@@ -208,7 +210,7 @@ test "wherever in a line a batch is cut, that's what's reported, and no count ch
       == failure(1, "line 2: a quote isn't closed")
     expect run_command(command)
       == failure(1, "the first line has to name the columns week,region,count, in any order")
-    expect output_of(command, header) == "" and read_file_bytes("c/cells") == before
+    expect output_of(command, header) == "" and contents_of("c/cells") == before
   })
 }
 
@@ -309,8 +311,6 @@ test "whatever fails, a batch that's larger than the buffer is applied whole or 
   })
 }
 
-fn contents_of(path: Str) -> List<u8> { read_file_bytes(path) else panic("the file is there") }
-
 // Leaves the files as a power cut would while `wide_batch` is written: every page is new but for
 // one that's torn. Cubes that are already on disk depend on the journal having this format, which
 // in earlier versions wasn't tied to the other files.
@@ -325,7 +325,7 @@ fn cut_off_wide_batch(is_tied: Bool = false) {
     journal.extend(old_cells[first * 4096..end * 4096])
   }
 
-  var cells = contents_of("c/cells")
+  cells = contents_of("c/cells")
   if is_tied {
     tie = [1 << 62, Int(crc.crc32c(0, contents_of("c/catalog"))), buffer_pages + 2]
     journal = tie.flat_map(number => concat([u64(number).le_bytes()])) + journal
@@ -334,8 +334,7 @@ fn cut_off_wide_batch(is_tied: Bool = false) {
     }
   }
 
-  cells[buffer_pages * 4096] ^= 1
-  write_file("c/cells", cells)
+  damage_page(buffer_pages)
   write_file("c/journal", journal)
 }
 
@@ -406,13 +405,12 @@ test "whatever cuts off the clearing up after a killed extension, new cells read
     old_catalog = contents_of("c/catalog")
     run_all(["grow c week {numbered("w", 2, buffer_pages + 3)}"])
     _ = output_of("add c", wide_batch())
-    var cells = contents_of("c/cells") + List.filled(100, u8(7))
     for page in 2..buffer_pages + 3 {
-      if page != buffer_pages + 1 { cells[page * 4096] ^= 1 }
+      if page != buffer_pages + 1 { damage_page(page) }
     }
 
+    append_junk(100)
     write_file("c/catalog", old_catalog)
-    write_file("c/cells", cells)
 
     // The first only clears up, and the second goes on to write where the leftovers were.
     command = each("grow c week w0", "grow c week x y")
@@ -468,11 +466,11 @@ test "no change cuts off a count, wherever it is past the catalog's end" with sc
     _ = output_of("add c", "week,region,plan,count\nw{week},{each("r0,p0", "r72,p6")},1\n")
 
     // Neither damage to an earlier page nor part of a later one hides it.
-    var cells = contents_of("c/cells") + List.filled(100, u8(7))
-    cells[3 * 4096] ^= 1
-    write_file("c/cells", cells)
+    damage_page(3)
+    append_junk(100)
     write_file("c/catalog", older)
 
+    cells = contents_of("c/cells")
     for command in [
       "grow c week x", "grow c week w0", "add c", "set c", "load c jan", "forget c jan",
     ] {
@@ -518,14 +516,13 @@ test "a total or a slice reports counts past the catalog's end just when a chang
       if leftover is not :zeros { _ = output_of("add c", header + "x{nth},east,1\n") }
     }
 
-    var cells = contents_of("c/cells")
     for nth, leftover in leftovers {
-      if leftover is :torn { cells[(3 + nth) * 4096] ^= 1 }
+      if leftover is :torn { damage_page(3 + nth) }
     }
 
-    if has_part_of_page { cells.grow_by(100, 7) }
-    write_file("c/cells", cells)
+    if has_part_of_page { append_junk(100) }
     write_file("c/catalog", older)
+    cells = contents_of("c/cells")
 
     damage = leftovers.find(:counts).map(nth => {
       failure(4, "the cube is damaged: page {3 + nth} has counts that the catalog doesn't know")
@@ -541,8 +538,6 @@ test "a total or a slice reports counts past the catalog's end just when a chang
     expect run_command("grow c week w1") == (damage else CommandResult {})
   })
 }
-
-fn names_in_cube() -> List<Text> { main_host().run_function(() => io.list_names("c")) }
 
 test "growth gets back the room that a killed batch's journal took" with scenarios {
   with_sample(() => {
@@ -839,9 +834,7 @@ test "a slice can be read back as a batch, whatever its labels" with scenarios {
 
 test "a damaged page fails the queries that need it, and no others" with scenarios {
   with_sample(() => {
-    var cells = read_file_bytes("c/cells") else panic("the sample has cells")
-    cells[4096] ^= 1
-    write_file("c/cells", cells)
+    damage_page(1)
 
     damaged = failure(4, "the cube is damaged: page 1 doesn't match its checksum")
     expect run_command("slice c --where week=w3") == damaged
@@ -854,9 +847,7 @@ test "whichever page is damaged, a slice or a total prints nothing" with scenari
   with_wide_cube(buffer_pages + 3, () => {
     _ = output_of("add c", wide_batch())
     page = each(0, buffer_pages - 1, buffer_pages, buffer_pages + 2)
-    var cells = contents_of("c/cells")
-    cells[page * 4096] ^= 1
-    write_file("c/cells", cells)
+    damage_page(page)
 
     for query in ["slice c", "slice c --where plan=p6", "total c", "total c --by week"] {
       expect run_command(query)
@@ -935,10 +926,6 @@ fn with_loaded_sample(scene: fn()) {
     expect output_of("load c jan jan.csv") == "loaded jan: 3 rows, total 7\n"
     scene()
   })
-}
-
-fn files_in_cube() -> List<(Text, List<u8>)> {
-  names_in_cube().map(name => (name, contents_of("c/{name}")))
 }
 
 test "loads add to the counts, and are listed in the order that they were applied" with scenarios {
@@ -1210,8 +1197,7 @@ fn with_february(scene: fn()) {
 
 // What `state` is after `command`, which is tried on a copy of the cube.
 fn state_after(command: Str) -> List<Text> {
-  files = files_in_cube()
-  for (name, contents) in files { write_file("d/{name}", contents) }
+  copy_into("d", files_in_cube())
   _ = output_of(command.replace(" c ", " d "))
   load_reads.map(query => output_of(query.replace(" c", " d")))
 }
@@ -1331,7 +1317,7 @@ fn cut_off_february(has_taken_effect: Bool) {
   }
 
   journal.extend(contents_of("c/cells")[2 * 4096..])
-  for (name, contents) in loaded { write_file("c/{name}", contents) }
+  copy_into("c", loaded)
   write_file("c/journal", journal)
   if not has_taken_effect { write_file("c/catalog", old_catalog) }
 }
@@ -1699,18 +1685,13 @@ test "a forget that finds a cut-off load sees all of it or none" with scenarios 
   })
 }
 
-// Copies a backup's files over those in a folder, and leaves any others.
-fn restore(backup: [(Text, List<u8>)], folder: Str) {
-  for (name, contents) in backup { write_file("{folder}/{name}", contents) }
-}
-
 test "a backup that's put back after a killed batch gives no wrong total" with scenarios {
   with_sample(() => {
     backup = files_in_cube()
     write_file("two.csv", header + "w1,north,100\nw3,south,100\n")
     _ = output_of("load c two two.csv")
     _ = simulate(only: [:crash], () => run_command("add c", input: header + "w1,north,1\n"))
-    restore(backup, "c")
+    copy_into("c", backup)
 
     slice = run_command("slice c")
     expect slice.exit_code == 4 or slice.stdout == header + "w1,north,5\nw3,south,20\nw2,east,300\n"
@@ -1722,7 +1703,7 @@ test "a backup with just what a killed batch was writing is told by its catalog"
     backup = files_in_cube()
     _ = output_of("load c two", header + "w1,north,100\nw3,south,100\n")
     _ = simulate(only: [:crash], () => run_command("set c", input: header + "w1,north,5\n"))
-    restore(backup, "c")
+    copy_into("c", backup)
 
     expected = if names_in_cube().has("journal") {
       advice = "restore a backup into an empty folder"
@@ -1768,8 +1749,8 @@ test "whatever change was killed, a command goes by a restored backup alone, or 
 
     killed = each(Change.add_one, Change.set_two, Change.load_growing, Change.forget, Change.grow)
     _ = simulate(only: [:crash], () => killed.run(4000))
-    restore(backup, "c")
-    restore(backup, "d")
+    copy_into("c", backup)
+    copy_into("d", backup)
 
     write_file("jan.csv", january)
     changes: List<Text> = ["load c jan jan.csv", "add c jan.csv", "forget c one", "grow c week y"]

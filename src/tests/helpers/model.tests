@@ -1,7 +1,7 @@
 // Compares the whole program with a map from cells to counts, which knows nothing of pages.
 import server/scenarios { CommandResult, run_command }
 import ./commands { failure, output_of, run_all, was_forgotten }
-import ./cubes { combinations }
+import ../../cubes { combinations }
 
 const names: List<Text> = ["week", "region", "plan", "handset"]
 
