@@ -7,21 +7,25 @@ import server/scenarios {
 }
 import tasks
 import ./cell_file { buffer_pages }
-import ./tests/helpers/commands { failure, header, make_sample, output_of, run_all, was_forgotten }
+import ./tests/helpers/commands { failure, in_folder, output_of, run_all, was_forgotten }
 import ./tests/helpers/cube_files {
   append_junk, contents_of, copy_into, damage_page, files_in_cube, names_in_cube,
 }
 import ./tests/helpers/model
-
-fn with_sample(scene: fn()) {
-  scenarios.run(main, autostart: false, () => {
-    make_sample()
-    scene()
-  })
+import ./tests/helpers/sample_loads {
+  february, january, load_february, load_reads, no_loads, only_january, state, state_after,
+  with_february, with_loaded_sample,
+}
+import ./tests/helpers/samples {
+  header, make_sample, numbered, sample_counts, sample_reads, wide_batch, wide_runs, with_sample,
+  with_wide_cube,
 }
 
+// Runs the scene on a simulated machine that has the program, and no cube yet.
+pub fn with_program(scene: fn()) { scenarios.run(main, autostart: false, scene) }
+
 test "a cube is loaded, grown and set, and then each kind of query answers" with scenarios {
-  scenarios.run(main, autostart: false, () => {
+  with_program(() => {
     run_all(["create c week region"])
     rows = "W2,north,9223372036854775807\nW10,south,9223372036854775807\nW1,north,5\n"
     expect output_of("load c first --grow week --grow region", header + rows) == """
@@ -145,12 +149,6 @@ test "damaged files are reported, and not built on" with scenarios {
   })
 }
 
-const sample_reads: List<Text> = ["locate c w1 north", "locate c w3 south", "locate c w2 east"]
-
-fn sample_counts() -> Text {
-  sample_reads.map(command => "{output_of(command).words().last() else ""}").join(" ")
-}
-
 test "batches add to counts or replace them, and growth keeps them" with scenarios {
   with_sample(() => {
     _ = output_of("add c", header + "w1,north,2\nw2,east,-100\nw1,north,1\n")
@@ -176,7 +174,7 @@ fn cut_short() -> CommandResult {
 }
 
 test "a batch that doesn't end with a line break is refused" with scenarios {
-  scenarios.run(main, autostart: false, () => {
+  with_program(() => {
     run_all(["create c region", "grow c region north south east"])
     expect run_command("add c", input: "region,count\nsouth,7\nnorth,1234") == cut_short()
 
@@ -240,43 +238,6 @@ test "whatever fails, a batch's exit code says if it was applied, and growth can
 
     expect output_of("total c --where week=w4") == "0\n"
   })
-}
-
-// The words for some numbered labels, such as "w0 w1 w2".
-fn numbered(prefix: Str, first: Int, end: Int) -> Text {
-  List.filled_by(end - first, n => "{prefix}{first + n}").join(" ")
-}
-
-// In this cube a week fills a page. It has `week_count` of them, in two slabs.
-fn with_wide_cube(week_count: Int, scene: fn()) {
-  scenarios.run(main, autostart: false, () => {
-    run_all([
-      "create c week region plan",
-      "grow c region {numbered("r", 0, 73)}",
-      "grow c plan {numbered("p", 0, 7)}",
-      "grow c week w0",
-      "grow c week {numbered("w", 1, week_count)}",
-    ])
-    _ = output_of("add c", "week,region,plan,count\nw0,r0,p0,5\nw1,r72,p6,20\n")
-    scene()
-  })
-}
-
-// A run that fills the buffer, one that follows on from it, and one after a gap.
-const wide_runs: List<(Int, Int)> = [
-  (0, buffer_pages),
-  (buffer_pages, buffer_pages + 1),
-  (buffer_pages + 2, buffer_pages + 3),
-]
-
-// Changes the last cell on each page of those runs.
-fn wide_batch() -> Text {
-  var input = "week,region,plan,count\n"
-  for (first, end) in wide_runs {
-    for week in first..end { input.add("w{week},r72,p6,{week + 1}\n") }
-  }
-
-  input
 }
 
 test "a batch that's larger than the buffer changes each of its cells once" with scenarios {
@@ -441,7 +402,7 @@ test "an older catalog doesn't cost the counts that came after it" with scenario
 }
 
 test "an older catalog doesn't give a wrong total" with scenarios {
-  scenarios.run(main, autostart: false, () => {
+  with_program(() => {
     run_all(["create c region", "grow c region north"])
     _ = output_of("add c", "region,count\nnorth,30\n")
     older = contents_of("c/catalog")
@@ -905,26 +866,12 @@ test "a cube with no cells has a total of zero and no subtotals" with scenarios 
 const older_catalog_hex = "6375626520310a9b3bf437824806da8262447765656b46726567696f6ea402e80d50a9"
   + "00624277314277320162456e6f72746845736f757468006142773301614465617374"
 
-const no_loads = "id,rows,total\n"
-
 test "a cube from before there were loads has none" with scenarios {
   with_sample(() => {
     expect codec.hex(contents_of("c/catalog")) == older_catalog_hex
     write_file("c/loads", "the user's own list")
     expect output_of("loads c") == no_loads
     expect output_of("total c") == "325\n"
-  })
-}
-
-const january = header + "w1,north,1\nw2,east,2\nw1,north,4\n"
-const only_january = no_loads + "jan,3,7\n"
-
-// The sample, after `january` has been loaded as "jan".
-fn with_loaded_sample(scene: fn()) {
-  with_sample(() => {
-    write_file("jan.csv", january)
-    expect output_of("load c jan jan.csv") == "loaded jan: 3 rows, total 7\n"
-    scene()
   })
 }
 
@@ -991,7 +938,7 @@ test "a refused load changes nothing, and leaves its ID free" with scenarios {
 }
 
 test "a week is loaded in one step, exactly once" with scenarios {
-  scenarios.run(main, autostart: false, () => {
+  with_program(() => {
     run_all(["create u week region"])
     write_file("jan.csv", header + "2027-W02,south,45\n2027-W01,north,120\n2027-W02,north,7\n")
     expect output_of("load u jan jan.csv --grow region --grow week") == """
@@ -1039,7 +986,7 @@ test "a week is loaded in one step, exactly once" with scenarios {
 }
 
 test "a range has a week that was loaded late" with scenarios {
-  scenarios.run(main, autostart: false, () => {
+  with_program(() => {
     run_all(["create c week"])
     for week in ["W01", "W03", "W04", "W02"] {
       _ = output_of("load c {week} --grow week", "week,count\n{week},10\n")
@@ -1051,7 +998,7 @@ test "a range has a week that was loaded late" with scenarios {
 }
 
 test "a range goes by its labels' numbers, and its output by the order of growth" with scenarios {
-  scenarios.run(main, autostart: false, () => {
+  with_program(() => {
     run_all(["create c week", "grow c week 2027-W1 unknown 2027-W3 2026-W52 2027-W10 2027-W2"])
     rows = "2026-W52,1\n2027-W1,10\n2027-W2,100\n2027-W3,1000\n2027-W10,10000\nunknown,100000\n"
     expect output_of("load c all", "week,count\n{rows}") == "loaded all: 6 rows, total 111111\n"
@@ -1175,31 +1122,8 @@ test "a damaged or lost record stops loads, even after other changes" with scena
   })
 }
 
-// It changes an old page, and adds a slab in each dimension.
-const february = header + "w2,east,10\nw4,north,20\nw4,west,30\n"
-const load_february = "load c feb feb.csv --grow week --grow region"
-const load_reads: List<Text> = ["loads c", "info c", "slice c"]
-
-fn state() -> List<Text> { load_reads.map(query => output_of(query)) }
-
 fn no_room() -> CommandResult {
   failure(1, "the new cells need 8192 bytes, which is more than the disk has free")
-}
-
-// The sample with february's file, both before its first load and after that.
-fn with_february(scene: fn()) {
-  with_sample(() => {
-    if each(false, true) { _ = output_of("load c jan", january) }
-    write_file("feb.csv", february)
-    scene()
-  })
-}
-
-// What `state` is after `command`, which is tried on a copy of the cube.
-fn state_after(command: Str) -> List<Text> {
-  copy_into("d", files_in_cube())
-  _ = output_of(command.replace(" c ", " d "))
-  load_reads.map(query => output_of(query.replace(" c", " d")))
 }
 
 test "whatever fails, a load's members, counts and record appear together or not at all"
@@ -1460,7 +1384,7 @@ test "whatever cuts off a load or a forget, each file keeps its mode and group" 
 }
 
 test "a load or a forget works on a disk where every file has the same mode" with scenarios {
-  scenarios.run(main, autostart: false, () => {
+  with_program(() => {
     main_host().edit_disk((edit disk) => { disk.fixed_mode = 0o755 })
     make_sample()
     expect output_of("load c jan", january) == "loaded jan: 3 rows, total 7\n"
@@ -1471,7 +1395,7 @@ test "a load or a forget works on a disk where every file has the same mode" wit
 fn not_listed(id: Str) -> CommandResult { failure(1, "\"{id}\" isn't on the list of loads") }
 
 test "a wrong week is forgotten, and its correction is loaded under the same ID" with scenarios {
-  scenarios.run(main, autostart: false, () => {
+  with_program(() => {
     run_all(["create usage week region"])
     first_week = "load usage 2027-W01 --grow week --grow region"
     expect output_of(first_week, header + "2027-W01,south,45\n2027-W01,north,120\n") == """
@@ -1540,7 +1464,7 @@ test "an ID that isn't on the list can't be forgotten" with scenarios {
 }
 
 test "going back to a forgotten export is refused, and doesn't pass for a success" with scenarios {
-  scenarios.run(main, autostart: false, () => {
+  with_program(() => {
     run_all(["create c week"])
     _ = output_of("load c W1 --grow week", "week,count\nW1,10\nunknown,1\n")
     _ = output_of("add c", "week,count\nW1,-10\nunknown,-1\n")
@@ -1760,7 +1684,7 @@ test "whatever change was killed, a command goes by a restored backup alone, or 
       if outcome.exit_code == 4 {
         expect outcome.stdout == "" and finished_files() == before
       } else {
-        expect (command, outcome) == (command, run_command(command.replace(" c", " d")))
+        expect (command, outcome) == (command, run_command(in_folder("d", command)))
       }
     }
   })
@@ -1773,7 +1697,7 @@ test "any history of growth, batches and queries matches the model" (
   steps: Steps,
 ) with scenarios {
   set_time_limit(120s)
-  scenarios.run(main, autostart: false, () => model.check_steps(dimension_count, steps))
+  with_program(() => model.check_steps(dimension_count, steps))
 }
 
 test "any query of a full cube matches the model" (
@@ -1783,7 +1707,7 @@ test "any query of a full cube matches the model" (
   by: [model.Dimension; 3],
 ) with scenarios {
   set_time_limit(120s)
-  scenarios.run(main, autostart: false, () => {
+  with_program(() => {
     query = model.Step.query(conditions, by)
     model.check_steps(dimension_count, [model.fill(dimension_count), earlier, query])
   })
@@ -1797,7 +1721,7 @@ test "any load that's tried again, before or after other steps, matches the mode
   growing: [Bool; 4],
 ) with scenarios {
   set_time_limit(120s)
-  scenarios.run(main, autostart: false, () => {
+  with_program(() => {
     first = model.Step.load(0, rows, [true; 4])
     again = [0, 1].map(id => model.Step.load_again(0, id, growing))
     other = model.Step.load(0, rows + [extra], [true; 4])
@@ -1812,7 +1736,7 @@ type ListSteps = List<ListStep> where it.size <= 20
 
 test "any history of loading and forgetting matches the model" (steps: ListSteps) with scenarios {
   set_time_limit(120s)
-  scenarios.run(main, autostart: false, () => {
+  with_program(() => {
     model.check_steps(2, steps.map(step => match step {
       :load(id, number) => {
         row = model.LoadRow { labels: [:new(number + 1); 4], amount: :small(number + 1) }

@@ -24,16 +24,9 @@ pub fn was_forgotten(id: Str) -> CommandResult {
   )
 }
 
-pub const header = "week,region,count\n"
-
-// Makes the cube `c`, which has three slabs of one page each, and a count in each slab.
-pub fn make_sample() {
-  run_all([
-    "create c week region",
-    "grow c week w1 w2",
-    "grow c region north south",
-    "grow c week w3",
-    "grow c region east",
-  ])
-  expect output_of("add c", header + "w1,north,5\nw3,south,20\nw2,east,300\n") == ""
+// The same command for the cube in another folder. Every command's first operand is its cube.
+pub fn in_folder(folder: Str, command: Str) -> Text {
+  var words = command.words().list()
+  words[1] = folder
+  words.join(" ")
 }
