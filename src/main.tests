@@ -1,5 +1,4 @@
 import codec
-import crc
 import file_details
 import server/scenarios {
   CommandResult, HostProcess, check_all_or_nothing, check_concurrent, main_host, read_file_bytes,
@@ -11,13 +10,16 @@ import ./tests/helpers/commands { failure, in_folder, output_of, run_all, was_fo
 import ./tests/helpers/cube_files {
   append_junk, contents_of, copy_into, damage_page, files_in_cube, names_in_cube,
 }
+import ./tests/helpers/journals {
+  Format, cut_off_february, cut_off_wide_batch, plant_empty_journal,
+}
 import ./tests/helpers/model
 import ./tests/helpers/sample_loads {
   february, january, load_february, load_reads, no_loads, only_january, state, state_after,
   with_february, with_loaded_sample,
 }
 import ./tests/helpers/samples {
-  header, make_sample, numbered, sample_counts, sample_reads, wide_batch, wide_runs, with_sample,
+  header, make_sample, numbered, sample_counts, sample_reads, wide_batch, with_sample,
   with_wide_cube,
 }
 
@@ -272,31 +274,27 @@ test "whatever fails, a batch that's larger than the buffer is applied whole or 
   })
 }
 
-// Leaves the files as a power cut would while `wide_batch` is written: every page is new but for
-// one that's torn. Cubes that are already on disk depend on the journal having this format, which
-// in earlier versions wasn't tied to the other files.
-fn cut_off_wide_batch(is_tied: Bool = false) {
-  old_cells = contents_of("c/cells")
-  _ = output_of("add c", wide_batch())
+// If the command is killed while it has a journal, that has to be the one that's in the cube now.
+fn check_journal_of(command: Str, input: Str = "") {
+  by_hand = contents_of("c/journal")
+  _ = output_of("info c")  // This rolls it back.
 
-  var journal = concat([u64(wide_runs.size).le_bytes()])
-  for (first, end) in wide_runs {
-    journal.put_le64(u64(first))
-    journal.put_le64(u64(end))
-    journal.extend(old_cells[first * 4096..end * 4096])
-  }
+  _ = simulate(only: [:crash], () => run_command(command, input: input))
+  if read_file_bytes("c/journal") is some(left) { expect left == by_hand }
+}
 
-  cells = contents_of("c/cells")
-  if is_tied {
-    tie = [1 << 62, Int(crc.crc32c(0, contents_of("c/catalog"))), buffer_pages + 2]
-    journal = tie.flat_map(number => concat([u64(number).le_bytes()])) + journal
-    for (first, end) in wide_runs {
-      for page in first..end { journal.extend(cells[page * 4096 + 4088..][..8]) }
-    }
-  }
+test "a killed batch leaves just the journal that these tests build by hand" with scenarios {
+  with_wide_cube(buffer_pages + 3, () => {
+    cut_off_wide_batch(:current)
+    check_journal_of("add c", wide_batch())
+  })
+}
 
-  damage_page(buffer_pages)
-  write_file("c/journal", journal)
+test "a killed load leaves just the journal that these tests build by hand" with scenarios {
+  with_february(() => {
+    cut_off_february(:current, has_taken_effect: false)
+    check_journal_of(load_february)
+  })
 }
 
 // Whether a command reported a failing disk, or got SIGKILL or SIGTERM.
@@ -306,7 +304,7 @@ test "whatever cuts off a rollback, nobody sees any of the batch" with scenarios
   set_time_limit(120s)
   with_wide_cube(buffer_pages + 3, () => {
     old_cells = contents_of("c/cells")
-    cut_off_wide_batch(is_tied: each(false, true))
+    cut_off_wide_batch(each(Format.all))
 
     (command, output) = each(("total c", "25\n"), ("grow c week w0", ""))
     outcome = simulate(() => run_command(command))
@@ -321,7 +319,7 @@ test "whatever cuts off a rollback, nobody sees any of the batch" with scenarios
 test "commands that find a cut-off batch at the same time all see it rolled back" with scenarios {
   set_time_limit(120s)
   with_wide_cube(buffer_pages + 3, () => {
-    cut_off_wide_batch()
+    cut_off_wide_batch(:earlier)
     write_file("batch.csv", "week,region,plan,count\nw2,r72,p6,100\n")
 
     commands = ["total c --to week=w1", "add c batch.csv", "total c --to week=w1"]
@@ -336,7 +334,7 @@ test "whatever cuts off a query's rollback, one that runs beside it sees none of
   set_time_limit(120s)
   with_wide_cube(buffer_pages + 3, () => {
     old_cells = contents_of("c/cells")
-    cut_off_wide_batch()
+    cut_off_wide_batch(:earlier)
 
     outcomes = simulate(() => tasks.map(["total c", "total c"], command => run_command(command)))
     for outcome in outcomes {
@@ -351,7 +349,7 @@ test "whatever cuts off a query's rollback, one that runs beside it sees none of
 
 test "queries run together, even if one of them had to roll back" with scenarios {
   with_wide_cube(buffer_pages + 3, () => {
-    cut_off_wide_batch()
+    cut_off_wide_batch(:earlier)
     _running = running_query()
     expect output_of("total c") == "25\n"
   })
@@ -490,7 +488,7 @@ test "a total or a slice reports counts past the catalog's end just when a chang
     })
 
     for query in sums + others {
-      if has_journal { write_file("c/journal", List.filled(8, u8(0))) }  // It has no pages.
+      if has_journal { plant_empty_journal() }
       expected = if sums.has(query) { damage else before[query] } else { before[query] }
       expect (query, run_command(query)) == (query, expected)
     }
@@ -685,7 +683,7 @@ test "a change prints nothing while queries wait behind it, however long that is
 test "a change that begins to wait at any step of a query's rollback doesn't block it"
     with scenarios {
   with_sample(() => {
-    write_file("c/journal", List.filled(8, u8(0)))  // It has no pages.
+    plant_empty_journal()
     check_concurrent("total c", "grow c week w4", reads: ["info c"])
   })
 }
@@ -1223,36 +1221,13 @@ test "a load and another command at once act as if one ran after the other" with
   })
 }
 
-// Leaves the files as a kill would just before february's load replaces the catalog, or just after.
-// Cubes that are already on disk depend on the journal having this format.
-fn cut_off_february(has_taken_effect: Bool) {
-  (old_catalog, old_cells) = (contents_of("c/catalog"), contents_of("c/cells"))
-  old_size = read_file_bytes("c/load-record")?.size else 0
-  _ = output_of(load_february)
-  loaded = files_in_cube()
-
-  // The new pages had zeros when they were copied.
-  write_file("c/catalog", old_catalog)
-  write_file("c/cells", old_cells)
-  run_all(["grow c week w4", "grow c region west"])
-  var journal = List<u8>()
-  for number in [Int.max_value(), old_size, contents_of("c/load-record").size, 1, 2, 5] {
-    journal.put_le64(u64(number))
-  }
-
-  journal.extend(contents_of("c/cells")[2 * 4096..])
-  copy_into("c", loaded)
-  write_file("c/journal", journal)
-  if not has_taken_effect { write_file("c/catalog", old_catalog) }
-}
-
 test "whatever cuts off the commands that find a cut-off load, they see all of it or none"
     with scenarios {
   set_time_limit(120s)
   with_february(() => {
     has_taken_effect = each(false, true)
     expected = if has_taken_effect { state_after(load_february) } else { state() }
-    cut_off_february(has_taken_effect)
+    cut_off_february(each(Format.all), has_taken_effect)
 
     outcomes = simulate(() => tasks.map(load_reads, query => run_command(query)))
     for nth, outcome in outcomes {
@@ -1598,7 +1573,7 @@ test "a forget that finds a cut-off load sees all of it or none" with scenarios 
   with_february(() => {
     has_taken_effect = each(false, true)
     (before, after) = (state(), state_after(load_february))
-    cut_off_february(has_taken_effect)
+    cut_off_february(each(Format.all), has_taken_effect)
 
     if has_taken_effect {
       run_all(["forget c feb"])
