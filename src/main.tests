@@ -6,7 +6,9 @@ import server/scenarios {
 }
 import tasks
 import ./cell_file { buffer_pages }
-import ./tests/helpers/commands { failure, in_folder, output_of, run_all, was_forgotten }
+import ./tests/helpers/commands {
+  check_exit_code, failure, in_folder, output_of, run_all, was_cut_off, was_forgotten,
+}
 import ./tests/helpers/cube_files {
   append_junk, contents_of, copy_into, damage_page, files_in_cube, names_in_cube,
 }
@@ -229,15 +231,7 @@ test "whatever fails, a batch's exit code says if it was applied, and growth can
     run_all(["grow c week w4"])
     scenarios.power_loss()
 
-    (before, after) = ("5 20 300", "6 20 302")
-    match outcome.exit_code {
-      0 => expect sample_counts() == after
-      3 => expect sample_counts() == before
-      // The last step failed, or the command got SIGKILL or SIGTERM.
-      5 | 137 | 143 => expect sample_counts() == before or sample_counts() == after
-      else => panic("unexpected exit code")
-    }
-
+    check_exit_code(outcome, sample_counts(), before: "5 20 300", after: "6 20 302")
     expect output_of("total c --where week=w4") == "0\n"
   })
 }
@@ -296,9 +290,6 @@ test "a killed load leaves just the journal that these tests build by hand" with
     check_journal_of(load_february)
   })
 }
-
-// Whether a command reported a failing disk, or got SIGKILL or SIGTERM.
-fn was_cut_off(outcome: CommandResult) -> Bool { outcome.exit_code is 3 | 137 | 143 }
 
 test "whatever cuts off a rollback, nobody sees any of the batch" with scenarios {
   set_time_limit(120s)
@@ -1148,12 +1139,7 @@ test "whatever fails, a load's exit code says if it was applied, and growth can 
     if each(false, true) { run_all(["grow c week w1"]) }
 
     seen = state()
-    match outcome.exit_code {
-      0 => expect seen == after
-      3 => expect seen == before
-      5 | 137 | 143 => expect seen == before or seen == after
-      else => panic("unexpected exit code")
-    }
+    check_exit_code(outcome, seen, before, after)
 
     scenarios.power_loss()
     expect state() == seen
@@ -1515,12 +1501,7 @@ test "whatever fails, a forget's exit code says if it took effect, and a correct
     if each(false, true) { run_all(["grow c week w1"]) }
 
     seen = state()
-    match outcome.exit_code {
-      0 => expect seen == after
-      3 => expect seen == before
-      5 | 137 | 143 => expect seen == before or seen == after
-      else => panic("unexpected exit code")
-    }
+    check_exit_code(outcome, seen, before, after)
 
     if outcome.exit_code == 5 {
       expect outcome.stderr.starts_with("cube: the load may or may not have been forgotten: ")
