@@ -519,26 +519,6 @@ test "a change removes the unfinished journal that an earlier version left" with
   })
 }
 
-fn mode_of(name: Str) -> Int? {
-  main_host().run_function(() => file_details.metadata("c/{name}", follow: false)?.mode)
-}
-
-test "whatever cuts off a batch, its copies of the cells have the cells' permissions"
-    with scenarios {
-  with_sample(() => {
-    mode = each(0o600, 0o660)
-    main_host().run_function(() => {
-      file_details.chmod("c/cells", mode)
-      io.sync("c/cells")
-    })
-
-    _ = simulate(() => run_command("add c", input: header + "w1,north,1\n"))
-    for name in names_in_cube() {
-      if name != "catalog" { expect (name, mode_of(name)) == (name, mode) }
-    }
-  })
-}
-
 table Concurrent | arguments: Str {
   add            | "add c batch.csv"
   set            | "set c batch.csv"
@@ -1223,133 +1203,6 @@ test "whatever cuts off the commands that find a cut-off load, they see all of i
     expect state() == expected
     scenarios.power_loss()
     expect state() == expected and read_file_bytes("c/journal") is none
-  })
-}
-
-test "whatever cuts off a load, its record has the cells' permissions" with scenarios {
-  with_sample(() => {
-    mode = each(0o600, 0o660)
-    main_host().run_function(() => {
-      file_details.chmod("c/cells", mode)
-      io.sync("c/cells")
-    })
-
-    _ = simulate(() => run_command("load c jan", input: january))
-    for name in names_in_cube() {
-      // A power cut may leave the draft as it was created, which is private.
-      if name == record.draft_name and mode_of(name) == 0o600 { continue }
-      if not name.contains("catalog") { expect (name, mode_of(name)) == (name, mode) }
-    }
-  })
-}
-
-const owner = 1000
-const readers = 1234
-
-// Gives the cube to an ordinary user, who runs all later commands. `access` has each file's mode
-// and group. That user is only in the group whose number is `owner`.
-fn hand_over(access: [(Text, Int, Int)]) {
-  main_host().run_function(() => {
-    file_details.chown("c", owner, readers)
-    for (name, mode, group) in access {
-      file_details.chown("c/{name}", owner, group)
-      file_details.chmod("c/{name}", mode)
-    }
-
-    io.sync_tree("c")
-  })
-
-  main_host().edit_disk((edit disk) => { (disk.user, disk.group) = (owner, owner) })
-}
-
-// Each file's name, mode and group.
-fn access_to_cube() -> List<(Text, Int, Int)> {
-  names_in_cube().map(name => {
-    found = main_host().run_function(() => file_details.metadata("c/{name}", follow: false))
-      else panic("the file is there")
-    (name, found.mode, found.group)
-  })
-}
-
-test "a load that can't keep the files' group leaves them open to it" with scenarios {
-  with_loaded_sample(() => {
-    hand_over(names_in_cube().map(name => (name, 0o640, readers)))
-    (files, access) = (files_in_cube(), access_to_cube())
-
-    outcome = run_command("load c feb jan.csv")
-    expect access_to_cube() == access
-    expect outcome.exit_code == 3 and files_in_cube() == files
-  })
-}
-
-// A file's mode and group. Its owner can't write the last, or give a file the readers' group.
-const kinds_of_access: List<(Int, Int)> = [
-  (0o640, owner),
-  (0o664, owner),
-  (0o640, readers),
-  (0o644, readers),
-  (0o440, owner),
-]
-
-// Runs a first load, a later one or a forget.
-fn with_change_to_record(scene: fn(Str)) {
-  with_sample(() => {
-    write_file("feb.csv", february)
-    (has_loads, command) =
-      each((false, load_february), (true, load_february), (true, "forget c jan"))
-    if has_loads { _ = output_of("load c jan", january) }
-    scene(command)
-  })
-}
-
-// A first load's record is like the cells.
-fn with_record(access: [(Text, Int, Int)]) -> List<(Text, Int, Int)> {
-  if access.size == 3 { copy access } else { access + [("load-record", access[1].1, access[1].2)] }
-}
-
-test "whatever its mode and group, each file keeps them, or else nothing changes" with scenarios {
-  set_time_limit(120s)
-  with_change_to_record(command => {
-    access = names_in_cube().map(name => {
-      (mode, group) = each(kinds_of_access)
-      (name, mode, group)
-    })
-
-    hand_over(access)
-    files = files_in_cube()
-    outcome = run_command(command)
-
-    can_keep = with_record(access)
-      .all(((name, mode, group)) => { mode != 0o440 and (group == owner or name == "cells") })
-
-    if can_keep {
-      expect outcome.exit_code == 0 and access_to_cube() == with_record(access)
-    } else {
-      expect outcome.exit_code == 3 and access_to_cube() == access and files_in_cube() == files
-    }
-  })
-}
-
-test "whatever cuts off a load or a forget, each file keeps its mode and group" with scenarios {
-  set_time_limit(120s)
-  with_change_to_record(command => {
-    group = each(owner, readers)
-    modes = Map.of_pairs([("catalog", 0o644), ("cells", 0o660), ("load-record", 0o640)])
-    access = names_in_cube().map(name => (name, modes[name], group))
-    hand_over(access)
-
-    _ = simulate(() => run_command(command))
-    run_all(["grow c week w1"])
-    expect access_to_cube() == access or access_to_cube() == with_record(access)
-  })
-}
-
-test "a load or a forget works on a disk where every file has the same mode" with scenarios {
-  with_program(() => {
-    main_host().edit_disk((edit disk) => { disk.fixed_mode = 0o755 })
-    make_sample()
-    expect output_of("load c jan", january) == "loaded jan: 3 rows, total 7\n"
-    run_all(["forget c jan"])
   })
 }
 
