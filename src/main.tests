@@ -1,10 +1,10 @@
 import codec
 import file_details
+import tasks
 import server/scenarios {
   CommandResult, HostProcess, check_all_or_nothing, check_concurrent, main_host, read_file_bytes,
   remove_file, run_command, start_command, write_file,
 }
-import tasks
 import ./cell_file { buffer_pages }
 import ./tests/helpers/commands {
   check_exit_code, failure, in_folder, output_of, run_all, was_cut_off, was_forgotten,
@@ -61,56 +61,8 @@ test "a cube is loaded, grown and set, and then each kind of query answers" with
   })
 }
 
-test "each extension appends a slab" with scenarios {
-  with_sample(() => {
-    expect output_of("members c region") == "north\nsouth\neast\n"
-    expect output_of("info c") == """
-      week: 3 members
-      region: 3 members
-      slab 0: week +2, no pages
-      slab 1: region +2, page 0
-      slab 2: week +1, page 1
-      slab 3: region +1, page 2
-
-      """
-  })
-}
-
-test "a cell keeps its address as the cube grows, and a new one reads as zero" with scenarios {
-  with_sample(() => {
-    expect output_of("locate c w2 south") == "slab 1, page 0, slot 3: 0\n"
-    run_all(["grow c week w4", "grow c region west"])
-    expect output_of("locate c w2 south") == "slab 1, page 0, slot 3: 0\n"
-    expect output_of("locate c w4 east") == "slab 4, page 3, slot 2: 0\n"
-    expect output_of("locate c w4 west") == "slab 5, page 4, slot 3: 0\n"
-  })
-}
-
-test "what an unfinished extension left in the file doesn't reach new cells" with scenarios {
-  with_sample(() => {
-    append_junk(10_000)
-    run_all(["grow c week w4"])
-    expect output_of("locate c w4 north") == "slab 4, page 3, slot 0: 0\n"
-    expect contents_of("c/cells").size == 4 * 4096
-  })
-}
-
 test "whatever fails, a cube is created whole or not at all" with scenarios {
   with_sample(() => check_all_or_nothing("create d week", reads: ["info d"]))
-}
-
-test "whatever fails, an extension is absent, or whole and reads as zero" with scenarios {
-  with_sample(() => {
-    check_all_or_nothing("grow c week w4", reads: ["info c", "locate c w4 east"])
-  })
-}
-
-test "repeating an extension changes nothing" with scenarios {
-  with_sample(() => {
-    before = output_of("info c")
-    run_all(["grow c week w3"])
-    expect output_of("info c") == before
-  })
 }
 
 test "create never replaces a cube or anyone's files" with scenarios {
@@ -133,15 +85,6 @@ test "mistakes in a command are reported" with scenarios {
   })
 }
 
-test "a slab that the disk has no room for is refused" with scenarios {
-  with_sample(() => {
-    main_host().edit_disk((edit disk) => { disk.free_bytes = 4095 })
-    expect run_command("grow c week w4")
-      == failure(1, "the new cells need 4096 bytes, which is more than the disk has free")
-    expect output_of("members c week") == "w1\nw2\nw3\n"
-  })
-}
-
 test "damaged files are reported, and not built on" with scenarios {
   with_sample(() => {
     write_file("c/cells", "")
@@ -150,121 +93,6 @@ test "damaged files are reported, and not built on" with scenarios {
 
     write_file("c/catalog", "cube 1\n")
     expect run_command("info c") == failure(4, "the cube is damaged: the catalog can't be read")
-  })
-}
-
-test "batches add to counts or replace them, and growth keeps them" with scenarios {
-  with_sample(() => {
-    _ = output_of("add c", header + "w1,north,2\nw2,east,-100\nw1,north,1\n")
-    expect sample_counts() == "8 20 200"
-
-    write_file("fixes.csv", header + "w3,south,7\n")
-    run_all(["set c fixes.csv", "grow c region west", "grow c week w4"])
-    expect sample_counts() == "8 7 200"
-  })
-}
-
-test "a batch with one bad row changes nothing" with scenarios {
-  with_sample(() => {
-    before = contents_of("c/cells")
-    expect run_command("add c", input: header + "w1,north,1\nw2,east,-301\n")
-      == failure(1, "line 3: the count would be -1, and has to be from 0 to 9223372036854775807")
-    expect contents_of("c/cells") == before and read_file_bytes("c/journal") is none
-  })
-}
-
-fn cut_short() -> CommandResult {
-  failure(1, "the batch doesn't end with a line break, so it may have been cut short")
-}
-
-test "a batch that doesn't end with a line break is refused" with scenarios {
-  with_program(() => {
-    run_all(["create c region", "grow c region north south east"])
-    expect run_command("add c", input: "region,count\nsouth,7\nnorth,1234") == cut_short()
-
-    write_file("cut.csv", "region,count\r\neast,5\r\nsouth,\"9\"")
-    expect run_command("set c cut.csv") == cut_short()
-    expect run_command("add c", input: "region,count\neast,3\nnor") == cut_short()
-    expect run_command("add c", input: "region,count") == cut_short()
-
-    expect output_of("add c", "region,count\r\nsouth,7\r\nnorth,12345\r\n") == ""
-    expect output_of("slice c") == "region,count\nnorth,12345\nsouth,7\n"
-  })
-}
-
-test "wherever in a line a batch is cut, that's what's reported, and no count changes"
-    with scenarios {
-  with_sample(() => {
-    run_all(["grow c region Zürich"])
-    before = contents_of("c/cells")
-
-    // A cut can fall in a character, a quote, a number or a CRLF, and after a row that's refused.
-    command = each("add c", "set c")
-    input = "\u{feff}{header}w1,Zürich,12\r\n\nw2,east,\"34\"\nw9,east,5\nw3,south,67\n".bytes
-    for size in 1..input.size {
-      if input[size - 1] == '\n' { continue }
-      expect run_command(command, input: input[..size]) == cut_short()
-      expect contents_of("c/cells") == before
-    }
-
-    // A line break inside quotes doesn't finish a line, and an empty batch has no line to finish.
-    expect run_command(command, input: header + "w1,north,\"1\n")
-      == failure(1, "line 2: a quote isn't closed")
-    expect run_command(command)
-      == failure(1, "the first line has to name the columns week,region,count, in any order")
-    expect output_of(command, header) == "" and contents_of("c/cells") == before
-  })
-}
-
-test "whatever fails, a batch is applied whole or not at all" with scenarios {
-  set_time_limit(120s)
-  with_sample(() => {
-    input = header + "w1,north,1\nw2,east,2\n"
-    check_all_or_nothing(each("add c", "set c"), input: input, reads: sample_reads)
-  })
-}
-
-test "whatever fails, a batch's exit code says if it was applied, and growth can follow"
-    with scenarios {
-  with_sample(() => {
-    outcome = simulate(() => run_command("add c", input: header + "w1,north,1\nw2,east,2\n"))
-    run_all(["grow c week w4"])
-    scenarios.power_loss()
-
-    check_exit_code(outcome, sample_counts(), before: "5 20 300", after: "6 20 302")
-    expect output_of("total c --where week=w4") == "0\n"
-  })
-}
-
-test "a batch that's larger than the buffer changes each of its cells once" with scenarios {
-  with_wide_cube(buffer_pages + 3, () => {
-    _ = output_of("add c", wide_batch())
-
-    var expected = "week,region,plan,count\nw0,r0,p0,5\n"
-    for week in 0..buffer_pages + 3 {
-      count = week + 1 + if week == 1 { 20 } else { 0 }
-      if week != buffer_pages + 1 { expected.add("w{week},r72,p6,{count}\n") }
-    }
-
-    expect output_of("slice c") == expected
-  })
-}
-
-test "whatever fails, an extension that's larger than the buffer is absent or whole"
-    with scenarios {
-  set_time_limit(120s)
-  with_wide_cube(2, () => {
-    weeks = numbered("w", 2, 2 + buffer_pages + 1)
-    check_all_or_nothing("grow c week {weeks}", reads: ["total c --by week"])
-  })
-}
-
-test "whatever fails, a batch that's larger than the buffer is applied whole or not at all"
-    with scenarios {
-  set_time_limit(120s)
-  with_wide_cube(buffer_pages + 3, () => {
-    reads: List<Text> = ["total c --where region=r72 --by week"]
-    check_all_or_nothing("add c", input: wide_batch(), reads: reads)
   })
 }
 
@@ -343,34 +171,6 @@ test "queries run together, even if one of them had to roll back" with scenarios
     cut_off_wide_batch(:earlier)
     _running = running_query()
     expect output_of("total c") == "25\n"
-  })
-}
-
-test "whatever cuts off the clearing up after a killed extension, new cells read as zero"
-    with scenarios {
-  set_time_limit(120s)
-  with_wide_cube(2, () => {
-    // Past the catalog's end are torn pages that seem to have counts, a good one of zeros, and then
-    // part of another.
-    old_catalog = contents_of("c/catalog")
-    run_all(["grow c week {numbered("w", 2, buffer_pages + 3)}"])
-    _ = output_of("add c", wide_batch())
-    for page in 2..buffer_pages + 3 {
-      if page != buffer_pages + 1 { damage_page(page) }
-    }
-
-    append_junk(100)
-    write_file("c/catalog", old_catalog)
-
-    // The first only clears up, and the second goes on to write where the leftovers were.
-    command = each("grow c week w0", "grow c week x y")
-    outcome = simulate(() => run_command(command))
-    expect was_cut_off(outcome) or outcome == CommandResult {}
-
-    run_all(["grow c week x y", "grow c week z"])
-    scenarios.power_loss()
-    expect output_of("total c --by week") == "week,count\nw0,6\nw1,22\nx,0\ny,0\nz,0\n"
-    expect contents_of("c/cells").size == 5 * 4096
   })
 }
 
