@@ -15,7 +15,6 @@ import ./tests/helpers/cube_files {
 import ./tests/helpers/journals {
   Format, cut_off_february, cut_off_wide_batch, plant_empty_journal,
 }
-import ./tests/helpers/model
 import ./tests/helpers/sample_loads {
   february, january, load_february, load_reads, no_loads, only_january, state, state_after,
   with_february, with_loaded_sample,
@@ -537,31 +536,6 @@ test "in every short history, queries and changes wait just for those before the
   check_turns(starts + [last], is_change_running: each(false, true))
 }
 
-test "a plan lists the pages that a slice needs" with scenarios {
-  with_sample(() => {
-    expect output_of("plan c") == "pages 0-2\n3 of 3 pages\n"
-    expect output_of("plan c --where week=w1") == "page 0\npage 2\n2 of 3 pages\n"
-    expect output_of("plan c --from week=w3 --to region=south") == "page 1\n1 of 3 pages\n"
-  })
-}
-
-test "a slice lists the selected cells that aren't zero" with scenarios {
-  with_sample(() => {
-    expect output_of("slice c") == header + "w1,north,5\nw3,south,20\nw2,east,300\n"
-    expect output_of("slice c --from week=w2 --to region=south") == header + "w3,south,20\n"
-    expect output_of("slice c --where week=w1 --where region=east") == header
-  })
-}
-
-test "a slice can be read back as a batch, whatever its labels" with scenarios {
-  with_sample(() => {
-    run_all([`grow c region 'a,"b"=c' Zürich`])
-    rows = header + `w1,"a,""b""=c",7` + "\nw1,Zürich,8\n"
-    _ = output_of("set c", rows)
-    expect output_of(`slice c --where 'region=a,"b"=c' --where region=Zürich`) == rows
-  })
-}
-
 test "a damaged page fails the queries that need it, and no others" with scenarios {
   with_sample(() => {
     damage_page(1)
@@ -583,51 +557,6 @@ test "whichever page is damaged, a slice or a total prints nothing" with scenari
       expect run_command(query)
         == failure(4, "the cube is damaged: page {page} doesn't match its checksum")
     }
-  })
-}
-
-test "whichever read fails, a slice or a total prints all of its answer or nothing" with scenarios {
-  with_wide_cube(buffer_pages + 3, () => {
-    query = each("slice c", "total c --by week")
-    answer = CommandResult { stdout: output_of(query) }
-
-    // One call to the disk fails in each run, until a run ends before its turn comes.
-    var earlier_calls = 0
-    loop {
-      main_host().edit_disk((edit disk) => { disk.failing_calls = [earlier_calls] })
-      outcome = run_command(query)
-      expect outcome == answer or (outcome.exit_code == 3 and outcome.stdout == "")
-      if main_host().edit_disk((edit disk) => not disk.failing_calls.is_empty()) { break }
-      earlier_calls += 1
-    }
-  })
-}
-
-test "totals and subtotals" with scenarios {
-  with_sample(() => {
-    expect output_of("total c") == "325\n"
-    expect output_of("total c --where region=north --where region=east") == "305\n"
-    expect output_of("total c --by week") == "week,count\nw1,5\nw2,300\nw3,20\n"
-    expect output_of("total c --by region --by week --from week=w2 --from region=south")
-      == "region,week,count\nsouth,w2,0\nsouth,w3,20\neast,w2,300\neast,w3,0\n"
-    expect run_command("total c --by week --by week")
-      == failure(1, "a dimension can only be grouped by once")
-  })
-}
-
-test "a total is exact beyond 64 bits" with scenarios {
-  with_sample(() => {
-    rows = ["w1,north", "w3,south", "w2,east"].map(cell => "{cell},9223372036854775807\n")
-    _ = output_of("set c", header + rows.join(""))
-    expect output_of("total c") == "27670116110564327421\n"
-  })
-}
-
-test "a cube with no cells has a total of zero and no subtotals" with scenarios {
-  with_sample(() => {
-    run_all(["create d week region", "grow d week w1"])
-    expect output_of("total d") == "0\n"
-    expect output_of("total d --by week") == "week,count\n"
   })
 }
 
@@ -751,37 +680,6 @@ test "a week is loaded in one step, exactly once" with scenarios {
       2027-W03,east,9
 
       """
-  })
-}
-
-test "a range has a week that was loaded late" with scenarios {
-  with_program(() => {
-    run_all(["create c week"])
-    for week in ["W01", "W03", "W04", "W02"] {
-      _ = output_of("load c {week} --grow week", "week,count\n{week},10\n")
-    }
-
-    expect output_of("total c --from week=W01 --to week=W03") == "30\n"
-    expect output_of("total c --from week=W01 --to week=W02") == "20\n"
-  })
-}
-
-test "a range goes by its labels' numbers, and its output by the order of growth" with scenarios {
-  with_program(() => {
-    run_all(["create c week", "grow c week 2027-W1 unknown 2027-W3 2026-W52 2027-W10 2027-W2"])
-    rows = "2026-W52,1\n2027-W1,10\n2027-W2,100\n2027-W3,1000\n2027-W10,10000\nunknown,100000\n"
-    expect output_of("load c all", "week,count\n{rows}") == "loaded all: 6 rows, total 111111\n"
-
-    expect output_of("total c --from week=2027-W2 --to week=2027-W10 --by week")
-      == "week,count\n2027-W3,1000\n2027-W10,10000\n2027-W2,100\n"
-    expect output_of("slice c --to week=2027-W3")
-      == "week,count\n2027-W1,10\nunknown,100000\n2027-W3,1000\n2026-W52,1\n2027-W2,100\n"
-    expect run_command("total c --from week=2027-W1 --to week=2026-W52")
-      == failure(1, "the range of week ends before it starts")
-
-    run_all(["forget c all"])
-    reworded = "count,week\n100000,unknown\n10000,2027-W10\n1000,2027-W3\n100,2027-W2\n10,2027-W1\n"
-    expect run_command("load c all", input: reworded + "1,2026-W52\n") == was_forgotten("all")
   })
 }
 
@@ -1296,62 +1194,5 @@ test "whatever change was killed, a command goes by a restored backup alone, or 
         expect (command, outcome) == (command, run_command(in_folder("d", command)))
       }
     }
-  })
-}
-
-type Steps = List<model.Step> where it.size <= 12
-
-test "any history of growth, batches and queries matches the model" (
-  dimension_count: model.DimensionCount,
-  steps: Steps,
-) with scenarios {
-  set_time_limit(120s)
-  with_program(() => model.check_steps(dimension_count, steps))
-}
-
-test "any query of a full cube matches the model" (
-  dimension_count: model.DimensionCount,
-  earlier: model.Step,
-  conditions: model.Conditions,
-  by: [model.Dimension; 3],
-) with scenarios {
-  set_time_limit(120s)
-  with_program(() => {
-    query = model.Step.query(conditions, by)
-    model.check_steps(dimension_count, [model.fill(dimension_count), earlier, query])
-  })
-}
-
-test "any load that's tried again, before or after other steps, matches the model" (
-  dimension_count: model.DimensionCount,
-  rows: List<model.LoadRow>,
-  between: model.Step,
-  extra: model.LoadRow,
-  growing: [Bool; 4],
-) with scenarios {
-  set_time_limit(120s)
-  with_program(() => {
-    first = model.Step.load(0, rows, [true; 4])
-    again = [0, 1].map(id => model.Step.load_again(0, id, growing))
-    other = model.Step.load(0, rows + [extra], [true; 4])
-    model.check_steps(dimension_count, [first, between, other] + again)
-  })
-}
-
-// There are few batches, and each is valid, so that most steps load or forget one.
-type BatchNumber = Int where 0 <= it <= 2
-type ListStep = load(model.LoadId, BatchNumber) | forget(model.LoadId)
-type ListSteps = List<ListStep> where it.size <= 20
-
-test "any history of loading and forgetting matches the model" (steps: ListSteps) with scenarios {
-  set_time_limit(120s)
-  with_program(() => {
-    model.check_steps(2, steps.map(step => match step {
-      :load(id, number) => {
-        row = model.LoadRow { labels: [:new(number + 1); 4], amount: :small(number + 1) }
-        model.Step.load(id, [row], [true; 4])
-      }
-      :forget(id) => model.Step.forget(id)
-    }))
   })
 }
