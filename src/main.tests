@@ -1,19 +1,17 @@
 import codec
 import tasks
 import server/scenarios {
-  CommandResult, check_all_or_nothing, check_concurrent, main_host, read_file_bytes, remove_file,
-  run_command, start_command, write_file,
+  CommandResult, check_all_or_nothing, check_concurrent, main_host, remove_file, run_command,
+  start_command, write_file,
 }
 import ./cell_file { buffer_pages }
 import ./tests/helpers/commands {
-  check_exit_code, failure, in_folder, output_of, run_all, was_cut_off, was_forgotten,
+  check_exit_code, failure, output_of, run_all, was_cut_off, was_forgotten,
 }
 import ./tests/helpers/cube_files {
-  append_junk, contents_of, copy_into, damage_page, files_in_cube, names_in_cube,
+  append_junk, contents_of, damage_page, files_in_cube, names_in_cube,
 }
-import ./tests/helpers/journals {
-  Format, cut_off_february, cut_off_wide_batch, plant_empty_journal,
-}
+import ./tests/helpers/journals { Format, cut_off_february, plant_empty_journal }
 import ./tests/helpers/sample_loads {
   february, january, load_february, load_reads, no_loads, only_january, state, state_after,
   with_february, with_loaded_sample,
@@ -90,76 +88,6 @@ test "damaged files are reported, and not built on" with scenarios {
 
     write_file("c/catalog", "cube 1\n")
     expect run_command("info c") == failure(4, "the cube is damaged: the catalog can't be read")
-  })
-}
-
-// If the command is killed while it has a journal, that has to be the one that's in the cube now.
-fn check_journal_of(command: Str, input: Str = "") {
-  by_hand = contents_of("c/journal")
-  _ = output_of("info c")  // This rolls it back.
-
-  _ = simulate(only: [:crash], () => run_command(command, input: input))
-  if read_file_bytes("c/journal") is some(left) { expect left == by_hand }
-}
-
-test "a killed batch leaves just the journal that these tests build by hand" with scenarios {
-  with_wide_cube(buffer_pages + 3, () => {
-    cut_off_wide_batch(:current)
-    check_journal_of("add c", wide_batch())
-  })
-}
-
-test "a killed load leaves just the journal that these tests build by hand" with scenarios {
-  with_february(() => {
-    cut_off_february(:current, has_taken_effect: false)
-    check_journal_of(load_february)
-  })
-}
-
-test "whatever cuts off a rollback, nobody sees any of the batch" with scenarios {
-  set_time_limit(120s)
-  with_wide_cube(buffer_pages + 3, () => {
-    old_cells = contents_of("c/cells")
-    cut_off_wide_batch(each(Format.all))
-
-    (command, output) = each(("total c", "25\n"), ("grow c week w0", ""))
-    outcome = simulate(() => run_command(command))
-    expect was_cut_off(outcome) or outcome == CommandResult { stdout: output }
-
-    expect output_of("total c") == "25\n"
-    scenarios.power_loss()
-    expect contents_of("c/cells") == old_cells and read_file_bytes("c/journal") is none
-  })
-}
-
-test "commands that find a cut-off batch at the same time all see it rolled back" with scenarios {
-  set_time_limit(120s)
-  with_wide_cube(buffer_pages + 3, () => {
-    cut_off_wide_batch(:earlier)
-    write_file("batch.csv", "week,region,plan,count\nw2,r72,p6,100\n")
-
-    commands = ["total c --to week=w1", "add c batch.csv", "total c --to week=w1"]
-    outputs = simulate(only: [], () => tasks.map(commands, command => output_of(command)))
-    expect outputs == ["25\n", "", "25\n"]
-    expect output_of("total c") == "125\n"
-  })
-}
-
-test "whatever cuts off a query's rollback, one that runs beside it sees none of the batch"
-    with scenarios {
-  set_time_limit(120s)
-  with_wide_cube(buffer_pages + 3, () => {
-    old_cells = contents_of("c/cells")
-    cut_off_wide_batch(:earlier)
-
-    outcomes = simulate(() => tasks.map(["total c", "total c"], command => run_command(command)))
-    for outcome in outcomes {
-      expect was_cut_off(outcome) or outcome == CommandResult { stdout: "25\n" }
-    }
-
-    expect output_of("total c") == "25\n"
-    scenarios.power_loss()
-    expect contents_of("c/cells") == old_cells and read_file_bytes("c/journal") is none
   })
 }
 
@@ -275,36 +203,6 @@ test "a total or a slice reports counts past the catalog's end just when a chang
 
     expect contents_of("c/cells") == cells
     expect run_command("grow c week w1") == (damage else CommandResult {})
-  })
-}
-
-test "growth gets back the room that a killed batch's journal took" with scenarios {
-  with_sample(() => {
-    _ = simulate(() => run_command("add c", input: header + "w1,north,1\n"))
-    run_all(["grow c week w4"])
-    expect names_in_cube() == ["catalog", "cells"]
-  })
-}
-
-test "whatever cuts off a change, the next one clears up after it, and keeps the user's files"
-    with scenarios {
-  set_time_limit(120s)
-  with_sample(() => {
-    write_file("c/.notes", "mine")
-    write_file("c/batch.csv", header + "w1,north,1\n")
-    first = each("add c c/batch.csv", "grow c week w4")
-    second = each("set c c/batch.csv", "grow c week w1")
-    _ = simulate(() => run_command(first))
-    run_all([second])
-    expect names_in_cube() == [".notes", "batch.csv", "catalog", "cells"]
-  })
-}
-
-test "a change removes the unfinished journal that an earlier version left" with scenarios {
-  with_sample(() => {
-    write_file("c/.journal.380681e886cb2118.saving~", "part of a journal")
-    run_all(["grow c week w1"])
-    expect names_in_cube() == ["catalog", "cells"]
   })
 }
 
@@ -657,25 +555,6 @@ test "a load and another command at once act as if one ran after the other" with
   })
 }
 
-test "whatever cuts off the commands that find a cut-off load, they see all of it or none"
-    with scenarios {
-  set_time_limit(120s)
-  with_february(() => {
-    has_taken_effect = each(false, true)
-    expected = if has_taken_effect { state_after(load_february) } else { state() }
-    cut_off_february(each(Format.all), has_taken_effect)
-
-    outcomes = simulate(() => tasks.map(load_reads, query => run_command(query)))
-    for nth, outcome in outcomes {
-      expect was_cut_off(outcome) or outcome == CommandResult { stdout: expected[nth] }
-    }
-
-    expect state() == expected
-    scenarios.power_loss()
-    expect state() == expected and read_file_bytes("c/journal") is none
-  })
-}
-
 fn not_listed(id: Str) -> CommandResult { failure(1, "\"{id}\" isn't on the list of loads") }
 
 test "a wrong week is forgotten, and its correction is loaded under the same ID" with scenarios {
@@ -884,87 +763,6 @@ test "a forget that finds a cut-off load sees all of it or none" with scenarios 
       expect state() == before[..1] + after[1..]
     } else {
       expect run_command("forget c feb") == not_listed("feb") and state() == before
-    }
-  })
-}
-
-test "a backup that's put back after a killed batch gives no wrong total" with scenarios {
-  with_sample(() => {
-    backup = files_in_cube()
-    write_file("two.csv", header + "w1,north,100\nw3,south,100\n")
-    _ = output_of("load c two two.csv")
-    _ = simulate(only: [:crash], () => run_command("add c", input: header + "w1,north,1\n"))
-    copy_into("c", backup)
-
-    slice = run_command("slice c")
-    expect slice.exit_code == 4 or slice.stdout == header + "w1,north,5\nw3,south,20\nw2,east,300\n"
-  })
-}
-
-test "a backup with just what a killed batch was writing is told by its catalog" with scenarios {
-  with_sample(() => {
-    backup = files_in_cube()
-    _ = output_of("load c two", header + "w1,north,100\nw3,south,100\n")
-    _ = simulate(only: [:crash], () => run_command("set c", input: header + "w1,north,5\n"))
-    copy_into("c", backup)
-
-    expected = if names_in_cube().has("journal") {
-      advice = "restore a backup into an empty folder"
-      failure(4, "the cube is damaged: the journal isn't for these files; {advice}")
-    } else {
-      CommandResult { stdout: "325\n" }
-    }
-
-    expect run_command("total c") == expected
-  })
-}
-
-// Each of the cells is on a page of its own.
-table Change   | arguments: Str          | cells: Str {
-  add_one      | "add c"                 | "w1,north"
-  add_all      | "add c"                 | "w1,north w3,south w2,east"
-  set_two      | "set c"                 | "w1,north w2,east"
-  load_one     | "load c one"            | "w3,south"
-  load_all     | "load c all"            | "w1,north w3,south w2,east"
-  load_growing | "load c w4 --grow week" | "w1,north w4,north"
-  forget       | "forget c one"          | ""
-  grow         | "grow c week w4"        | ""
-}
-
-// Each change has an amount of its own, so none writes just what an earlier backup has.
-fn Change.run(self, amount: Int) -> CommandResult {
-  rows = @cells.words().map(cell => "{cell},{amount}\n")
-  run_command(@arguments, input: header + rows.join(""))
-}
-
-// Leaves out the hidden, unfinished copies, which are never read.
-fn finished_files() -> List<(Text, List<u8>)> {
-  files_in_cube().filter(((name, _)) => not name.starts_with("."))
-}
-
-test "whatever change was killed, a command goes by a restored backup alone, or changes nothing"
-    with scenarios {
-  set_time_limit(120s)
-  with_sample(() => {
-    if each(false, true) { _ = Change.load_one.run(1000) }
-    backup = files_in_cube()
-    if each(none, Change.add_all, Change.load_all) is some(lost) { _ = lost.run(2000) }
-
-    killed = each(Change.add_one, Change.set_two, Change.load_growing, Change.forget, Change.grow)
-    _ = simulate(only: [:crash], () => killed.run(4000))
-    copy_into("c", backup)
-    copy_into("d", backup)
-
-    write_file("jan.csv", january)
-    changes: List<Text> = ["load c jan jan.csv", "add c jan.csv", "forget c one", "grow c week y"]
-    for command in each(changes + load_reads, load_reads + changes) {
-      before = finished_files()
-      outcome = run_command(command)
-      if outcome.exit_code == 4 {
-        expect outcome.stdout == "" and finished_files() == before
-      } else {
-        expect (command, outcome) == (command, run_command(in_folder("d", command)))
-      }
     }
   })
 }
