@@ -24,6 +24,10 @@ pub fn with_sample(scene: fn()) {
   })
 }
 
+// The sample's catalog, as it was saved before there were loads.
+pub const older_catalog_hex = "6375626520310a9b3bf437824806da8262447765656b46726567696f6ea402e8"
+  + "0d50a900624277314277320162456e6f72746845736f757468006142773301614465617374"
+
 pub const sample_reads: List<Text> = ["locate c w1 north", "locate c w3 south", "locate c w2 east"]
 
 pub fn sample_counts() -> Text {
