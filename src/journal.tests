@@ -9,7 +9,7 @@ const sample_sizes = RecordSizes { without: 64, with_entry: 192 }
 const catalog_checksum: u32 = 7
 
 // Makes four pages with a count on each, and saves all but the second in a journal.
-fn journaled_cells(folder: io.Folder, load: RecordSizes? = none) -> io.File {
+fn journaled_cells(folder: io.Folder, entry: RecordSizes? = none) -> io.File {
   cells = folder.open_to_write("cells")
   cell_file.write_zeros(cells, Run { first: 0, end: 4 })
 
@@ -18,7 +18,7 @@ fn journaled_cells(folder: io.Folder, load: RecordSizes? = none) -> io.File {
   for page in 0..4 { pages.set_count(page * 511, page + 1) }
   pages.write(cells)
 
-  save(folder, cells, saved_runs, load, catalog_checksum, (edit copied) => {
+  save(folder, cells, saved_runs, entry, catalog_checksum, (edit copied) => {
     copied.set_count(copied.first * 511, 99)
   })
 

@@ -39,7 +39,7 @@ claim never uses journal.discard except [
   store.Cube.apply,
   store.Cube.load,
   store.Cube.forget,
-  store.Cube.undo_cut_off_batch,
+  store.Cube.settle_journal,
 ]
 
 // No command has the cube open while it reads its input or prints. A query only has it in `ask`.

@@ -1,5 +1,5 @@
 // A cube on disk: a folder that holds its catalog, its cells, any record of loads and, during a
-// batch, a journal.
+// change, a journal.
 import crc
 import file_trees
 import io
@@ -26,8 +26,8 @@ pub type Cube {
   lock: io.Lock,
 }
 
-// What a `create` that was killed can leave behind.
-fn is_leftover(entry: io.Entry) -> Bool {
+// Whether a `create` that was killed could have left this in the folder.
+fn is_from_killed_create(entry: io.Entry) -> Bool {
   file_trees.is_unfinished(entry.name) or (entry.name == cells_name and entry.stat.size == 0)
 }
 
@@ -36,7 +36,7 @@ pub fn create(path: Path, dimensions: [Text]) {
   contents = Catalog.new(dimensions).encode()
   folder = io.Folder.open_or_create(path)
   _lock = locks.for_change(folder)
-  if not folder.list().all(is_leftover) { fail refuse("{folder.name} isn't empty") }
+  if not folder.list().all(is_from_killed_create) { fail refuse("{folder.name} isn't empty") }
 
   folder.open_to_write(cells_name).sync()
   folder.save(catalog_name, contents)
@@ -84,7 +84,7 @@ pub fn open_to_read(path: Path) -> Cube {
     last Disk.lock(_, _, _, mode) returned :done and mode is :exclusive
   }
 
-  // No query sees a batch that was cut off.
+  // No query sees a change that was cut off.
   claim if succeeds { is_nothing_left_to_undo() }
 
   folder = io.Folder.open_to_read(path) catch io.Error { reason: :missing, .. } {
@@ -113,12 +113,14 @@ fn open_and_roll_back(path: Path) -> Cube {
   cube = read_cube(folder, lock, is_writable: true)
 
   locks.begin_rollback(cube.cells)
-  cube.undo_cut_off_batch()
+  cube.settle_journal()
   locks.end_rollback(cube.cells)
   cube
 }
 
-fn Cube.undo_cut_off_batch(self) {
+// Deals with the journal of a batch, a load or a `forget` that was cut off, if there is one. The
+// change is rolled back unless it had taken effect.
+fn Cube.settle_journal(self) {
   // A change whose entry is sealed in the catalog is kept whole. Otherwise it loses both its entry
   // and its counts.
   claim before journal.origin(_, record_size) { record_size == @catalog.seal.size }
@@ -155,7 +157,7 @@ fn Cube.undo_cut_off_batch(self) {
 }
 
 // Whether the file is a journal, a record or a catalog that was still being saved.
-fn is_unfinished(name: Str) -> Bool {
+fn is_draft(name: Str) -> Bool {
   if [journal.draft_name, record.draft_name, catalog_draft_name].has(name) { return true }
 
   // These have the names that `save` gives them. Earlier versions saved the journal that way too.
@@ -173,7 +175,7 @@ pub fn open_to_write(path: Path) -> Cube {
     any read_cube returned opened { cube.catalog.layout == opened.catalog.layout }
   }
 
-  // Nothing is built on a batch that was cut off.
+  // Nothing is built on a change that was cut off.
   claim if succeeds { is_nothing_left_to_undo() }
 
   folder = open_to_edit(path)
@@ -185,10 +187,10 @@ pub fn open_to_write(path: Path) -> Cube {
 
 // Removes all that's left of a change that didn't take effect.
 fn Cube.clear_up(self) {
-  @undo_cut_off_batch()
+  @settle_journal()
   @cut_off_leftover_pages()
   for name in @folder.list_names() {
-    if is_unfinished(name) { @folder.remove(name) }
+    if is_draft(name) { @folder.remove(name) }
   }
 }
 
@@ -323,12 +325,12 @@ pub fn Cube.apply(take self, changes: Batch) {
 
   // The journal stays until every write has succeeded and been synced.
   claim before journal.discard(_) {
-    any Cube.update_cells(_, written, load) returned _ { written == changes and load is none }
+    any Cube.update_cells(_, written, entry) returned _ { written == changes and entry is none }
   }
 
   claim if succeeds { journal.discard returned _ }
 
-  @update_cells(changes, load: none)
+  @update_cells(changes, entry: none)
   journal.discard(@folder) catch cause { fail Unconfirmed { cause } }
 }
 
@@ -351,8 +353,8 @@ spec fn is_ready(next: Catalog, earlier: Catalog) -> Bool {
       and identical(next.dimensions, grown.dimensions)
   })
     and (any Record.save(kept, _) returned _ { next.seal == kept.seal() })
-    and any Cube.update_cells(_, _, load) returned _ {
-      load is some(sizes) and sizes.with_entry == next.seal.size
+    and any Cube.update_cells(_, _, entry) returned _ {
+      entry is some(sizes) and sizes.with_entry == next.seal.size
     }
 }
 
@@ -389,8 +391,8 @@ pub fn Cube.load(take self, id: Str, growing: [Text], input: [u8]) -> Receipt {
   claim before Cube.add_pages_for(_, _) { Cube.check_permissions returned _ }
 
   // The journal can tell this catalog from the one that replaces it.
-  claim before Cube.update_cells(_, _, load) {
-    load is some(sizes) and sizes.without == old @catalog.seal.size
+  claim before Cube.update_cells(_, _, entry) {
+    entry is some(sizes) and sizes.without == old @catalog.seal.size
   }
 
   // The list gains this load, and loses none.
@@ -578,8 +580,8 @@ pub fn Cube.forget(take self, id: Str) {
 }
 
 // Updates the cells in place, and leaves a journal that can undo that. It reads the pages twice, so
-// that it needn't keep them in memory.
-fn Cube.update_cells(self, changes: Batch, load: journal.RecordSizes?) {
+// that it needn't keep them in memory. `entry` is for a change that also adds to the record.
+fn Cube.update_cells(self, changes: Batch, entry: journal.RecordSizes?) {
   // No page is overwritten until the journal has been saved.
   claim before io.File.write_at(_, _, _) { journal.save returned _ }
   claim never uses journal.discard
@@ -622,7 +624,7 @@ fn Cube.update_cells(self, changes: Batch, load: journal.RecordSizes?) {
 
   // Trying the changes on the journal's copies refuses a bad batch before anything is written.
   runs = changes.runs()
-  journal.save(@folder, @cells, runs, load, @catalog_checksum, (edit copied) => {
+  journal.save(@folder, @cells, runs, entry, @catalog_checksum, (edit copied) => {
     changes.apply_to(edit copied)
   })
 
