@@ -11,7 +11,7 @@ import ./record
 import ./report
 import ./scan
 import ./selection { Filter }
-import ./store { Cube, MaybeForgotten, Receipt, Unconfirmed }
+import ./store { Cube, Effect, Receipt, Unconfirmed }
 
 // Only the store changes files, and only these of its functions write or cut off pages.
 claim never uses files except [
@@ -169,6 +169,11 @@ fn print_receipt(receipt: Receipt) {
 
 fn print(text: Str) { io.with_stdout(add => add(text)) }
 
+table doubt_of(effect: Effect) -> Str {
+  :batch_applied  => "the batch may or may not have been applied"
+  :load_forgotten => "the load may or may not have been forgotten"
+}
+
 fn report_error(exit_code: u8, message: Str) -> u8 {
   io.report(exit_code, "cube: {system.unquoted_line(message)}")
 }
@@ -180,12 +185,8 @@ fn main() -> u8 {
       Refusal(refusal) => report_error(1, refusal.message)
       io.Error(failure) => report_error(3, failure.unquoted())
       Damage(damage) => report_error(4, "the cube is damaged: {damage.message}")
-      Unconfirmed(failure) => {
-        report_error(5, "the batch may or may not have been applied: {failure.cause.unquoted()}")
-      }
-      MaybeForgotten(failure) => {
-        report_error(5, "the load may or may not have been forgotten: {failure.cause.unquoted()}")
-      }
+      Unconfirmed(failure) =>
+        report_error(5, "{doubt_of(failure.effect)}: {failure.cause.unquoted()}")
       Unreported(failure) => {
         report_error(5, "the load was applied, but its output was lost: {failure.cause.unquoted()}")
       }

@@ -227,13 +227,6 @@ pub fn Cube.read_record(self) -> Record {
   record.read(@folder, @catalog.seal)
 }
 
-// A load or a `forget` replaces the catalog and the record, and mustn't begin unless both can keep
-// their mode and group.
-fn Cube.check_permissions(self) {
-  permissions.check_kept(@folder, catalog_name, catalog_draft_name)
-  record.check_permissions(@folder)
-}
-
 // Refuses a slab that can't fit before it fills the disk. Not every disk says what it has free.
 fn check_room(cells: io.File, slab: Run) {
   needed = (slab.end - slab.first) * page_size
@@ -314,8 +307,11 @@ pub fn Cube.grow(take self, dimension: Str, labels: [Text]) {
   @folder.save(catalog_name, grown.encode())
 }
 
-// The last step of a batch or a load failed, so it may have been applied whole, or not at all.
-pub data Unconfirmed { cause: io.Error }
+// What a change does when it takes effect. A load is a batch too.
+pub type Effect = batch_applied | load_forgotten
+
+// The last step of a change failed, so it may have taken effect whole, or not at all.
+pub data Unconfirmed { effect: Effect, cause: io.Error }
 
 // A batch takes effect when its journal is removed.
 pub fn Cube.apply(take self, changes: Batch) {
@@ -331,7 +327,36 @@ pub fn Cube.apply(take self, changes: Batch) {
   claim if succeeds { journal.discard returned _ }
 
   @update_cells(changes, entry: none)
-  journal.discard(@folder) catch cause { fail Unconfirmed { cause } }
+  journal.discard(@folder) catch cause { fail Unconfirmed { effect: :batch_applied, cause } }
+}
+
+// A load or a `forget` replaces the catalog and the record, and mustn't begin unless both can keep
+// their mode and group.
+fn Cube.check_permissions(self) {
+  permissions.check_kept(@folder, catalog_name, catalog_draft_name)
+  record.check_permissions(@folder)
+}
+
+// The first step of a load or a `forget`, whose new entry is in `record`. It seals that record in
+// the next catalog, and returns the sizes that the change's journal has to have.
+fn Cube.begin_entry(self, record: Record, edit next: Catalog) -> journal.RecordSizes {
+  @check_permissions()
+  next.seal = record.seal()
+  journal.RecordSizes { without: @catalog.seal.size, with_entry: next.seal.size }
+}
+
+// The last step, once the journal and any counts are durable. The change takes effect when the
+// catalog is replaced.
+fn Cube.commit_entry(self, record: Record, next: Catalog, effect: Effect) {
+  record.save(@folder)
+
+  // A save that fails may still have replaced the file.
+  {
+    @folder.save(catalog_name, next.encode())
+    journal.discard(@folder)
+  } catch cause {
+    fail Unconfirmed { effect, cause }
+  }
 }
 
 // What a load did. A repeat changed nothing. The catalog's slabs from `first_new_slab` on came with
@@ -422,7 +447,9 @@ pub fn Cube.load(take self, id: Str, growing: [Text], input: [u8]) -> Receipt {
   claim before journal.discard(_) { io.Folder.save returned _ }
 
   // No failure but `Unconfirmed` comes from a load that may have taken effect.
-  claim if fails { fails Unconfirmed or io.Folder.save never called }
+  claim if fails {
+    fails Unconfirmed { effect: :batch_applied, .. } or io.Folder.save never called
+  }
 
   // It succeeds by taking effect, or by finding the same load on the list and changing nothing.
   claim if succeeds {
@@ -470,10 +497,7 @@ pub fn Cube.load(take self, id: Str, growing: [Text], input: [u8]) -> Receipt {
   }
 
   record.add(load)
-  next.seal = record.seal()
-  sizes = journal.RecordSizes { without: @catalog.seal.size, with_entry: next.seal.size }
-
-  @check_permissions()
+  sizes = @begin_entry(record, edit next)
   @add_pages_for(next)
   @update_cells(changes, sizes) catch Refusal(refusal) {
     // That comes before there's a journal, so only the zeros have been written.
@@ -481,21 +505,9 @@ pub fn Cube.load(take self, id: Str, growing: [Text], input: [u8]) -> Receipt {
     fail refusal
   }
 
-  record.save(@folder)
-
-  // A save that fails may still have replaced the file.
-  {
-    @folder.save(catalog_name, next.encode())
-    journal.discard(@folder)
-  } catch cause {
-    fail Unconfirmed { cause }
-  }
-
+  @commit_entry(record, next, :batch_applied)
   Receipt { load, is_repeat: false, catalog: next, first_new_slab }
 }
-
-// The last step of a `forget` failed, so the load may be on the list or off it.
-pub data MaybeForgotten { cause: io.Error }
 
 // Takes a load off the list. That takes effect when the catalog is replaced, as a load does.
 pub fn Cube.forget(take self, id: Str) {
@@ -546,9 +558,11 @@ pub fn Cube.forget(take self, id: Str) {
   // Until then, the journal stays.
   claim before journal.discard(_) { io.Folder.save returned _ }
 
-  // It succeeds by taking effect, and no failure but `MaybeForgotten` comes from one that may have.
+  // It succeeds by taking effect, and no failure but `Unconfirmed` comes from one that may have.
   claim if succeeds { io.Folder.save returned _ }
-  claim if fails { fails MaybeForgotten or io.Folder.save never called }
+  claim if fails {
+    fails Unconfirmed { effect: :load_forgotten, .. } or io.Folder.save never called
+  }
 
   // It only refuses an ID that isn't on the list.
   claim if fails Refusal(_) {
@@ -562,21 +576,11 @@ pub fn Cube.forget(take self, id: Str) {
   record.forget(position)
 
   var next = copy @catalog
-  next.seal = record.seal()
-  @check_permissions()
+  sizes = @begin_entry(record, edit next)
 
   // The journal has no pages. It has the record cut back if the catalog isn't replaced.
-  sizes = journal.RecordSizes { without: @catalog.seal.size, with_entry: next.seal.size }
   journal.save(@folder, @cells, [], sizes, @catalog_checksum, (edit _) => {})
-  record.save(@folder)
-
-  // A save that fails may still have replaced the file.
-  {
-    @folder.save(catalog_name, next.encode())
-    journal.discard(@folder)
-  } catch cause {
-    fail MaybeForgotten { cause }
-  }
+  @commit_entry(record, next, :load_forgotten)
 }
 
 // Updates the cells in place, and leaves a journal that can undo that. It reads the pages twice, so
