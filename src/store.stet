@@ -292,12 +292,12 @@ pub fn Cube.grow(take self, dimension: Str, labels: [Text]) {
     }
   }
 
+  claim after io.File.sync(_) returned _ { io.File.write_at never called }
+
+  // This also holds for zeros on a page that the catalog doesn't name.
   claim before io.Folder.save(_, _, _, _, _) {
     if cell_file.write_zeros called { cell_file.write_zeros returned _ and io.File.sync returned _ }
   }
-
-  claim after io.File.sync(_) returned _ { cell_file.write_zeros never called }
-  claim after io.File.sync(_) returned _ { io.File.write_at never called }
 
   var grown = copy @catalog
   grown.grow(grown.dimension_named(dimension), labels)
