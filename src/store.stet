@@ -13,6 +13,8 @@ import ./locks
 import ./permissions
 import ./record { Load, Record }
 
+part store/growth, store/recovery
+
 const catalog_name = "catalog"
 const catalog_draft_name = ".catalog.draft"
 
@@ -67,12 +69,6 @@ fn read_cube(take folder: io.Folder, take lock: io.Lock, is_writable: Bool) -> C
   Cube { catalog: saved, cells, catalog_checksum: crc.crc32c(0, contents), folder, lock }
 }
 
-spec fn is_nothing_left_to_undo() -> Bool {
-  last journal.exists returned false
-    or journal.roll_back returned _
-    or last journal.origin returned :finished_entry
-}
-
 pub fn open_to_read(path: Path) -> Cube {
   // No query keeps another out of the cube.
   claim before io.Folder.lock(_, _, is_shared) { is_shared }
@@ -118,53 +114,6 @@ fn open_and_roll_back(path: Path) -> Cube {
   cube
 }
 
-// Deals with the journal of a batch, a load or a `forget` that was cut off, if there is one. The
-// change is rolled back unless it had taken effect.
-fn Cube.settle_journal(self) {
-  // A change whose entry is sealed in the catalog is kept whole. Otherwise it loses both its entry
-  // and its counts.
-  claim before journal.origin(_, record_size) { record_size == @catalog.seal.size }
-  claim before record.cut_back(_, seal) {
-    seal == @catalog.seal and last journal.origin returned :unfinished_entry
-  }
-
-  claim before journal.roll_back(_, _, _) {
-    last journal.origin returned :batch or record.cut_back returned _
-  }
-
-  // Nothing is undone until the journal is known to be for these files.
-  claim before record.cut_back(_, _) { journal.check returned _ }
-  claim before journal.roll_back(_, _, _) { journal.check returned _ }
-
-  claim if succeeds { is_nothing_left_to_undo() }
-
-  if not journal.exists(@folder) { return }
-
-  match journal.origin(@folder, @catalog.seal.size) {
-    :batch => {
-      journal.check(@folder, @cells, @catalog.layout.page_count, @catalog_checksum)
-      journal.roll_back(@folder, @cells, @catalog.layout.page_count)
-    }
-    :unfinished_entry => {
-      // Any new pages go back to zeros, which is how a killed extension leaves them.
-      page_count = @cells.size() / page_size
-      journal.check(@folder, @cells, page_count, @catalog_checksum)
-      record.cut_back(@folder, @catalog.seal)
-      journal.roll_back(@folder, @cells, page_count)
-    }
-    :finished_entry => journal.discard(@folder)
-  }
-}
-
-// Whether the file is a journal, a record or a catalog that was still being saved.
-fn is_draft(name: Str) -> Bool {
-  if [journal.draft_name, record.draft_name, catalog_draft_name].has(name) { return true }
-
-  // These have the names that `save` gives them. Earlier versions saved the journal that way too.
-  file_trees.is_unfinished(name)
-    and (name.starts_with(".catalog.") or name.starts_with(".journal."))
-}
-
 // Also clears up after any command that didn't finish.
 pub fn open_to_write(path: Path) -> Cube {
   // It has the cube to itself before it reads the catalog.
@@ -185,126 +134,11 @@ pub fn open_to_write(path: Path) -> Cube {
   cube
 }
 
-// Removes all that's left of a change that didn't take effect.
-fn Cube.clear_up(self) {
-  @settle_journal()
-  @cut_off_leftover_pages()
-  for name in @folder.list_names() {
-    if is_draft(name) { @folder.remove(name) }
-  }
-}
-
-fn Cube.cut_off_leftover_pages(self) {
-  // It never cuts off a page that the catalog names.
-  claim before io.File.resize(_, end) { end == @catalog.layout.page_count * page_size }
-
-  // Nor does it cut off others without looking for counts in them.
-  claim before io.File.resize(_, _) { Cube.check_leftover_pages returned _ }
-
-  size = @catalog.layout.page_count * page_size
-  if @cells.size() > size {
-    @check_leftover_pages()
-    @cells.resize(size)
-  }
-}
-
-// An extension that never took effect leaves only zeros past the catalog's end. Counts there mean
-// that the catalog is an older one, and they mustn't be thrown away or left out of a total.
-pub fn Cube.check_leftover_pages(self) {
-  // It reads no page that a plan could list.
-  claim before io.File.read_at(_, at, _) { at >= @catalog.layout.page_count * page_size }
-
-  (first, end) = (@catalog.layout.page_count, @cells.size() / page_size)
-  if first < end and cell_file.find_page_with_counts(@cells, Run { first, end }) is some(page) {
-    fail Damage { message: "page {page} has counts that the catalog doesn't know" }
-  }
-}
-
 pub fn Cube.read_record(self) -> Record {
   // A record that's lost or changed isn't taken for the one that the catalog has sealed.
   claim if succeeds { result.seal() == @catalog.seal }
 
   record.read(@folder, @catalog.seal)
-}
-
-// Refuses a slab that can't fit before it fills the disk. Not every disk says what it has free.
-fn check_room(cells: io.File, slab: Run) {
-  needed = (slab.end - slab.first) * page_size
-  if Disk.free_space(cells.handle) is :ok(free) and free < needed {
-    fail refuse("the new cells need {needed} bytes, which is more than the disk has free")
-  }
-}
-
-// Durably writes zeros to the pages that `grown` has and the cube's catalog doesn't.
-fn Cube.add_pages_for(self, grown: Catalog) {
-  claim before io.File.write_at(_, at, data) {
-    at >= @catalog.layout.page_count * page_size and cell_file.are_zero_pages(at, data)
-  }
-
-  claim if succeeds {
-    every page in @catalog.layout.page_count..grown.layout.page_count {
-      cell_file.is_written(@cells, page) and io.File.sync returned _
-    }
-  }
-
-  claim after io.File.sync(_) returned _ { io.File.write_at never called }
-
-  if grown.layout.page_count > @catalog.layout.page_count {
-    slab = Run { first: @catalog.layout.page_count, end: grown.layout.page_count }
-    check_room(@cells, slab)
-    cell_file.write_zeros(@cells, slab)
-    @cells.sync()
-  }
-}
-
-// Adds members to a dimension. The extension takes effect when the catalog is replaced, and its
-// pages of zeros are durable by then.
-pub fn Cube.grow(take self, dimension: Str, labels: [Text]) {
-  spec old_pages = old @catalog.layout.page_count
-
-  // It only writes pages of zeros, and only after the pages that hold cells already.
-  claim before io.File.write_at(_, at, data) {
-    at >= old_pages * page_size and cell_file.are_zero_pages(at, data)
-  }
-
-  // The catalog that it saves has the labels, moves no cell, and keeps the record of loads.
-  claim if succeeds {
-    (old @catalog).has_labels(dimension, labels) or io.Folder.save returned _
-  }
-
-  claim before io.Folder.save(_, name, contents, _, is_durable) {
-    name == catalog_name
-      and is_durable
-      and any Catalog.encode(saved) returned encoded {
-        encoded == contents
-          and saved.has_labels(dimension, labels)
-          and saved.keeps_cells_of(old @catalog)
-          and saved.seal == old @catalog.seal
-      }
-  }
-
-  // The catalog never names a page whose zeros may not be on the disk.
-  claim before io.Folder.save(_, _, contents, _, _) {
-    any Catalog.encode(saved) returned encoded {
-      encoded == contents and every page in old_pages..saved.layout.page_count {
-        cell_file.is_written(@cells, page) and io.File.sync returned _
-      }
-    }
-  }
-
-  claim after io.File.sync(_) returned _ { io.File.write_at never called }
-
-  // This also holds for zeros on a page that the catalog doesn't name.
-  claim before io.Folder.save(_, _, _, _, _) {
-    if cell_file.write_zeros called { cell_file.write_zeros returned _ and io.File.sync returned _ }
-  }
-
-  var grown = copy @catalog
-  grown.grow(grown.dimension_named(dimension), labels)
-  if grown.layout.slabs.size == @catalog.layout.slabs.size { return }
-
-  @add_pages_for(grown)
-  @folder.save(catalog_name, grown.encode())
 }
 
 // What a change does when it takes effect. A load is a batch too.
