@@ -114,3 +114,19 @@ test "no changed bit in a load's header has it kept or undone by mistake" {
     }
   }
 }
+
+test "whether a load took effect is known from the journal's first section alone" {
+  folder = io.Folder.open_or_create("c")
+  _ = journaled_cells(folder, sample_sizes)
+  folder.open_to_write("journal").resize(each(24, 32, 48))
+  expect origin(folder, 192) == :finished_entry
+}
+
+test "a journal for another catalog is reported as that, even if all its runs are lost" {
+  folder = io.Folder.open_or_create("c")
+  cells = journaled_cells(folder)
+  folder.open_to_write("journal").resize(24)
+  expect check(folder, cells, 4, catalog_checksum + 1) fails Damage {
+    message: "the journal isn't for these files; restore a backup into an empty folder",
+  }
+}
