@@ -1,19 +1,19 @@
-// The undo journal, which holds the old pages while a batch overwrites them.
+// The undo journal, which holds the old pages while a change overwrites them.
 //
-// It appears whole, by a rename, before the first page is written, and its removal is the moment
-// when the batch takes effect. So a journal that's there at the start of a command is rolled back.
+// It appears whole, by a rename, before the first page is written. A batch takes effect when it's
+// removed, and a load or a `forget` when the catalog is replaced. So a journal that's there at the
+// start of a command is rolled back, unless the catalog already has its change's entry.
 //
-// It has the number of runs, and then for each, its first page, its end and the pages themselves.
-// The numbers are 8 little-endian bytes. A page's own checksum shows that it belongs where it's
-// put.
+// It has these sections, in order. The first two are its header. A number is 8 little-endian bytes.
 //
-// A change that adds an entry to the record of loads has to replace the catalog too, so that's the
-// moment when it takes effect. Its journal starts with `entry_marker` and `RecordSizes`, which tell
-// whether that moment came.
+//   entry      `entry_marker` and `RecordSizes`. Only a load or a `forget` has this.
+//   files      `files_marker` and `ExpectedFiles`.
+//   runs       The number of runs, and for each, its first page, its end and the old pages.
+//   checksums  For each of those pages, the checksum that the change gives it.
 //
-// A backup that's copied over the cube leaves the journal there, so it has to say which files it's
-// for. `tie_marker` and a `Tie` come before the number of runs, and after the last run is the
-// checksum that the change gives each page. Earlier versions wrote none of those.
+// An old page's own checksum shows that it belongs where it's put. `files` and `checksums` tell the
+// change's files from a backup that was copied over them. A journal from an earlier version has
+// neither, and is still rolled back.
 import io
 import ./cell_file {
   Damage, Pages, Run, buffer_pages, cells_name, is_written, page_size, stored_count,
@@ -25,17 +25,25 @@ const file_name = "journal"
 // Its name until it's whole.
 pub const draft_name = ".journal.draft"
 
-// No journal has this many runs.
+// No journal has this many runs, so a marker is never taken for their number.
 const entry_marker = Int.max_value()
-const tie_marker = 1 << 62
-
-// The checksum of the catalog that the change began with, and the number of pages in the journal.
-data Tie { catalog_checksum: Int, page_total: Int }
+const files_marker = 1 << 62
 
 // The size of the record of loads, without the change's entry and with it.
 pub data RecordSizes { without: Int, with_entry: Int }
 
+// Which files a journal is for: the checksum of the catalog that its change began with, and how
+// many pages it has checksums of.
+data ExpectedFiles { catalog_checksum: Int, page_total: Int }
+
+// `size` is in bytes, so it's where the number of runs is.
+data Header { expected: ExpectedFiles?, size: Int }
+
 pub fn exists(folder: io.Folder) -> Bool { folder.exists(file_name) }
+
+fn add_section(marker: Int, first: Int, second: Int, add: fn([u8]) fails io.Error) {
+  for number in [marker, first, second] { add(u64(number).le_bytes()) }
+}
 
 fn add_run(pages: Pages, add: fn([u8]) fails io.Error) {
   add(u64(pages.first).le_bytes())
@@ -102,11 +110,11 @@ pub fn save<E>(
   // It's a copy of some of the cells, so it gets their permissions.
   folder.stage_with(cells_name, at: draft_name, fill: add => {
     if entry is some(sizes) {
-      for number in [entry_marker, sizes.without, sizes.with_entry] { add(u64(number).le_bytes()) }
+      add_section(entry_marker, sizes.without, sizes.with_entry, add)
     }
 
     page_total = runs.sum(run => run.end - run.first)
-    for number in [tie_marker, Int(catalog_checksum), page_total] { add(u64(number).le_bytes()) }
+    add_section(files_marker, Int(catalog_checksum), page_total, add)
     add_runs(cells, runs, change, add)
   })
 
@@ -123,7 +131,7 @@ pub fn discard(folder: io.Folder) {
   folder.remove(file_name)
 }
 
-fn damage() -> Damage { Damage { message: "the journal can't be read" } }
+fn unreadable() -> Damage { Damage { message: "the journal can't be read" } }
 
 spec fn number_at(journal: [u8], at: Int) -> Int {
   if 0 <= at and at + 8 <= journal.size { little_endian(journal[at..at + 8]) } else { -1 }
@@ -132,7 +140,7 @@ spec fn number_at(journal: [u8], at: Int) -> Int {
 // Where a journal has its number of runs.
 spec fn start_of_count(journal: [u8]) -> Int {
   at = if number_at(journal, 0) == entry_marker { 24 } else { 0 }
-  if number_at(journal, at) == tie_marker { at + 24 } else { at }
+  if number_at(journal, at) == files_marker { at + 24 } else { at }
 }
 
 spec fn count_of_runs(journal: [u8]) -> Int { number_at(journal, start_of_count(journal)) }
@@ -172,47 +180,50 @@ fn read_number(journal: io.File, edit at: Int) -> Int {
     if succeeds and io.holds(journal.name, contents) { result == number_at(contents, old at) }
   }
 
-  bytes = journal.read_exact(at, 8) else fail damage()
+  bytes = journal.read_exact(at, 8) else fail unreadable()
   at += 8
-  Int.of(bytes.load_le64(0)) else fail damage()
+  Int.of(bytes.load_le64(0)) else fail unreadable()
 }
 
-// Leaves `at` on what comes next. Returns none if the change has no entry in the record.
-fn read_header(journal: io.File, edit at: Int) -> RecordSizes? {
-  if read_number(journal, edit at) != entry_marker {
-    at = 0
-    return none
-  }
+// If the section at `at` has this marker, returns its two numbers and moves `at` past them.
+fn read_section(journal: io.File, edit at: Int, marker: Int) -> (Int, Int)? {
+  var next = at
+  if read_number(journal, edit next) != marker { return none }
 
-  without = read_number(journal, edit at)
-  with_entry = read_number(journal, edit at)
-  if without >= with_entry { fail damage() }
+  first = read_number(journal, edit next)
+  second = read_number(journal, edit next)
+  at = next
+  (first, second)
+}
+
+fn read_entry(journal: io.File, edit at: Int) -> RecordSizes? {
+  (without, with_entry) = try read_section(journal, edit at, entry_marker)
+  if without >= with_entry { fail unreadable() }
   RecordSizes { without, with_entry }
 }
 
-// Leaves `at` on the number of runs. Returns none if an earlier version wrote the journal.
-fn read_tie(journal: io.File, edit at: Int) -> Tie? {
-  if read_number(journal, edit at) != tie_marker {
-    at -= 8
-    return none
-  }
+fn read_header(journal: io.File) -> Header {
+  var at = 0
+  _ = read_entry(journal, edit at)
+  expected = read_section(journal, edit at, files_marker)
+    .map(((catalog_checksum, page_total)) => ExpectedFiles { catalog_checksum, page_total })
+  Header { expected, size: at }
+}
 
-  Tie { catalog_checksum: read_number(journal, edit at), page_total: read_number(journal, edit at) }
+// That's also where any checksums start.
+fn Header.end_of_runs(self, journal: io.File) -> Int {
+  page_total = @expected?.page_total else 0
+  if page_total > journal.size() / page_size { fail unreadable() }
+  journal.size() - page_total * 8
 }
 
 fn read_run(journal: io.File, edit at: Int, page_count: PageNumber, edit pages: Pages) {
   first = read_number(journal, edit at)
   end = read_number(journal, edit at)
-  if not (first < end <= page_count and end - first <= buffer_pages) { fail damage() }
+  if not (first < end <= page_count and end - first <= buffer_pages) { fail unreadable() }
 
-  pages.read_copy(journal, at, Run { first, end }) catch Damage(_) { fail damage() }
+  pages.read_copy(journal, at, Run { first, end }) catch Damage(_) { fail unreadable() }
   at += pages.bytes.size
-}
-
-fn end_of_runs(journal: io.File, tie: Tie?) -> Int {
-  page_total = tie?.page_total else 0
-  if page_total > journal.size() / page_size { fail damage() }
-  journal.size() - page_total * 8
 }
 
 // What left a journal behind.
@@ -229,15 +240,29 @@ pub fn origin(folder: io.Folder, record_size: Size) -> Origin {
     }
   }
 
+  // It reads no further, since the rest of a finished change's journal isn't needed.
   var at = 0
-  sizes = read_header(folder.open(file_name), edit at) else return :batch
+  sizes = read_entry(folder.open(file_name), edit at) else return :batch
   if record_size == sizes.without { return :unfinished_entry }
   if record_size == sizes.with_entry { return :finished_entry }
   fail Damage { message: "the journal doesn't match the catalog" }
 }
 
-fn stranger() -> Damage {
+fn wrong_files() -> Damage {
   Damage { message: "the journal isn't for these files; restore a backup into an empty folder" }
+}
+
+// Fails unless each of the saved pages is old, new or torn in `cells`. `found` is scratch space.
+fn check_pages(cells: io.File, saved: Pages, new_checksums: [u8], edit found: Pages) {
+  for number in saved.first..saved.end() {
+    // A write that was cut off leaves a page with a wrong checksum, and the rollback mends it. A
+    // page that's damaged in a backup looks the same, so it can't count against the journal.
+    found.read(cells, Run { first: number, end: number + 1 }) catch Damage(_) { continue }
+
+    checksum = found.checksum_of(number)
+    is_new = checksum == new_checksums.load_le64((number - saved.first) * 8)
+    if not is_new and checksum != saved.checksum_of(number) { fail wrong_files() }
+  }
 }
 
 // Fails unless the journal is whole, and its change could have left the cube as it is: with the
@@ -246,29 +271,24 @@ pub fn check(folder: io.Folder, cells: io.File, page_count: PageNumber, catalog_
   claim never uses files except [files.read]
 
   journal = folder.open(file_name)
-  var at = 0, saved = Pages.new(), found = Pages.new()
-  _ = read_header(journal, edit at)
-  tie = read_tie(journal, edit at)
-  if tie is some(its) and its.catalog_checksum != catalog_checksum { fail stranger() }
-
-  end = end_of_runs(journal, tie)
-  var checksums_at = end
-  for _ in 0..read_number(journal, edit at) {
-    read_run(journal, edit at, page_count, edit saved)
-    if tie is none { continue }
-
-    new_checksums =
-      journal.read_exact(checksums_at, (saved.end() - saved.first) * 8) else fail damage()
-    checksums_at += new_checksums.size
-    for number in saved.first..saved.end() {
-      found.read(cells, Run { first: number, end: number + 1 }) catch Damage(_) { continue }
-      checksum = found.checksum_of(number)
-      is_new = checksum == new_checksums.load_le64((number - saved.first) * 8)
-      if not is_new and checksum != saved.checksum_of(number) { fail stranger() }
-    }
+  header = read_header(journal)
+  if header.expected is some(files) and files.catalog_checksum != catalog_checksum {
+    fail wrong_files()
   }
 
-  if at != end { fail damage() }
+  end = header.end_of_runs(journal)
+  var at = header.size, checksums_at = end, saved = Pages.new(), found = Pages.new()
+  for _ in 0..read_number(journal, edit at) {
+    read_run(journal, edit at, page_count, edit saved)
+    if header.expected is none { continue }
+
+    new_checksums =
+      journal.read_exact(checksums_at, (saved.end() - saved.first) * 8) else fail unreadable()
+    checksums_at += new_checksums.size
+    check_pages(cells, saved, new_checksums, edit found)
+  }
+
+  if at != end { fail unreadable() }
 }
 
 // Puts the old pages back. If it's interrupted, the journal stays and it can be run again.
@@ -296,9 +316,8 @@ pub fn roll_back(folder: io.Folder, cells: io.File, page_count: PageNumber) {
   claim after io.File.sync(_) returned _ { Pages.write never called }
 
   journal = folder.open(file_name)
-  var at = 0, pages = Pages.new()
-  _ = read_header(journal, edit at)
-  tie = read_tie(journal, edit at)
+  header = read_header(journal)
+  var at = header.size, pages = Pages.new()
   run_count = read_number(journal, edit at)
   for _done in 0..run_count {
     invariant every contents: List<u8> {
@@ -313,7 +332,7 @@ pub fn roll_back(folder: io.Folder, cells: io.File, page_count: PageNumber) {
     pages.write(cells)
   }
 
-  if at != end_of_runs(journal, tie) { fail damage() }
+  if at != header.end_of_runs(journal) { fail unreadable() }
   cells.sync()
   discard(folder)
 }
