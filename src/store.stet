@@ -10,6 +10,7 @@ import ./cell_file { Damage, Pages, Run, cells_name, page_size }
 import ./journal
 import ./layout { cells_per_page }
 import ./locks
+import ./new_labels
 import ./permissions
 import ./record { Load, Record }
 

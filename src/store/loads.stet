@@ -115,7 +115,7 @@ pub fn Cube.load(take self, id: Str, growing: [Text], input: [u8]) -> Receipt {
   if not is_plain_text(id) { fail refuse("an ID can't be \"{id}\"") }
 
   first_new_slab = @catalog.layout.slabs.size
-  var next = batch.grown_for(@catalog, growing, input)
+  var next = new_labels.grown_for(@catalog, growing, input)
   changes = batch.parse(next, :add, input)
   if changes.size() == 0 { fail refuse("the batch has no rows") }
 
