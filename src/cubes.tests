@@ -3,7 +3,7 @@ import ./layout { Layout }
 import ./selection { Members, Selection }
 
 // The sizes that a layout starts with. Each makes a slab of several pages, so that even a small
-// case has rows that cross a page's end.
+// case has stretches that cross a page's end.
 const starts: List<List<Size>> = [
   [5, 3, 90],
   [1350],

@@ -130,12 +130,12 @@ pub fn slice(cube: Cube, filter: Filter) -> Slice {
       catalog.layout == cube.catalog.layout and asked == filter and found == selected
     }
 
-    row = scan.row()
-    for nth, count in row.counts {
+    stretch = scan.stretch()
+    for nth, count in stretch.counts {
       if count == 0 { continue }
       var position = 0
       for dimension, wanted in labels {
-        position = position * wanted.size + row.rank(nth, dimension)
+        position = position * wanted.size + stretch.rank(nth, dimension)
       }
 
       cells.push(KeptCell { position, count })

@@ -4,15 +4,15 @@ import ./cell_file { Count, Pages, Run, are_orderly, page_size, stored_count }
 import ./layout { Layout, page_of }
 import ./order { cells_before, cells_in_order }
 import ./plan
-import ./rows { Addresses, Rows, row_is_listed }
+import ./stretches { Addresses, Stretches, stretch_is_listed }
 import ./selection { Selection }
 
 // Selected cells that differ in only one dimension, where they have consecutive wanted members.
 // `ranks` is the first cell, given as the rank of each of its members among the wanted ones.
-pub data Row { ranks: [Size], along: Size, counts: [Count] }
+pub data Stretch { ranks: [Size], along: Size, counts: [Count] }
 
 // The rank of the nth cell's member in a dimension.
-pub fn Row.rank(self, nth: Size, dimension: Size) -> Size {
+pub fn Stretch.rank(self, nth: Size, dimension: Size) -> Size {
   @ranks[dimension] + if dimension == @along { nth } else { 0 }
 }
 
@@ -71,60 +71,66 @@ fn PlanReader.copy_adjacent(edit self, cells: io.File, start: Int, edit counts: 
   }
 }
 
-fn PlanReader.copy_row(edit self, cells: io.File, row: Addresses, edit counts: List<Count>) {
+fn PlanReader.copy_stretch(
+  edit self,
+  cells: io.File,
+  stretch: Addresses,
+  edit counts: List<Count>,
+) {
   claim before io.File.read_at(_, at, into) { (old self).may_read(at, into.size) }
   claim if succeeds { @has_come_from(old self) }
-  claim counts.size == row.members.size
+  claim counts.size == stretch.members.size
   claim every contents: List<u8> {
     if succeeds and io.holds(cells.name, contents) and (old @pages).agree_with(contents) {
       @pages.agree_with(contents)
-        and every nth, count in counts { count == stored_count(contents, row.exact(nth)) }
+        and every nth, count in counts { count == stored_count(contents, stretch.exact(nth)) }
     }
   }
 
-  if counts.size != row.members.size { counts = List.filled(row.members.size, 0) }
-  if row.are_adjacent { return @copy_adjacent(cells, row.start, edit counts) }
+  if counts.size != stretch.members.size { counts = List.filled(stretch.members.size, 0) }
+  if stretch.are_adjacent { return @copy_adjacent(cells, stretch.start, edit counts) }
 
   for nth in 0..counts.size {
-    address = row.at(nth)
+    address = stretch.at(nth)
     @advance_to(cells, address)
     counts[nth] = @pages.count_at(address)
   }
 }
 
-// Goes through the rows of each slab in turn.
+// Goes through the stretches of each slab in turn.
 type Walk {
   layout: read Layout,
   selection: read Selection,
   next_slab: Size = 0,
-  rows: Rows? = none,
+  stretches: Stretches? = none,
 }
   claim @selection.wanted.size == @layout.history.size and @next_slab <= @layout.slabs.size
-  claim if @rows is some(rows) {
-    @layout.slabs.get(@next_slab - 1) == rows.slab and rows.selection == @selection
+  claim if @stretches is some(stretches) {
+    @layout.slabs.get(@next_slab - 1) == stretches.slab and stretches.selection == @selection
   }
 
-// How many of the selected cells it has reached, including the row that it's at.
+// How many of the selected cells it has reached, including the stretch that it's at.
 spec fn Walk.reached(self) -> Int {
-  rows = @rows else return cells_before(@layout, @selection, @next_slab).size
-  cells_before(@layout, @selection, @next_slab - 1).size + rows.position() + rows.size()
+  stretches = @stretches else return cells_before(@layout, @selection, @next_slab).size
+  cells_before(@layout, @selection, @next_slab - 1).size + stretches.position() + stretches.size()
 }
 
 fn Walk.advance(edit self) {
   claim @layout == old @layout and @selection == old @selection
-  claim if @rows is some(rows) {
-    @reached() == (old self).reached() + rows.size()
+  claim if @stretches is some(stretches) {
+    @reached() == (old self).reached() + stretches.size()
   } else {
     @reached() == (old self).reached() == cells_in_order(@layout, @selection).size
   }
 
-  if edit @rows is some(rows) and rows.advance() { return }
+  if edit @stretches is some(stretches) and stretches.advance() { return }
 
-  @rows = none
-  while @rows is none and @next_slab < @layout.slabs.size {
-    invariant @reached() == (old self).reached() + if @rows is some(rows) { rows.size() } else { 0 }
+  @stretches = none
+  while @stretches is none and @next_slab < @layout.slabs.size {
+    invariant @reached()
+      == (old self).reached() + if @stretches is some(stretches) { stretches.size() } else { 0 }
 
-    @rows = Rows.of(@layout.slabs[@next_slab], @selection)
+    @stretches = Stretches.of(@layout.slabs[@next_slab], @selection)
     @next_slab += 1
   }
 }
@@ -157,10 +163,10 @@ pub spec fn Scan.is_of(self, layout: Layout, selection: Selection) -> Bool {
 // How many of the selected cells it has given.
 pub spec fn Scan.given(self) -> Int { @walk.reached() }
 
-// The row that it's at.
-pub spec fn Scan.current(self) -> Row? {
-  rows = @walk.rows else return none
-  Row { ranks: rows.ranks, along: rows.along, counts: @counts }
+// The stretch that it's at.
+pub spec fn Scan.current(self) -> Stretch? {
+  stretches = @walk.stretches else return none
+  Stretch { ranks: stretches.ranks, along: stretches.along, counts: @counts }
 }
 
 pub spec fn Scan.agrees_with(self, contents: [u8]) -> Bool { @reader.pages.agree_with(contents) }
@@ -183,7 +189,7 @@ pub fn Scan.new(layout: Layout, selection: Selection) -> Scan {
   Scan { walk: Walk { layout, selection }, reader: PlanReader { runs } }
 }
 
-// Moves on to the next row and reads it, or returns false if there are no more.
+// Moves on to the next stretch and reads it, or returns false if there are no more.
 pub fn Scan.advance(edit self, cells: io.File) -> Bool {
   spec listed = cells_in_order(old @walk.layout, old @walk.selection)
   spec first = (old self).given()
@@ -203,13 +209,13 @@ pub fn Scan.advance(edit self, cells: io.File) -> Bool {
   // It only ends once it has given every selected cell.
   claim if succeeds and not result { first == listed.size }
 
-  // Until then, each row has the next of them, with the counts that the file has for them.
+  // Until then, each stretch has the next of them, with the counts that the file has for them.
   claim if succeeds and result {
-    @current() is some(row)
-      and @given() == first + row.counts.size
+    @current() is some(stretch)
+      and @given() == first + stretch.counts.size
       and 0 <= first < @given() <= listed.size
-      and every nth in 0..row.counts.size {
-        @walk.selection.is_in_row(listed[first + nth], row.ranks, row.along, nth)
+      and every nth in 0..stretch.counts.size {
+        @walk.selection.is_in_stretch(listed[first + nth], stretch.ranks, stretch.along, nth)
       }
   }
 
@@ -222,17 +228,17 @@ pub fn Scan.advance(edit self, cells: io.File) -> Bool {
   }
 
   @walk.advance()
-  rows = @walk.rows else return false
-  proof row_is_listed(rows)
+  stretches = @walk.stretches else return false
+  proof stretch_is_listed(stretches)
   proof order.slab_is_in_place(@walk.layout, @walk.selection, @walk.next_slab - 1)
-  @reader.copy_row(cells, rows.addresses, edit @counts)
+  @reader.copy_stretch(cells, stretches.addresses, edit @counts)
   true
 }
 
-// The row that `advance` has just read.
-pub fn Scan.row(self) -> Row {
+// The stretch that `advance` has just read.
+pub fn Scan.stretch(self) -> Stretch {
   claim @current() == result
 
-  rows = @walk.rows else panic("the scan is at a row")
-  Row { ranks: rows.ranks, along: rows.along, counts: @counts }
+  stretches = @walk.stretches else panic("the scan is at a stretch")
+  Stretch { ranks: stretches.ranks, along: stretches.along, counts: @counts }
 }

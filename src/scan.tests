@@ -23,9 +23,10 @@ fn check_scan(grown: Layout, selected: Selection) {
 
   var visited = List<Int>(), scan = Scan.new(grown, selected)
   while scan.advance(cells) {
-    row = scan.row()
-    for nth, count in row.counts {
-      cell = List.filled_by(grown.history.size, d => selected.wanted[d].numbers[row.rank(nth, d)])
+    stretch = scan.stretch()
+    for nth, count in stretch.counts {
+      cell =
+        List.filled_by(grown.history.size, d => selected.wanted[d].numbers[stretch.rank(nth, d)])
       expect count == grown.address_of(cell)
       visited.push(count)
     }
@@ -58,7 +59,7 @@ test "a scan goes on past the end of its buffer" {
   check_scan(grown, chosen(grown, [:everything, :everything, each(:everything, :single(3))]))
 }
 
-test "a scan follows rows along any dimension, with or without gaps" {
+test "a scan follows stretches along any dimension, with or without gaps" {
   grown = grown_layout(each(0..=6), [(0, 2), (1, 7), (5, 1)])
   var choices: Choices = [:single(0); 6]
   choices[each(0..grown.history.size)] = each(:everything, :pattern(0b1101), :range(1, 2))

@@ -50,7 +50,13 @@ pub spec fn Selection.is_ranked(self, cell: [Size], ranks: [Size]) -> Bool {
 }
 
 // The same, for the cell that's `nth` ranks further along one dimension.
-pub spec fn Selection.is_in_row(self, cell: [Size], ranks: [Size], along: Int, nth: Int) -> Bool {
+pub spec fn Selection.is_in_stretch(
+  self,
+  cell: [Size],
+  ranks: [Size],
+  along: Int,
+  nth: Int,
+) -> Bool {
   ranks.size == @wanted.size and cell.size == ranks.size and every d in 0..ranks.size {
     @wanted[d].numbers.get(ranks[d] + if d == along { nth } else { 0 }) == cell[d]
   }

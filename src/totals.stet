@@ -2,7 +2,7 @@
 import io
 import ./layout { Layout }
 import ./order { cells_in_order }
-import ./scan { Row, Scan, count_of, has_read_only_before, is_next_read }
+import ./scan { Stretch, Scan, count_of, has_read_only_before, is_next_read }
 import ./selection { Selection }
 import ./store { Cube }
 
@@ -53,26 +53,26 @@ fn keys_for(selection: Selection, by: [Size]) -> List<Key> {
   keys
 }
 
-fn add_row(edit sums: [i128], keys: [Key], row: Row) {
+fn add_stretch(edit sums: [i128], keys: [Key], stretch: Stretch) {
   claim every g, sum in sums {
-    sum == (old sums)[g] + row_sum(keys, row, g, row.counts.size)
+    sum == (old sums)[g] + stretch_sum(keys, stretch, g, stretch.counts.size)
   }
 
   var group = 0, step = 0
   for key in keys {
-    group = group * key.size + row.ranks[key.dimension]
-    step = step * key.size + Int(key.dimension == row.along)
+    group = group * key.size + stretch.ranks[key.dimension]
+    step = step * key.size + Int(key.dimension == stretch.along)
   }
 
-  prove every nth in 0..row.counts.size {
-    group_of(keys, row.ranks, row.along, nth, keys.size) == group + nth * step
+  prove every nth in 0..stretch.counts.size {
+    group_of(keys, stretch.ranks, stretch.along, nth, keys.size) == group + nth * step
   }
 
   if step == 0 {
     var sum = i128(0)
-    for nth, count in row.counts {
+    for nth, count in stretch.counts {
       invariant every g in 0..sums.size {
-        row_sum(keys, row, g, nth) == if g == group { sum } else { 0 }
+        stretch_sum(keys, stretch, g, nth) == if g == group { sum } else { 0 }
       }
 
       sum += count
@@ -80,8 +80,8 @@ fn add_row(edit sums: [i128], keys: [Key], row: Row) {
 
     sums[group] += sum
   } else {
-    for nth, count in row.counts {
-      invariant every g, sum in sums { sum == (old sums)[g] + row_sum(keys, row, g, nth) }
+    for nth, count in stretch.counts {
+      invariant every g, sum in sums { sum == (old sums)[g] + stretch_sum(keys, stretch, g, nth) }
 
       sums[group + nth * step] += count
     }
@@ -143,31 +143,31 @@ pub fn add_up(cube: Cube, selection: Selection, by: [Size]) -> Subtotals {
       }
     }
 
-    row = scan.row()
+    stretch = scan.stretch()
     prove every contents: List<u8> {
       every group in 0..sums.size {
         if io.holds(cube.cells.name, contents) {
           subtotal(cube.catalog.layout, selection, keys, contents, group, scan.given())
-            == sums[group] + row_sum(keys, row, group, row.counts.size)
+            == sums[group] + stretch_sum(keys, stretch, group, stretch.counts.size)
         }
       }
     } by {
       if io.holds(cube.cells.name, contents) {
-        row_adds_to_subtotal(
+        stretch_adds_to_subtotal(
           cube.catalog.layout,
           selection,
           by,
           keys,
           contents,
           group,
-          row,
-          scan.given() - row.counts.size,
-          row.counts.size,
+          stretch,
+          scan.given() - stretch.counts.size,
+          stretch.counts.size,
         )
       }
     }
 
-    add_row(edit sums, keys, row)
+    add_stretch(edit sums, keys, stretch)
   }
 
   proof each_cell_has_one_group(selection, by, keys)

@@ -20,7 +20,7 @@ spec fn rank_in(ranks: [Size], along: Int, nth: Int, d: Int) -> Int {
   (ranks.get(d) else 0) + if d == along { nth } else { 0 }
 }
 
-// The subtotal of a row's nth cell, going by the first `n` keys.
+// The subtotal of a stretch's nth cell, going by the first `n` keys.
 spec fn group_of(keys: [Key], ranks: [Size], along: Int, nth: Int, n: Int) -> Int {
   require n <= keys.size
 
@@ -29,13 +29,13 @@ spec fn group_of(keys: [Key], ranks: [Size], along: Int, nth: Int, n: Int) -> In
     + rank_in(ranks, along, nth, keys[n - 1].dimension)
 }
 
-// What a row's first `n` cells add to a subtotal.
-spec fn row_sum(keys: [Key], row: Row, group: Int, n: Int) -> Int {
-  require n <= row.counts.size
+// What a stretch's first `n` cells add to a subtotal.
+spec fn stretch_sum(keys: [Key], stretch: Stretch, group: Int, n: Int) -> Int {
+  require n <= stretch.counts.size
 
   if n <= 0 { return 0 }
-  is_included = group_of(keys, row.ranks, row.along, n - 1, keys.size) == group
-  row_sum(keys, row, group, n - 1) + if is_included { row.counts[n - 1] } else { 0 }
+  is_included = group_of(keys, stretch.ranks, stretch.along, n - 1, keys.size) == group
+  stretch_sum(keys, stretch, group, n - 1) + if is_included { stretch.counts[n - 1] } else { 0 }
 }
 
 // Whether the cell has the subtotal's members, going by the first `n` keys.
@@ -69,7 +69,7 @@ proof fn ranks_give_the_group(
   nth: Int,
   n: Int,
 ) {
-  require are_keys(keys, selection, by), selection.is_in_row(cell, ranks, along, nth)
+  require are_keys(keys, selection, by), selection.is_in_stretch(cell, ranks, along, nth)
   require 0 <= n <= keys.size, 0 <= group < group_count(keys)
 
   spec stride = if n == 0 { group_count(keys) } else { keys[n - 1].stride }
@@ -107,7 +107,9 @@ proof fn group_is_in_range(
   ranks: [Size],
   n: Int,
 ) {
-  require are_keys(keys, selection, by), selection.is_in_row(cell, ranks, 0, 0), 0 <= n <= keys.size
+  require are_keys(keys, selection, by),
+    selection.is_in_stretch(cell, ranks, 0, 0),
+    0 <= n <= keys.size
 
   spec stride = if n == 0 { group_count(keys) } else { keys[n - 1].stride }
   claim 0 <= group_of(keys, ranks, 0, 0, n)
@@ -168,32 +170,43 @@ spec fn subtotal(
   })
 }
 
-proof fn row_adds_to_subtotal(
+proof fn stretch_adds_to_subtotal(
   grown: Layout,
   selection: Selection,
   by: [Size],
   keys: [Key],
   contents: [u8],
   group: Int,
-  row: Row,
+  stretch: Stretch,
   first: Int,
   n: Int,
 ) {
   require selection.wanted.size == grown.history.size, are_keys(keys, selection, by)
-  require 0 <= group < group_count(keys), 0 <= n <= row.counts.size
+  require 0 <= group < group_count(keys), 0 <= n <= stretch.counts.size
   require 0 <= first, first + n <= cells_in_order(grown, selection).size
   require every nth in 0..n {
     cell = cells_in_order(grown, selection)[first + nth]
-    selection.is_in_row(cell, row.ranks, row.along, nth)
-      and row.counts[nth] == count_of(grown, contents, cell)
+    selection.is_in_stretch(cell, stretch.ranks, stretch.along, nth)
+      and stretch.counts[nth] == count_of(grown, contents, cell)
   }
 
   claim subtotal(grown, selection, keys, contents, group, first + n)
-    == subtotal(grown, selection, keys, contents, group, first) + row_sum(keys, row, group, n)
+    == subtotal(grown, selection, keys, contents, group, first)
+      + stretch_sum(keys, stretch, group, n)
 
   if n > 0 {
-    row_adds_to_subtotal(grown, selection, by, keys, contents, group, row, first, n - 1)
+    stretch_adds_to_subtotal(grown, selection, by, keys, contents, group, stretch, first, n - 1)
     cell = cells_in_order(grown, selection)[first + n - 1]
-    ranks_give_the_group(selection, by, keys, group, cell, row.ranks, row.along, n - 1, keys.size)
+    ranks_give_the_group(
+      selection,
+      by,
+      keys,
+      group,
+      cell,
+      stretch.ranks,
+      stretch.along,
+      n - 1,
+      keys.size,
+    )
   }
 }

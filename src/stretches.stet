@@ -1,14 +1,14 @@
-// Goes through the selected cells of one slab, a row at a time.
+// Goes through the selected cells of one slab, a stretch at a time.
 //
-// A row is the selected cells that differ only in the last dimension that has a choice of members.
-// Here a member is mostly known by its rank among the wanted ones.
+// A stretch is the selected cells that differ only in the last dimension that has a choice of
+// members. Here a member is mostly known by its rank among the wanted ones.
 import ./layout { Slab, Span, cells_per_page, covers, row_major, volume }
 import ./order { axes_of, axis_of, slab_cells }
 import ./selection { Selection }
 
-part proofs/rows
+part proofs/stretches
 
-// Where a row's cells are. They're `stride` apart for each member between them.
+// Where a stretch's cells are. They're `stride` apart for each member between them.
 pub type Addresses {
   pub readonly start: Int,
   stride: Int,
@@ -40,8 +40,8 @@ pub fn Addresses.at(self, nth: Size) -> Int {
   @start + (@members[nth] - @members[0]) * @stride
 }
 
-// It's always at one of the slab's rows.
-pub type Rows {
+// It's always at one of the slab's stretches.
+pub type Stretches {
   pub readonly slab: read Slab,
   pub readonly selection: read Selection,
   axes: List<Span>,
@@ -52,7 +52,7 @@ pub type Rows {
   strides: List<Int>,
   pub readonly addresses: Addresses,
 
-  // The row's first cell, by rank and by member.
+  // The stretch's first cell, by rank and by member.
   pub readonly ranks: List<Size>,
   cell: List<Size>,
 }
@@ -70,30 +70,37 @@ pub spec fn address_in(slab: Slab, cell: [Size]) -> Int {
   slab.first_page * cells_per_page + row_major(slab.spans, cell, min(cell.size, slab.spans.size))
 }
 
-// How many of the slab's selected cells come before this row.
-pub spec fn Rows.position(self) -> Int { row_major(@axes, @ranks, @axes.size) }
+// How many of the slab's selected cells come before this stretch.
+pub spec fn Stretches.position(self) -> Int { row_major(@axes, @ranks, @axes.size) }
 
-pub spec fn Rows.size(self) -> Int { @axes[@along].size }
+pub spec fn Stretches.size(self) -> Int { @axes[@along].size }
 
-// The row's cells are the ones that are listed from its position on, and have its ranks.
-pub proof fn row_is_listed(rows: Rows) {
-  spec cells = slab_cells(rows.slab, rows.selection)
-  claim 0 <= rows.position() and 0 < rows.size() and rows.position() + rows.size() <= cells.size
-  claim every nth in 0..rows.size() {
-    rows.selection.is_in_row(cells[rows.position() + nth], rows.ranks, rows.along, nth)
+// The stretch's cells are the ones that are listed from its position on, and have its ranks.
+pub proof fn stretch_is_listed(stretches: Stretches) {
+  spec cells = slab_cells(stretches.slab, stretches.selection)
+  claim 0 <= stretches.position()
+    and 0 < stretches.size()
+    and stretches.position() + stretches.size() <= cells.size
+  claim every nth in 0..stretches.size() {
+    stretches.selection.is_in_stretch(
+      cells[stretches.position() + nth],
+      stretches.ranks,
+      stretches.along,
+      nth,
+    )
   } by {
-    nth_cell_is_listed(rows, nth)
+    nth_cell_is_listed(stretches, nth)
   }
 
   // The strides give the addresses that the layout does.
-  claim rows.addresses.members.size == rows.size()
-  claim every nth in 0..rows.size() {
-    rows.addresses.exact(nth) == address_in(rows.slab, cells[rows.position() + nth])
+  claim stretches.addresses.members.size == stretches.size()
+  claim every nth in 0..stretches.size() {
+    stretches.addresses.exact(nth) == address_in(stretches.slab, cells[stretches.position() + nth])
   } by {
-    nth_cell_is_listed(rows, nth)
+    nth_cell_is_listed(stretches, nth)
   }
 
-  nth_cell_is_listed(rows, rows.size() - 1)
+  nth_cell_is_listed(stretches, stretches.size() - 1)
 }
 
 fn stride_along(spans: [Span], dimension: Size) -> Int {
@@ -106,11 +113,11 @@ fn stride_along(spans: [Span], dimension: Size) -> Int {
   stride
 }
 
-// Starts at the first row, or returns none if the slab has no selected cells.
-pub fn Rows.of(slab: Slab, selection: Selection) -> Rows? {
+// Starts at the first stretch, or returns none if the slab has no selected cells.
+pub fn Stretches.of(slab: Slab, selection: Selection) -> Stretches? {
   require 0 < slab.spans.size == selection.wanted.size
-  claim if result is some(rows) {
-    rows.slab == slab and rows.selection == selection and rows.position() == 0
+  claim if result is some(stretches) {
+    stretches.slab == slab and stretches.selection == selection and stretches.position() == 0
   } else {
     slab_cells(slab, selection).size == 0
   }
@@ -129,17 +136,17 @@ pub fn Rows.of(slab: Slab, selection: Selection) -> Rows? {
   strides = List.filled_by(axes.size, d => stride_along(slab.spans, d))
   members = selection.wanted[along].numbers[axes[along].first..][..axes[along].size]
   addresses = Addresses.new(slab.address_of(cell), strides[along], members)
-  Rows { slab, selection, axes, along, strides, addresses, ranks, cell }
+  Stretches { slab, selection, axes, along, strides, addresses, ranks, cell }
 }
 
-// Moves on to the next row, like an odometer. After the last, it goes back to the first and returns
-// false.
-pub fn Rows.advance(edit self) -> Bool {
+// Moves on to the next stretch, like an odometer. After the last, it goes back to the first and
+// returns false.
+pub fn Stretches.advance(edit self) -> Bool {
   claim @slab == old @slab and @selection == old @selection
   claim (old self).position() + (old self).size()
     == if result { @position() } else { slab_cells(@slab, @selection).size }
 
-  // The next row starts one position after this one's last cell.
+  // The next stretch starts one position after this one's last cell.
   spec last = @ranks.with_item_at(@along, Size(@ranks[@along] + @size() - 1))
   proof moving_along(@axes, @ranks, last, @along, @axes.size)
   proof single_members_are_adjacent(@axes, @along, @axes.size)

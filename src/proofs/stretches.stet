@@ -1,5 +1,5 @@
 // How row-major order changes from one cell to another.
-part of rows
+part of stretches
 
 // How far apart the members of a dimension are, in the row-major order of the first `n` spans.
 spec fn stride_of(spans: [Span], along: Int, n: Int) -> Int {
@@ -53,21 +53,21 @@ proof fn carrying_adds_one(spans: [Span], a: [Size], b: [Size], raised: Int, n: 
   if n - 1 > raised { carrying_adds_one(spans, a, b, raised, n - 1) }
 }
 
-proof fn nth_cell_is_listed(rows: Rows, nth: Int) {
-  require 0 <= nth < rows.size()
+proof fn nth_cell_is_listed(stretches: Stretches, nth: Int) {
+  require 0 <= nth < stretches.size()
 
-  spec cells = slab_cells(rows.slab, rows.selection)
-  spec rank = Size(rows.ranks[rows.along] + nth)
-  spec member = rows.selection.wanted[rows.along].numbers[rank]
-  spec cell = rows.cell.with_item_at(rows.along, member)
-  claim 0 <= rows.position() + nth < cells.size and cells[rows.position() + nth] == cell
-  claim row_major(rows.slab.spans, cell, cell.size)
-    == row_major(rows.slab.spans, rows.cell, cell.size)
-      + (member - rows.cell[rows.along]) * rows.addresses.stride
+  spec cells = slab_cells(stretches.slab, stretches.selection)
+  spec rank = Size(stretches.ranks[stretches.along] + nth)
+  spec member = stretches.selection.wanted[stretches.along].numbers[rank]
+  spec cell = stretches.cell.with_item_at(stretches.along, member)
+  claim 0 <= stretches.position() + nth < cells.size and cells[stretches.position() + nth] == cell
+  claim row_major(stretches.slab.spans, cell, cell.size)
+    == row_major(stretches.slab.spans, stretches.cell, cell.size)
+      + (member - stretches.cell[stretches.along]) * stretches.addresses.stride
 
-  ranks = rows.ranks.with_item_at(rows.along, rank)
-  moving_along(rows.axes, rows.ranks, ranks, rows.along, ranks.size)
-  single_members_are_adjacent(rows.axes, rows.along, ranks.size)
-  order.ranks_give_the_position(rows.slab, rows.selection, cell, ranks)
-  moving_along(rows.slab.spans, rows.cell, cell, rows.along, cell.size)
+  ranks = stretches.ranks.with_item_at(stretches.along, rank)
+  moving_along(stretches.axes, stretches.ranks, ranks, stretches.along, ranks.size)
+  single_members_are_adjacent(stretches.axes, stretches.along, ranks.size)
+  order.ranks_give_the_position(stretches.slab, stretches.selection, cell, ranks)
+  moving_along(stretches.slab.spans, stretches.cell, cell, stretches.along, cell.size)
 }
