@@ -3,7 +3,8 @@
 // It jumps from each page to the next wanted cell after it, so the work depends on the pages that
 // are needed, and not on the cells.
 import ./layout {
-  Layout, PageNumber, Slab, Span, cells_per_page, covers, page_of, row_major, volume,
+  Layout, PageNumber, Slab, Span, cells_per_page, covers, page_of, row_major,
+  slab_holds_what_it_covers, volume,
 }
 import ./selection { Members, Selection }
 

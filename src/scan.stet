@@ -1,8 +1,8 @@
 // Carries out a plan: reads its pages in order, and gives the selected cells on them.
 import io
+import ./address_order { cells_before, cells_in_order }
 import ./cell_file { Count, Pages, Run, are_orderly, page_size, stored_count }
 import ./layout { Layout, page_of }
-import ./order { cells_before, cells_in_order }
 import ./plan
 import ./stretches { Addresses, Stretches, stretch_is_listed }
 import ./selection { Selection }
@@ -230,7 +230,7 @@ pub fn Scan.advance(edit self, cells: io.File) -> Bool {
   @walk.advance()
   stretches = @walk.stretches else return false
   proof stretch_is_listed(stretches)
-  proof order.slab_is_in_place(@walk.layout, @walk.selection, @walk.next_slab - 1)
+  proof address_order.slab_is_in_place(@walk.layout, @walk.selection, @walk.next_slab - 1)
   @reader.copy_stretch(cells, stretches.addresses, edit @counts)
   true
 }

@@ -2,8 +2,8 @@
 //
 // A stretch is the selected cells that differ only in the last dimension that has a choice of
 // members. Here a member is mostly known by its rank among the wanted ones.
+import ./address_order { axes_of, axis_of, slab_cells }
 import ./layout { Slab, Span, cells_per_page, covers, row_major, volume }
-import ./order { axes_of, axis_of, slab_cells }
 import ./selection { Selection }
 
 part proofs/stretches

@@ -1,7 +1,7 @@
 // Adds up a selection's cells, with a subtotal for each combination of members of some dimensions.
 import io
+import ./address_order { cells_in_order }
 import ./layout { Layout }
-import ./order { cells_in_order }
 import ./scan { Stretch, Scan, count_of, has_read_only_before, is_next_read }
 import ./selection { Selection }
 import ./store { Cube }

@@ -54,24 +54,24 @@ spec fn cell_at(spans: [Span], wanted: [Members], n: Int, offset: Int) -> [Size]
   cell
 }
 
-proof fn wanted_offset_is_needed(grown: Layout, selection: Selection, number: Int, offset: Int) {
-  require 0 <= number < grown.slabs.size, selection.wanted.size == grown.history.size
-  require wants_offset(grown.slabs[number].spans, selection.wanted, selection.wanted.size, offset)
-  claim is_needed(grown, selection, grown.slabs[number].first_page + offset / cells_per_page)
+proof fn wanted_offset_is_needed(layout: Layout, selection: Selection, number: Int, offset: Int) {
+  require 0 <= number < layout.slabs.size, selection.wanted.size == layout.history.size
+  require wants_offset(layout.slabs[number].spans, selection.wanted, selection.wanted.size, offset)
+  claim is_needed(layout, selection, layout.slabs[number].first_page + offset / cells_per_page)
 
-  cell = cell_at(grown.slabs[number].spans, selection.wanted, selection.wanted.size, offset)
-  layout.slab_holds_what_it_covers(grown, number, cell)
+  cell = cell_at(layout.slabs[number].spans, selection.wanted, selection.wanted.size, offset)
+  slab_holds_what_it_covers(layout, number, cell)
 }
 
-proof fn wanted_offsets_are_needed(grown: Layout, selection: Selection, number: Int) {
-  require 0 <= number < grown.slabs.size, selection.wanted.size == grown.history.size
+proof fn wanted_offsets_are_needed(layout: Layout, selection: Selection, number: Int) {
+  require 0 <= number < layout.slabs.size, selection.wanted.size == layout.history.size
   claim every offset: Int {
-    if wants_offset(grown.slabs[number].spans, selection.wanted, selection.wanted.size, offset) {
-      is_needed(grown, selection, grown.slabs[number].first_page + offset / cells_per_page)
+    if wants_offset(layout.slabs[number].spans, selection.wanted, selection.wanted.size, offset) {
+      is_needed(layout, selection, layout.slabs[number].first_page + offset / cells_per_page)
     }
   } by {
-    if wants_offset(grown.slabs[number].spans, selection.wanted, selection.wanted.size, offset) {
-      wanted_offset_is_needed(grown, selection, number, offset)
+    if wants_offset(layout.slabs[number].spans, selection.wanted, selection.wanted.size, offset) {
+      wanted_offset_is_needed(layout, selection, number, offset)
     }
   }
 }

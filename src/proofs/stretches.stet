@@ -68,6 +68,6 @@ proof fn nth_cell_is_listed(stretches: Stretches, nth: Int) {
   ranks = stretches.ranks.with_item_at(stretches.along, rank)
   moving_along(stretches.axes, stretches.ranks, ranks, stretches.along, ranks.size)
   single_members_are_adjacent(stretches.axes, stretches.along, ranks.size)
-  order.ranks_give_the_position(stretches.slab, stretches.selection, cell, ranks)
+  address_order.ranks_give_the_position(stretches.slab, stretches.selection, cell, ranks)
   moving_along(stretches.slab.spans, stretches.cell, cell, stretches.along, cell.size)
 }

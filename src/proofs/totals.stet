@@ -151,19 +151,19 @@ proof fn each_cell_has_one_group(selection: Selection, by: [Size], keys: [Key]) 
 
 // A subtotal of the first `n` selected cells.
 spec fn subtotal(
-  grown: Layout,
+  layout: Layout,
   selection: Selection,
   keys: [Key],
   contents: [u8],
   group: Int,
   n: Int,
 ) -> Int {
-  require selection.wanted.size == grown.history.size,
-    0 <= n <= cells_in_order(grown, selection).size
+  require selection.wanted.size == layout.history.size,
+    0 <= n <= cells_in_order(layout, selection).size
 
-  cells_in_order(grown, selection)[..n].sum(cell => {
+  cells_in_order(layout, selection)[..n].sum(cell => {
     if is_in_group(selection, keys, group, cell, keys.size) {
-      count_of(grown, contents, cell)
+      count_of(layout, contents, cell)
     } else {
       0
     }
@@ -171,7 +171,7 @@ spec fn subtotal(
 }
 
 proof fn stretch_adds_to_subtotal(
-  grown: Layout,
+  layout: Layout,
   selection: Selection,
   by: [Size],
   keys: [Key],
@@ -181,22 +181,22 @@ proof fn stretch_adds_to_subtotal(
   first: Int,
   n: Int,
 ) {
-  require selection.wanted.size == grown.history.size, are_keys(keys, selection, by)
+  require selection.wanted.size == layout.history.size, are_keys(keys, selection, by)
   require 0 <= group < group_count(keys), 0 <= n <= stretch.counts.size
-  require 0 <= first, first + n <= cells_in_order(grown, selection).size
+  require 0 <= first, first + n <= cells_in_order(layout, selection).size
   require every nth in 0..n {
-    cell = cells_in_order(grown, selection)[first + nth]
+    cell = cells_in_order(layout, selection)[first + nth]
     selection.is_in_stretch(cell, stretch.ranks, stretch.along, nth)
-      and stretch.counts[nth] == count_of(grown, contents, cell)
+      and stretch.counts[nth] == count_of(layout, contents, cell)
   }
 
-  claim subtotal(grown, selection, keys, contents, group, first + n)
-    == subtotal(grown, selection, keys, contents, group, first)
+  claim subtotal(layout, selection, keys, contents, group, first + n)
+    == subtotal(layout, selection, keys, contents, group, first)
       + stretch_sum(keys, stretch, group, n)
 
   if n > 0 {
-    stretch_adds_to_subtotal(grown, selection, by, keys, contents, group, stretch, first, n - 1)
-    cell = cells_in_order(grown, selection)[first + n - 1]
+    stretch_adds_to_subtotal(layout, selection, by, keys, contents, group, stretch, first, n - 1)
+    cell = cells_in_order(layout, selection)[first + n - 1]
     ranks_give_the_group(
       selection,
       by,

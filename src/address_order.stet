@@ -1,8 +1,8 @@
 // Lists a selection's cells in the order of their addresses, for the claims about queries.
-import ./layout { Layout, Slab, Span, covers, row_major, volume }
+import ./layout { Layout, Slab, Span, covers, row_major, slab_holds_what_it_covers, volume }
 import ./selection { Members, Selection }
 
-part proofs/order
+part proofs/address_order
 
 // The ranks of the wanted members that a span covers.
 pub fn axis_of(span: Span, wanted: Members) -> Span {
@@ -38,38 +38,38 @@ pub spec fn slab_cells(slab: Slab, selection: Selection) -> [[Size]] {
 }
 
 // The selected cells of the first `s` slabs.
-pub spec fn cells_before(grown: Layout, selection: Selection, s: Int) -> [[Size]] {
-  require selection.wanted.size == grown.history.size, 0 <= s <= grown.slabs.size
+pub spec fn cells_before(layout: Layout, selection: Selection, s: Int) -> [[Size]] {
+  require selection.wanted.size == layout.history.size, 0 <= s <= layout.slabs.size
 
   if s == 0 { return [] }
-  cells_before(grown, selection, s - 1) + slab_cells(grown.slabs[s - 1], selection)
+  cells_before(layout, selection, s - 1) + slab_cells(layout.slabs[s - 1], selection)
 }
 
-pub spec fn cells_in_order(grown: Layout, selection: Selection) -> [[Size]] {
-  require selection.wanted.size == grown.history.size
+pub spec fn cells_in_order(layout: Layout, selection: Selection) -> [[Size]] {
+  require selection.wanted.size == layout.history.size
 
-  cells_before(grown, selection, grown.slabs.size)
+  cells_before(layout, selection, layout.slabs.size)
 }
 
 // The list has every selected cell and no other, each once and in the order of their addresses.
-pub proof fn each_cell_is_listed_once(grown: Layout, selection: Selection) {
-  require selection.wanted.size == grown.history.size
+pub proof fn each_cell_is_listed_once(layout: Layout, selection: Selection) {
+  require selection.wanted.size == layout.history.size
 
-  spec cells = cells_in_order(grown, selection)
-  claim every cell in cells { grown.has(cell) and selection.has(cell) }
+  spec cells = cells_in_order(layout, selection)
+  claim every cell in cells { layout.has(cell) and selection.has(cell) }
   claim every cell: List<Size> {
-    if grown.has(cell) and selection.has(cell) { cells.has(cell) }
+    if layout.has(cell) and selection.has(cell) { cells.has(cell) }
   }
 
-  claim are_ascending(grown, cells)
+  claim are_ascending(layout, cells)
 
-  first_slabs_are_listed(grown, selection, grown.slabs.size)
+  first_slabs_are_listed(layout, selection, layout.slabs.size)
 }
 
-pub spec fn are_ascending(grown: Layout, cells: [[Size]]) -> Bool {
-  (every cell in cells { grown.has(cell) }) and every i in 0..cells.size {
+pub spec fn are_ascending(layout: Layout, cells: [[Size]]) -> Bool {
+  (every cell in cells { layout.has(cell) }) and every i in 0..cells.size {
     every j in i + 1..cells.size {
-      grown.exact_address(cells[i]) < grown.exact_address(cells[j])
+      layout.exact_address(cells[i]) < layout.exact_address(cells[j])
     }
   }
 }

@@ -1,5 +1,5 @@
 // How positions among a slab's selected cells relate to ranks, cells and addresses.
-part of order
+part of address_order
 
 // The first `n` ranks of the cell at a position in row-major order.
 spec fn ranks_at(axes: [Span], n: Int, position: Int) -> [Size] {
@@ -71,79 +71,79 @@ proof fn ranks_keep_the_order(slab: Slab, selection: Selection, p: Int, q: Int, 
   if n > 0 { ranks_keep_the_order(slab, selection, p, q, n - 1) }
 }
 
-proof fn slab_is_listed(grown: Layout, selection: Selection, s: Int) {
-  require selection.wanted.size == grown.history.size, 0 <= s < grown.slabs.size
+proof fn slab_is_listed(layout: Layout, selection: Selection, s: Int) {
+  require selection.wanted.size == layout.history.size, 0 <= s < layout.slabs.size
 
-  spec slab = grown.slabs[s]
+  spec slab = layout.slabs[s]
   spec cells = slab_cells(slab, selection)
   claim every cell in cells {
-    grown.has(cell) and selection.has(cell) and grown.slab_of(cell) == s
+    layout.has(cell) and selection.has(cell) and layout.slab_of(cell) == s
   }
 
   claim every cell: List<Size> {
-    if grown.has(cell) and selection.has(cell) and grown.slab_of(cell) == s { cells.has(cell) }
+    if layout.has(cell) and selection.has(cell) and layout.slab_of(cell) == s { cells.has(cell) }
   } by {
-    if grown.has(cell) and selection.has(cell) and grown.slab_of(cell) == s {
+    if layout.has(cell) and selection.has(cell) and layout.slab_of(cell) == s {
       selected_cell_is_listed(slab, selection, cell)
     }
   }
 
-  claim are_ascending(grown, cells)
+  claim are_ascending(layout, cells)
 
   prove every p in 0..cells.size { cells[p] == cell_at(slab, selection, p) }
 
-  prove every cell in cells { grown.has(cell) and grown.slab_of(cell) == s } by {
-    layout.slab_holds_what_it_covers(grown, s, cell)
+  prove every cell in cells { layout.has(cell) and layout.slab_of(cell) == s } by {
+    slab_holds_what_it_covers(layout, s, cell)
   }
 
   prove every p in 0..cells.size {
     every q in p + 1..cells.size {
-      grown.exact_address(cells[p]) < grown.exact_address(cells[q])
+      layout.exact_address(cells[p]) < layout.exact_address(cells[q])
     }
   } by {
     ranks_keep_the_order(slab, selection, p, q, slab.spans.size)
   }
 }
 
-proof fn first_slabs_are_listed(grown: Layout, selection: Selection, s: Int) {
-  require selection.wanted.size == grown.history.size, 0 <= s <= grown.slabs.size
+proof fn first_slabs_are_listed(layout: Layout, selection: Selection, s: Int) {
+  require selection.wanted.size == layout.history.size, 0 <= s <= layout.slabs.size
 
-  spec cells = cells_before(grown, selection, s)
+  spec cells = cells_before(layout, selection, s)
   claim every cell in cells {
-    grown.has(cell) and selection.has(cell) and grown.slab_of(cell) < s
+    layout.has(cell) and selection.has(cell) and layout.slab_of(cell) < s
   }
 
   claim every cell: List<Size> {
-    if grown.has(cell) and selection.has(cell) and grown.slab_of(cell) < s { cells.has(cell) }
+    if layout.has(cell) and selection.has(cell) and layout.slab_of(cell) < s { cells.has(cell) }
   }
 
-  claim are_ascending(grown, cells)
+  claim are_ascending(layout, cells)
 
   if s > 0 {
-    first_slabs_are_listed(grown, selection, s - 1)
-    slab_is_listed(grown, selection, s - 1)
+    first_slabs_are_listed(layout, selection, s - 1)
+    slab_is_listed(layout, selection, s - 1)
   }
 }
 
-proof fn list_only_grows(grown: Layout, selection: Selection, s: Int, t: Int) {
-  require selection.wanted.size == grown.history.size, 0 <= s <= t <= grown.slabs.size
-  claim cells_before(grown, selection, s).is_prefix_of(cells_before(grown, selection, t))
+proof fn list_only_grows(layout: Layout, selection: Selection, s: Int, t: Int) {
+  require selection.wanted.size == layout.history.size, 0 <= s <= t <= layout.slabs.size
+  claim cells_before(layout, selection, s).is_prefix_of(cells_before(layout, selection, t))
 
-  if s < t { list_only_grows(grown, selection, s, t - 1) }
+  if s < t { list_only_grows(layout, selection, s, t - 1) }
 }
 
-pub proof fn slab_is_in_place(grown: Layout, selection: Selection, s: Int) {
-  require selection.wanted.size == grown.history.size, 0 <= s < grown.slabs.size
+pub proof fn slab_is_in_place(layout: Layout, selection: Selection, s: Int) {
+  require selection.wanted.size == layout.history.size, 0 <= s < layout.slabs.size
 
-  spec first = cells_before(grown, selection, s).size
-  spec cells = slab_cells(grown.slabs[s], selection)
-  claim first + cells.size <= cells_in_order(grown, selection).size
+  spec first = cells_before(layout, selection, s).size
+  spec cells = slab_cells(layout.slabs[s], selection)
+  claim first + cells.size <= cells_in_order(layout, selection).size
   claim every p, cell in cells {
-    cells_in_order(grown, selection)[first + p] == cell
-      and grown.has(cell)
-      and grown.slab_of(cell) == s
+    cells_in_order(layout, selection)[first + p] == cell
+      and layout.has(cell)
+      and layout.slab_of(cell) == s
   }
 
-  list_only_grows(grown, selection, s + 1, grown.slabs.size)
-  slab_is_listed(grown, selection, s)
+  list_only_grows(layout, selection, s + 1, layout.slabs.size)
+  slab_is_listed(layout, selection, s)
 }
