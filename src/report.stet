@@ -1,13 +1,14 @@
-// What the commands print.
+// What the commands print. The scans for a slice and a total are in slices.stet and totals.stet.
 import csv
 import io
 import ./catalog { Catalog, Dimension, count_column, refuse }
-import ./cell_file { Count, Pages, Run }
+import ./cell_file { Pages, Run }
 import ./layout { page_of, slot_of }
 import ./plan
 import ./record { Record }
-import ./scan { Scan, has_read_only_before, is_next_read }
+import ./scan { Scan, is_next_read }
 import ./selection { Filter, Members }
+import ./slices { KeptCell }
 import ./store { Cube, Receipt }
 import ./totals { Subtotals }
 
@@ -104,10 +105,6 @@ spec fn is_needed_next(cube: Cube, filter: Filter, at: Int, size: Int) -> Bool {
   }
 }
 
-// `position` is the cell's place among all the selected ones, in row-major order. So it takes the
-// same room however many labels it has, and however long they are.
-data KeptCell { position: Int, count: Count }
-
 // The selected cells that aren't zero, with the dimensions' names and the wanted members' labels.
 pub type Slice { names: List<Text>, labels: List<List<Text>>, cells: List<KeptCell> }
 
@@ -123,26 +120,7 @@ pub fn slice(cube: Cube, filter: Filter) -> Slice {
     csv_labels(cube.catalog.dimensions[dimension], selected.wanted[dimension])
   })
 
-  var cells = List<KeptCell>(), scan = Scan.new(cube.catalog.layout, selected)
-  while scan.advance(cube.cells) {
-    invariant scan.is_of(cube.catalog.layout, selected) and has_read_only_before(scan.read_to())
-    invariant any selection.select(catalog, asked) returned found {
-      catalog.layout == cube.catalog.layout and asked == filter and found == selected
-    }
-
-    stretch = scan.stretch()
-    for nth, count in stretch.counts {
-      if count == 0 { continue }
-      var position = 0
-      for dimension, wanted in labels {
-        position = position * wanted.size + stretch.rank(nth, dimension)
-      }
-
-      cells.push(KeptCell { position, count })
-    }
-  }
-
-  Slice { names: cube.catalog.names(), labels, cells }
+  Slice { names: cube.catalog.names(), labels, cells: slices.nonzero_cells(cube, selected) }
 }
 
 // Prints CSV that a batch accepts.
