@@ -3,7 +3,7 @@
 import bytes { Bytes }
 import crc
 import system
-import ./layout { Layout }
+import ./layout { Layout, Slab }
 import ./record { Seal, empty_seal }
 
 part proofs/catalog
@@ -178,6 +178,12 @@ pub fn Catalog.new(names: [Text]) -> Catalog {
 
 pub fn Catalog.names(self) -> List<Text> { @dimensions.map(dimension => dimension.name) }
 
+// The labels that came with one of its slabs.
+pub fn Catalog.labels_added_by(self, slab: Slab) -> [Text] {
+  span = slab.spans[slab.dimension]
+  @dimensions[slab.dimension].labels[span.first..span.first + span.size]
+}
+
 pub fn Catalog.dimension_named(self, name: Str) -> Size {
   claim succeeds == any dimension in @dimensions { dimension.name == name }
   claim if succeeds {
@@ -299,9 +305,7 @@ fn Saved.of(catalog: Catalog) -> Saved {
   claim result.describes(catalog)
 
   extensions = catalog.layout.slabs.map(slab => {
-    span = slab.spans[slab.dimension]
-    labels = catalog.dimensions[slab.dimension].labels[span.first..span.first + span.size]
-    Extension { dimension: slab.dimension, labels }
+    Extension { dimension: slab.dimension, labels: catalog.labels_added_by(slab) }
   })
 
   Saved { dimensions: catalog.names(), extensions }

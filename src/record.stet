@@ -71,6 +71,18 @@ pub fn Record.forget(edit self, position: Size) {
   @forgotten.add(position)
 }
 
+fn Record.is_listed(self, position: Size) -> Bool { not @forgotten.has(position) }
+
+// The loads that are on the list, in the order that they were applied.
+pub fn Record.listed(self) -> List<read Load> {
+  var listed = List<read Load>()
+  for position, load in @loads {
+    if @is_listed(position) { listed.push(load) }
+  }
+
+  listed
+}
+
 // The position of the load that's on the list under this ID.
 pub fn Record.find_listed(self, id: Str) -> Size? {
   claim if result is some(position) { @lists(position, id) }
@@ -79,7 +91,7 @@ pub fn Record.find_listed(self, id: Str) -> Size? {
   }
 
   for position, load in @loads {
-    if load.id == id and not @forgotten.has(position) { return position }
+    if load.id == id and @is_listed(position) { return position }
   }
 
   none

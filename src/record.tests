@@ -43,7 +43,7 @@ test "whatever is added and forgotten, the list reads back with just the rest, i
 
   record.save(folder)
   found = read(folder, record.seal())
-  expect found == record
+  expect found == record and found.listed().map(load => copy load) == listed
   positions = listed.map(load => found.find_listed(load.id) else panic("it's on the list"))
   expect positions.is_sorted() and positions.map(position => found.loads[position]) == listed
   expect found.loads.size - found.forgotten.size == listed.size

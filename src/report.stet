@@ -68,11 +68,8 @@ fn csv_line(cells: [Text]) -> Text {
 pub fn receipt(done: Receipt) -> Text {
   var text = ""
   for slab in done.catalog.layout.slabs[done.first_new_slab..] {
-    dimension = done.catalog.dimensions[slab.dimension]
-    span = slab.spans[slab.dimension]
-    for label in dimension.labels[span.first..span.first + span.size] {
-      text.add("new {dimension.name}: {label}\n")
-    }
+    name = done.catalog.dimensions[slab.dimension].name
+    for label in done.catalog.labels_added_by(slab) { text.add("new {name}: {label}\n") }
   }
 
   load = done.load
@@ -83,8 +80,7 @@ pub fn receipt(done: Receipt) -> Text {
 
 pub fn loads(record: Record) -> Text {
   var text = "id,rows,total\n"
-  for position, load in record.loads {
-    if record.forgotten.has(position) { continue }
+  for load in record.listed() {
     text.add(csv_line([load.id, "{load.row_count}", "{load.total}"]))
   }
 
