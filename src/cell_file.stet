@@ -275,6 +275,8 @@ pub fn write_zeros(file: io.File, run: Run) {
     every page in run.first..run.end { is_written(file, page) }
   }
 
+  // `move_to` keeps the buffer's old bytes, so this relies on a buffer of its own, whose counts
+  // have only ever been zeros. Writing it changes just its checksums.
   var pages = Pages.new()
   pieces = run.pieces()
   for done, piece in pieces {
