@@ -1,9 +1,6 @@
 #!/bin/sh
 # Runs the built program, $PROGRAM, on 10 million cells, and kills it as it writes.
-set -eu
-
-cube() { "$PROGRAM" "$@"; }
-fail() { echo "$1"; exit 1; }
+. "$(dirname "$0")/helpers.sh"
 
 # Runs a command, and kills it after some seconds unless it has succeeded by then.
 kill_after() {
@@ -52,11 +49,7 @@ total=$(cube total c)
 
 # A batch that's killed while its journal is there is applied whole or not at all.
 for delay in 0 0.01 0.03; do
-  "$PROGRAM" add c batch.csv &
-  while [ ! -e c/journal ] && kill -0 $! 2> /dev/null; do sleep 0.002; done
-  sleep "$delay"
-  kill -KILL $! 2> /dev/null || true
-  wait $! || true
+  kill_during_journal "$delay" add c batch.csv
 
   before=$total
   total=$(cube total c)

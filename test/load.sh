@@ -1,10 +1,8 @@
 #!/bin/sh
 # Has the built program, $PROGRAM, load 5 million rows, while it's killed, repeated and run twice.
 # It also kills a forget.
-set -eu
+. "$(dirname "$0")/helpers.sh"
 
-cube() { "$PROGRAM" "$@"; }
-fail() { echo "$1"; exit 1; }
 state() { cube loads c; cube info c; cube total c; }
 growth="--grow week --grow region --grow plan --grow handset"
 
@@ -37,11 +35,7 @@ week=10
 for delay in 0 0.01 0.03 0.1; do
   batch 300000 $week > "$week.csv"
   state > before
-  "$PROGRAM" load c "from-$week" "$week.csv" $growth > /dev/null &
-  while [ ! -e c/journal ] && kill -0 $! 2> /dev/null; do sleep 0.002; done
-  sleep "$delay"
-  kill -KILL $! 2> /dev/null || true
-  wait $! 2> /dev/null || true
+  kill_during_journal "$delay" load c "from-$week" "$week.csv" $growth
 
   state > killed
   cube load c "from-$week" "$week.csv" $growth > /dev/null
@@ -55,10 +49,7 @@ done
 for id in from-20 large from-40 from-10; do
   state > before
   grep -v "^$id," before > after
-  "$PROGRAM" forget c "$id" &
-  while [ ! -e c/journal ] && kill -0 $! 2> /dev/null; do :; done
-  kill -KILL $! 2> /dev/null || true
-  wait $! 2> /dev/null || true
+  kill_during_journal 0 forget c "$id"
 
   state > killed
   if cmp -s killed before; then

@@ -1,9 +1,9 @@
 #!/bin/sh
 # Has commands of the built program, $PROGRAM, wait for each other with the system's real locks.
-set -eu
+. "$(dirname "$0")/helpers.sh"
 
+# Here a fault would leave a command waiting for good.
 cube() { timeout 60 "$PROGRAM" "$@"; }
-fail() { echo "$1"; exit 1; }
 
 # Returns once a query has to wait, so a change has begun to.
 until_queries_wait() {
@@ -44,9 +44,7 @@ flock -x 3
 
 # A query goes before the changes that start later, even once it has said that it's waiting. One
 # that's killed holds up nobody, and nor does one whose notice isn't being read.
-mkfifo full
-exec 4<> full
-dd if=/dev/zero of=full bs=4096 oflag=nonblock 2> /dev/null || true
+open_full_pipe
 "$PROGRAM" total c 2>&4 3<&- &
 blocked=$!
 "$PROGRAM" total c 3<&- &

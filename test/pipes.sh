@@ -1,9 +1,6 @@
 #!/bin/sh
 # Runs commands of the built program, $PROGRAM, beside queries whose output isn't being read.
-set -eu
-
-cube() { "$PROGRAM" "$@"; }
-fail() { echo "$1"; exit 1; }
+. "$(dirname "$0")/helpers.sh"
 
 # The labels take 3 MB, which is more than a pipe holds.
 cube create c site week
@@ -14,17 +11,13 @@ cube members c site | sed s/^cell/roof/ | timeout 30 xargs "$PROGRAM" grow c sit
   fail "members | xargs grow: exit code $?"
 [ "$(cube members c site | wc -l)" -eq 200000 ] || fail "some labels weren't added"
 
-# Nothing reads this pipe, and it's full, so a query that prints to it waits there.
-mkfifo full
-exec 3<> full
-dd if=/dev/zero of=full bs=4096 oflag=nonblock 2> /dev/null || true
-
 # No query keeps a change waiting while it waits to print.
+open_full_pipe
 cube grow c week w1
 blockers=
 for query in "info c" "members c week" "plan c" "locate c cell-site-of-batch-1-000001 w1" \
   "total c" "total c --by week" "slice c"; do
-  "$PROGRAM" $query >&3 &
+  "$PROGRAM" $query >&4 &
   sleep 0.5
   timeout 10 "$PROGRAM" grow c week w1 || blockers="$blockers [$query]"
   kill $! || fail "$query didn't wait to print"

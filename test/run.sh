@@ -1,8 +1,6 @@
 #!/bin/sh
 # Tries each command of the built program, $PROGRAM. It runs in an empty folder.
-set -eu
-
-cube() { "$PROGRAM" "$@"; }
+. "$(dirname "$0")/helpers.sh"
 
 # Checks that a command prints exactly the given lines.
 expect() {

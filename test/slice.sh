@@ -1,8 +1,6 @@
 #!/bin/sh
 # Has the built program, $PROGRAM, keep and print a slice of 10 million rows.
-set -eu
-
-cube() { "$PROGRAM" "$@"; }
+. "$(dirname "$0")/helpers.sh"
 
 cube create c region plan handset week
 cube grow c region $(seq -f r%g 50)
