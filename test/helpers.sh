@@ -4,6 +4,21 @@ set -eu
 cube() { "$PROGRAM" "$@"; }
 fail() { echo "$1"; exit 1; }
 
+# What a load or a forget may change in the cube c.
+state() { cube loads c; cube info c; cube total c; }
+
+growth="--grow week --grow region --grow plan --grow handset"
+
+# Prints a batch with this many rows, for 20 weeks from this one on.
+random_batch() {
+  awk -v rows="$1" -v first="$2" 'function pick(n) { return int(rand() * n) } BEGIN {
+    srand(first)
+    print "week,region,plan,handset,count"
+    for (i = 0; i < rows; i++)
+      printf "w%d,r%d,p%d,h%d,%d\n", first + pick(20), pick(50), pick(120), pick(16), pick(1000)
+  }'
+}
+
 # Runs a change to the cube c, and kills it some seconds after its journal appears, unless it has
 # ended by then. A forget's journal is there so briefly that any sleep could miss it.
 kill_during_journal() {

@@ -1,5 +1,5 @@
 #!/bin/sh
-# Runs commands of the built program, $PROGRAM, beside queries whose output isn't being read.
+# Runs commands of the built program, $PROGRAM, beside others whose output isn't being read.
 . "$(dirname "$0")/helpers.sh"
 
 # The labels take 3 MB, which is more than a pipe holds.
@@ -43,3 +43,19 @@ cube slice c | {
   total=$(timeout 30 "$PROGRAM" total c) || fail "a total beside a slice: exit code $?"
   [ "$total" -eq "$(wc -l)" ] || fail "the total isn't that of the slice"
 }
+
+# A load lets go of the cube before it prints, so its output can drive a change. The labels take
+# more than a pipe holds.
+cube create d site
+{ echo site,count; seq -f 'cell-site-%06g,1' 100000; } > sites
+cube load d sites sites --grow site | {
+  read -r line
+  timeout 10 "$PROGRAM" grow d site roof || fail "grow beside a load's output: exit code $?"
+  [ "$(wc -l)" -eq 100000 ] || fail "some of the load's output is missing"
+}
+
+# If it takes effect and nobody reads that, its exit code is 5.
+sed s/^cell/mast/ sites > masts
+{ cube load d masts masts --grow site 2> /dev/null || echo $? > code; } | true
+[ "$(cat code)" = 5 ] || fail "a load that couldn't print exited with $(cat code)"
+[ "$(cube total d)" = 200000 ] || fail "a load that couldn't print wasn't applied"
