@@ -31,6 +31,9 @@ kill_during_journal() {
   wait $! 2> /dev/null || true
 }
 
+# Gives the cube c an earlier version's journal for a batch with no rows, to be rolled back.
+plant_empty_journal() { head -c 8 /dev/zero > c/journal; }
+
 # Makes the pipe `full` and fills it. Nothing reads it, so a command that prints to it waits there.
 # It stays open as descriptor 4.
 open_full_pipe() {

@@ -22,6 +22,12 @@ printf 'region,count\nnorth,1\n' > batch.csv
 exec 3< c
 flock -s 3
 
+# Queries run together, even if one of them first has to roll back a batch that was cut off.
+[ "$(cube total c)" = 0 ] || fail "a query waited for another"
+plant_empty_journal
+[ "$(cube total c)" = 0 ] || fail "a query that had to roll back waited for another"
+[ ! -e c/journal ] || fail "the query didn't roll back"
+
 # A change that's killed while it waits holds up nobody.
 "$PROGRAM" add c batch.csv 3<&- &
 until_queries_wait

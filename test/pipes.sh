@@ -35,12 +35,13 @@ cube slice c | {
   { echo "$header"; cat; } | cmp - ones.csv
 }
 
-# Queries run together, even if one of them first has to roll back a batch that was cut off.
+# A slice that first had to roll back has also let go of the cube by the time that it prints.
 cube set c ones.csv
-head -c 8 /dev/zero > c/journal  # It has no pages, as when the batch had no rows.
+plant_empty_journal
 cube slice c | {
   read -r header
   total=$(timeout 30 "$PROGRAM" total c) || fail "a total beside a slice: exit code $?"
+  timeout 10 "$PROGRAM" grow c week w3 || fail "grow beside that slice: exit code $?"
   [ "$total" -eq "$(wc -l)" ] || fail "the total isn't that of the slice"
 }
 
