@@ -33,7 +33,6 @@ None.
 - Names, labels and the IDs of loads are compared exactly. They're UTF-8, aren't empty, and have no
   character below a space, such as a tab or a line break. A dimension's name can't be `count` or
   contain `=`.
-- Members can't be removed or renamed.
 - A count is a whole number from 0 to 2^63 - 1. Totals may be larger.
 - An extension that the disk has no room for is refused before anything is written.
 
@@ -62,8 +61,6 @@ None.
   it's damaged.
 - Counts past the catalog's last page are reported even before a mistake in a filter. `plan`,
   `info`, `members` and `locate` still answer for the members that the catalog has.
-- The pages that a killed extension or load leaves are no damage, but each total, slice and `loads`
-  reads them until the next change clears them up.
 - A change that's killed while it saves a file leaves a hidden draft in the folder. That's never
   read, and takes up room until the next change.
 - A backup from before the first load has no record of loads. If it's copied over a cube that has
@@ -74,18 +71,15 @@ None.
   After that the record keeps its own, and a file that's replaced loses any set-ID or sticky bit. A
   load or a `forget` needs permission to write the catalog and the record. That's checked, along
   with their groups, once it's known not to be a repeat, and before its counts' range is.
-- A query needs only permission to read. But after a batch, a load or a `forget` was cut off, it
-  needs permission to write too, since it has to roll that back or remove its journal.
 
 **Waiting**
 - Changes that wait together go in no set order, and in silence. A query's notice is
   `cube: waiting for a change to finish`. To keep rule 11, the query is out of the line while it
   writes that, so a later change can go first if the cube is free just then.
-- A command that's suspended while it waits, as by Ctrl-Z, holds up later ones of the other kind
-  until it's resumed or killed.
 
 **Speed**
 - Apart from writing new pages, a load of 5 million rows should take at most twice the time and
   memory of an `add`. The record doesn't grow with a batch's size, and 10,000 loads should add under
   10 ms to a total.
-- A slice of ten million rows should take under a second, and under 400 MB.
+- A slice of ten million rows should take under a second, and under 400 MB. README.md names the
+  shapes of cube that miss this.

@@ -37,7 +37,7 @@ expect 'pages 0-1
 2 of 2 pages' cube plan usage --where week=2027-W02
 expect 'slab 4, page 1, slot 5: 7' cube locate usage 2027-W02 east prepaid smart
 
-# README.md's weekly load, on a copy.
+# A weekly load, on a copy.
 cp -R usage weekly
 cat > week3.csv <<END
 week,region,plan,handset,count
@@ -53,7 +53,7 @@ expect 'already loaded 2027-W03: 2 rows, total 42' \
 expect 'id,rows,total
 2027-W03,2,42' cube loads weekly
 
-# README.md's correction of that week.
+# A correction of that week.
 cat > undo.csv <<END
 week,region,plan,handset,count
 2027-W03,west,prepaid,smart,-30
